@@ -1,0 +1,34 @@
+# Notes
+
+## Open questions about the spec
+Each has the answer that the program gives today.
+
+1. **How does the service learn that a part was made?** A machine asks before it cuts each one, and
+   the part counts as made from the moment that it's allowed. A part that's cut without asking can't
+   be traced.
+2. **Which parts does a report speak for?** Those that were started before it, so a machine has to
+   check in between parts and not during one.
+3. **What if two changes cover the same serial?** The one that was entered later applies, even if it
+   starts at a lower serial. That's also how a mistyped change is put right.
+4. **What if a change covers parts that are already made?** It's refused, unless the engineer asks
+   for those parts to be flagged.
+5. **Is a report "matching" if it leaves a program out?** Yes, but not for that program's parts. If
+   that operation's program comes back edited, they're flagged too.
+6. **What's a fixture change?** Any difference in the set of fixtures that a machine reports. It
+   calls for a new trial of every program there, as the service doesn't know which uses which.
+7. **May a part go through an operation twice, as for rework?** No, not even a rejected trial part.
+8. **Can a flag be cleared?** No. Releasing a machine doesn't vouch for its parts, and what becomes
+   of them is decided outside this service.
+
+## Rules that must always hold
+1. Each serial number and operation has at most one applicable revision.
+2. A machine is only allowed to cut a part with the approved program that applies to that part.
+3. After a revision or fixture change, a machine's first part is a trial part.
+4. A machine cannot continue past its trial part until an inspector accepts it.
+5. An unapproved edit flags every part made since that machine's last matching report, and stops the
+   machine until an inspector releases it.
+6. The record of a part is never lost or rewritten, and a flag never comes off.
+7. Only engineers change programs, only inspectors release machines, and a machine speaks only for
+   itself.
+
+## Other rules
