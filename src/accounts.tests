@@ -32,3 +32,29 @@ test "no account can pass for the admin" {
     expect admin().post("/accounts", `{"name":"ann","role":"admin"}`).status() == 400
   })
 }
+
+test "a key stops working once it's replaced or revoked" {
+  with_server(() => {
+    first = new_account("ida", "inspector")
+    second = with_key("ida", admin().post("/accounts/ida/key", "").text_at("key"))
+    expect first.get("/accounts").status() == 401
+    expect second.get("/accounts").status() == 403
+
+    expect admin().delete("/accounts/ida/key").status() == 204
+    expect second.get("/accounts").status() == 401
+    expect admin().get("/accounts").json_at("items.0")
+      == `{"name":"ida","role":"inspector","has_key":false}`
+    expect refusal(admin().post("/accounts", new_inspector)) == "409 taken"
+    expect admin().post("/accounts/nobody/key", "").status() == 404
+  })
+}
+
+test "a list comes in pages" {
+  with_server(() => {
+    for name in ["a", "b", "c"] { _ = new_account(name, "machine") }
+    first = admin().get("/accounts?limit=2")
+    second = admin().get("/accounts?limit=2&from={first.text_at("next")}")
+    expect first.int_at("items.size") == 2 and second.int_at("items.size") == 1
+    expect second.text_at("items.0.name") == "c" and second.json_at("next") == "null"
+  })
+}
