@@ -1,0 +1,109 @@
+// Which revision of one operation's program applies to each serial number.
+import json { Json }
+import server/store
+import ./names { Label, max_serial, Serial, Sha256 }
+
+pub const max_changes = 1_000
+
+// An engineer's decision that a revision applies from a serial number onward.
+pub data Change is Json {
+  from_serial: Serial,
+  revision: Label,
+  sha256: Sha256,
+  by: Text,
+  at: Moment,
+}
+
+// `changes` is in the order of entry. Each overrides the earlier ones from its serial onward.
+pub type Schedule { pub readonly changes: List<Change> = [] }
+  // A revision's name always means the same program text.
+  // allow(slow-guard): `add` stops at `max_changes`, and only our own store reads this type.
+  claim every a in @changes {
+    every b in @changes {
+      if a.revision == b.revision { a.sha256 == b.sha256 }
+    }
+  }
+
+pub Schedule is store.Row
+
+pub fn Schedule.new() -> Schedule { Schedule {} }
+
+pub type Refusal = revision_has_other_checksum | too_many_changes
+
+pub fn Schedule.add(edit self, change: Change) {
+  claim @changes == if succeeds { old @changes + [change] } else { old @changes }
+
+  if @changes.any(other => other.revision == change.revision and other.sha256 != change.sha256) {
+    fail Refusal.revision_has_other_checksum
+  }
+
+  if @changes.size >= max_changes { fail Refusal.too_many_changes }
+  @changes.push(change)
+}
+
+// Whether the change at this position covers the serial, and no later one does.
+spec fn governs(changes: [Change], at: Int, serial: Int) -> Bool {
+  0 <= at < changes.size
+    and changes[at].from_serial <= serial
+    and every later in at + 1..changes.size { serial < changes[later].from_serial }
+}
+
+pub fn Schedule.applicable(self, serial: Serial) -> Change? {
+  claim (result is none) == every change in @changes { serial < change.from_serial }
+  claim every at in 0..@changes.size {
+    if governs(@changes, at, serial) { result == @changes[at] }
+  }
+
+  claim if result is some(change) { @changes.has(change) and change.from_serial <= serial }
+
+  @changes[try @changes.find_last_where(change => change.from_serial <= serial)]
+}
+
+// A revision stays approved after it has been superseded. To hold it is then not an edit.
+pub fn Schedule.approves(self, revision: Str, sha256: Str) -> Bool {
+  @changes.any(change => change.revision == revision and change.sha256 == sha256)
+}
+
+pub data Span is Json {
+  from_serial: Serial,
+  through_serial: Serial,
+  revision: Label,
+  sha256: Sha256,
+}
+
+// The ranges of serials that are in force, from the highest to the lowest.
+pub fn Schedule.spans(self) -> List<Span> {
+  // No serial is in two of them.
+  claim every i in 0..result.size {
+    every j in i + 1..result.size { result[j].through_serial < result[i].from_serial }
+  }
+
+  // Each names the revision that applies to all of its serials.
+  claim every span in result { is_in_force(@changes, span) }
+
+  var spans = List<Span>(), end = max_serial + 1
+  for at, change in reverse @changes {
+    invariant end <= max_serial + 1
+    invariant every later in at..@changes.size { end <= @changes[later].from_serial }
+    invariant every span in spans { end <= span.from_serial and is_in_force(@changes, span) }
+    invariant every i in 0..spans.size {
+      every j in i + 1..spans.size { spans[j].through_serial < spans[i].from_serial }
+    }
+
+    if change.from_serial >= end { continue }
+    Change { from_serial, revision, sha256, .. } = change
+    spans.push(Span { from_serial, through_serial: end - 1, revision, sha256 })
+    end = from_serial
+  }
+
+  spans
+}
+
+spec fn is_in_force(changes: [Change], span: Span) -> Bool {
+  any at in 0..changes.size {
+    changes[at].revision == span.revision
+      and changes[at].sha256 == span.sha256
+      and governs(changes, at, span.from_serial)
+      and governs(changes, at, span.through_serial)
+  }
+}
