@@ -6,7 +6,7 @@ import settings
 import server/auth
 import server/http { SignedIn }
 import server/verbs
-import ./state { admin_code, database }
+import ./state { admin_code, database, Role }
 
 pub fn read_admin_key() -> keys.Key {
   key = Keys.get("ADMIN_TOKEN") else fail settings.invalid("ADMIN_TOKEN", "is required")
@@ -41,5 +41,26 @@ pub Admin is verbs.Caller<Text> {
   fn admit(take by: SignedIn<Text>, _given: (), edit _tx: verbs.NoDatabase) -> Admin {
     permit(by.role == admin_code)
     Admin { caller: by }
+  }
+}
+
+pub check Engineer { pub caller: SignedIn<Text> }
+
+pub Engineer is verbs.Caller<Text> {
+  checks = ["engineer"]
+  fn admit(take by: SignedIn<Text>, _given: (), edit _tx: verbs.NoDatabase) -> Engineer {
+    permit(by.role == Role.engineer.code)
+    Engineer { caller: by }
+  }
+}
+
+// Anyone but a machine. They may all read the shop's records.
+pub check Person { pub caller: SignedIn<Text> }
+
+pub Person is verbs.Caller<Text> {
+  checks = ["person"]
+  fn admit(take by: SignedIn<Text>, _given: (), edit _tx: verbs.NoDatabase) -> Person {
+    permit([Role.engineer.code, Role.inspector.code, admin_code].has(by.role))
+    Person { caller: by }
   }
 }

@@ -9,10 +9,12 @@ import server/http
 import server/saved_state
 import ./access
 import ./accounts
+import ./engineering
 import ./state { database }
 
 fn add_routes(edit router: http.Router<Text>) {
   accounts.add_routes(edit router)
+  engineering.add_routes(edit router)
   router.health("/healthz", () => true)
 }
 

@@ -1,5 +1,7 @@
 // Helpers for the tests that run the real server on a simulated network, disk and clock.
+import codec
 import json
+import sha256
 import server/scenarios { Reply, TestClient, as_user }
 import ./main
 
@@ -22,3 +24,25 @@ pub fn new_account(name: Str, role: Str) -> TestClient {
 
 // A refusal's status and code, as in "409 taken".
 pub fn refusal(reply: Reply) -> Text { "{reply.status()} {reply.text_at("error")}" }
+
+// The checksum of a made-up program. Any `text` but the default stands for an edit.
+pub fn checksum(revision: Str, text: Str = "") -> Text {
+  codec.hex(sha256.sha256("{revision}:{text}"))
+}
+
+// Every part in these tests is a bracket.
+pub fn change(
+  by: TestClient,
+  revision: Str,
+  from: Int,
+  operation: Str = "10",
+  text: Str = "",
+) -> Reply {
+  body = json.object()
+    .put("part_number", "bracket")
+    .put("operation", operation)
+    .put("from_serial", from)
+    .put("revision", revision)
+    .put("sha256", checksum(revision, text))
+  by.post("/changes", body.finish())
+}

@@ -2,6 +2,8 @@
 import error
 import server/saved_state { Tx }
 import server/store
+import ./names { Job, PartId, Program }
+import ./schedule { Change, Schedule }
 
 // Names are lower case, so none can be mistaken for the admin's, which is ADMIN_TOKEN.
 pub type Name = Text
@@ -31,11 +33,18 @@ pub AccountIndexes is store.Indexes<Text, Account> {
 
 pub type State {
   pub accounts: store.Table<Text, Account, store.InMemory, AccountIndexes> = store.Table(),
+  pub schedules: store.Table<Job, Schedule> = store.Table(),
 }
 
 pub State is store.Tables
 
 pub const database = saved_state.Database<State>.new()
+
+pub fn State.applicable(self, part: PartId) -> Program? {
+  change = try (try @schedules.read(part.job(), schedule => schedule.applicable(part.serial)))
+  Change { revision, sha256, .. } = change
+  Program { part_number: part.part_number, operation: part.operation, revision, sha256 }
+}
 
 pub State is saved_state.Stored {
   // A key may be revoked while a request that used it is still on its way.
@@ -45,9 +54,13 @@ pub State is saved_state.Stored {
   }
 
   fn rules(before: State, after: State, edit tx: Tx) {
-    State { accounts } = after  // A new table won't compile until it's listed here.
+    State { accounts, schedules } = after  // A new table won't compile until it's listed here.
 
     by_admin = accounts.all_changes(before.accounts, (_, _, _) => tx.role == admin_code)
     tx.guard_rule("only the admin changes accounts", by_admin)
+
+    by_engineer =
+      schedules.all_changes(before.schedules, (_, _, _) => tx.role == Role.engineer.code)
+    tx.guard_rule("only an engineer changes programs", by_engineer)
   }
 }

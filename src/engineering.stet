@@ -1,0 +1,69 @@
+// The routes that change and show which revisions apply.
+import error
+import json { Json }
+import server/http { Created, Reply, Request, Response, SignedIn }
+import server/verbs { Verbs }
+import ./access { Engineer, Person }
+import ./names { Label, PartId, Program, Serial, Sha256 }
+import ./pages { Page, PageSize }
+import ./schedule { Change, Schedule, Span }
+import ./shop
+import ./state { database }
+
+pub fn add_routes(edit router: http.Router<Text>) {
+  router.write("POST /changes", add_change)
+  router.read("GET /schedules", list_schedules)
+  router.read("GET /program", show_program)
+}
+
+data NewChange is Json {
+  part_number: Label,
+  operation: Label,
+  from_serial: Serial,
+  revision: Label,
+  sha256: Sha256,
+}
+
+fn add_change(engineer: Engineer, request: Request, new: NewChange) -> Response {
+  NewChange { part_number, operation, from_serial, revision, sha256 } = new
+  database.write(request, engineer.caller, (state, tx) => {
+    change = Change { from_serial, revision, sha256, by: tx.user_id, at: tx.now }
+    shop.change_program(edit state, (part_number, operation), change) catch refusal {
+      fail error.conflict(code: "{refusal}")
+    }
+
+    Created(change).respond()
+  })
+}
+
+data WantedSchedules is http.Query {
+  part_number: Label?,
+  from: Text = "",
+  limit: PageSize = pages.usual_size,
+}
+
+data ScheduleReply is Json {
+  part_number: Text,
+  operation: Text,
+  in_force: List<Span>,
+  changes: List<Change>,
+}
+
+fn list_schedules(_: Person, request: Request, wanted: WantedSchedules) -> Page<ScheduleReply> {
+  database.read(request, state => {
+    all = state.schedules.all()
+    rows = if wanted.part_number is some(part_number) { all.under(part_number) } else { all }
+    pages.reply(rows.page(wanted.from, wanted.limit, ((part_number, operation), schedule) => {
+      in_force = schedule.spans().reversed()
+      ScheduleReply { part_number, operation, in_force, changes: schedule.changes }
+    }))
+  })
+}
+
+data WantedPart is http.Query { part_number: Label, operation: Label, serial: Serial }
+
+fn show_program(_: SignedIn<Text>, request: Request, wanted: WantedPart) -> Program {
+  WantedPart { part_number, operation, serial } = wanted
+  part = PartId { part_number, operation, serial }
+  error.found(database.read(request, state => state.applicable(part)))
+}

@@ -1,0 +1,49 @@
+import server/scenarios { TestClient, kill, start }
+import ./scenes { change, new_account, refusal, with_server }
+
+with scenarios
+
+fn revision_for(client: TestClient, serial: Int) -> Text {
+  client.get("/program?part_number=bracket&operation=10&serial={serial}").text_at("revision")
+}
+
+test "each serial gets the revision that was entered for it, even after a crash" {
+  with_server(() => {
+    (eve, mill) = (new_account("eve", "engineer"), new_account("mill", "machine"))
+    expect change(eve, "A", from: 1).status() == 201
+    expect change(eve, "B", from: 100).text_at("by") == "eve"
+    kill()
+    start([])
+    expect [1, 99, 100, 5_000].all(n => revision_for(mill, n) == if n < 100 { "A" } else { "B" })
+    expect mill.get("/program?part_number=bracket&operation=10&serial=0").status() == 404
+    expect mill.get("/program?part_number=bracket&operation=20&serial=1").status() == 404
+  })
+}
+
+test "a schedule shows what's in force, and every change" {
+  with_server(() => {
+    eve = new_account("eve", "engineer")
+    for (revision, from) in [("A", 1), ("B", 1_000), ("B", 100)] { _ = change(eve, revision, from) }
+    listed = eve.get("/schedules?part_number=bracket")
+    expect listed.int_at("items.0.changes.size") == 3
+      and listed.int_at("items.0.in_force.size") == 2
+    expect listed.int_at("items.0.in_force.0.through_serial") == 99
+    expect listed.int_at("items.0.in_force.1.from_serial") == 100
+    expect eve.get("/schedules?part_number=brack").int_at("items.size") == 0
+  })
+}
+
+test "a change is refused if it's malformed, redefines a revision or isn't an engineer's" {
+  with_server(() => {
+    eve = new_account("eve", "engineer")
+    _ = change(eve, "A", from: 1)
+    expect refusal(change(eve, "A", from: 5, text: "other")) == "409 revision_has_other_checksum"
+    expect change(eve, "B", from: -1).status() == 400
+    expect change(eve, "", from: 5).status() == 400
+    for role in ["machine", "inspector"] {
+      expect refusal(change(new_account(role, role), "B", from: 5)) == "403 wrong_role"
+    }
+
+    expect revision_for(eve, 5) == "A"
+  })
+}
