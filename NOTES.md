@@ -32,3 +32,9 @@ Each has the answer that the program gives today.
    itself.
 
 ## Other rules
+- A machine's first part ever is a trial part, and so is its first with a program that it has
+  unloaded and loaded again.
+- Trials are kept for each part number and operation, so a machine can alternate between jobs that
+  it has already tried. Going back to a job's earlier revision takes a new trial.
+- A trial that's accepted doesn't cover a program or fixture that changed while it was waiting.
+- After a rejected trial, the machine's next part is a trial whatever the job.

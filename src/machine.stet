@@ -1,0 +1,100 @@
+// What the service knows of one machine, and when it may cut a part.
+import server/store
+import ./names { Label, Program }
+
+// How the machine's latest trial part stands. A machine numbers its parts from 1.
+pub type Trial = none_yet | pending(Int) | accepted | rejected
+
+pub type Machine {
+  pub readonly programs: List<Program> = [],  // These two are as it last reported them.
+  pub readonly fixtures: Set<Label> = Set(),
+  pub readonly tried: List<Program> = [],  // the programs whose trial parts still count
+  pub readonly trial: Trial = :none_yet,
+  pub readonly parts_made: Int = 0,
+}
+  claim if @trial is :none_yet | :rejected { @tried.is_empty() }
+
+pub Machine is store.Row
+
+pub fn Machine.new() -> Machine { Machine {} }
+
+pub fn Machine.set_up(edit self, programs: [Program], fixtures: Set<Label>) {
+  claim identical(self, Machine {
+    ..old self,
+    programs: @programs,
+    fixtures: @fixtures,
+    tried: @tried,
+  })
+
+  claim @programs == programs and @fixtures == fixtures
+
+  // A trial counts for as long as its program stays loaded and the fixtures stay the same.
+  claim every program: Program {
+    @tried.has(program)
+      == ((old @tried).has(program) and programs.has(program) and fixtures == old @fixtures)
+  }
+
+  if fixtures == @fixtures {
+    @tried.retain(program => programs.has(program))
+  } else {
+    @tried.clear()
+  }
+
+  @programs = programs
+  @fixtures = fixtures
+}
+
+pub type Obstacle = trial_pending | not_loaded
+
+// What stops the machine from cutting any part at all.
+pub fn Machine.hold(self) -> Obstacle? {
+  if @trial is :pending(_) { :trial_pending } else { none }
+}
+
+pub fn Machine.obstacle(self, program: Program) -> Obstacle? {
+  if @hold() is some(hold) { return hold }
+  if @programs.has(program) { none } else { :not_loaded }
+}
+
+pub fn Machine.needs_trial(self, program: Program) -> Bool { not @tried.has(program) }
+
+// Counts one more part, and returns whether it's a trial part.
+pub fn Machine.start_part(edit self, program: Program) -> Bool {
+  claim succeeds == ((old @trial) is not :pending(_) and (old @programs).has(program))
+  claim if fails { identical(self, old self) }
+  claim if succeeds {
+    @parts_made == old @parts_made + 1 and result == not (old @tried).has(program)
+  }
+
+  // Nothing but a trial part is cut unless the latest trial was accepted.
+  claim if succeeds {
+    if result { @trial == :pending(@parts_made) } else { old @trial == :accepted }
+  }
+
+  // To go back to the job's earlier revision is a change too.
+  claim if succeeds and result {
+    every other in @tried {
+      other == program or ((old @tried).has(other) and other.job() != program.job())
+    }
+  }
+
+  if @obstacle(program) is some(obstacle) { fail obstacle }
+  @parts_made += 1
+  if not @needs_trial(program) { return false }
+
+  @tried.retain(other => other.job() != program.job())
+  @tried.push(program)
+  @trial = :pending(@parts_made)
+  true
+}
+
+// After a rejection nothing on the machine is trusted, so its next part is a trial whatever the
+// job.
+pub fn Machine.judge_trial(edit self, is_accepted: Bool) {
+  require @trial is :pending(_)
+  claim identical(self, Machine { ..old self, trial: @trial, tried: @tried })
+  claim if is_accepted { @trial == :accepted and @tried == old @tried } else { @trial == :rejected }
+
+  if not is_accepted { @tried.clear() }
+  @trial = if is_accepted { :accepted } else { :rejected }
+}
