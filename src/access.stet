@@ -64,3 +64,13 @@ pub Person is verbs.Caller<Text> {
     Person { caller: by }
   }
 }
+
+pub check MachineTool { pub caller: SignedIn<Text> }
+
+pub MachineTool is verbs.Caller<Text> {
+  checks = ["machine"]
+  fn admit(take by: SignedIn<Text>, _given: (), edit _tx: verbs.NoDatabase) -> MachineTool {
+    permit(by.role == Role.machine.code)
+    MachineTool { caller: by }
+  }
+}

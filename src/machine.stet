@@ -44,7 +44,8 @@ pub fn Machine.set_up(edit self, programs: [Program], fixtures: Set<Label>) {
   @fixtures = fixtures
 }
 
-pub type Obstacle = trial_pending | not_loaded
+// Why a machine may not cut a part.
+pub type Obstacle = trial_pending | no_revision | not_loaded
 
 // What stops the machine from cutting any part at all.
 pub fn Machine.hold(self) -> Obstacle? {

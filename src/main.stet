@@ -10,11 +10,13 @@ import server/saved_state
 import ./access
 import ./accounts
 import ./engineering
+import ./floor
 import ./state { database }
 
 fn add_routes(edit router: http.Router<Text>) {
   accounts.add_routes(edit router)
   engineering.add_routes(edit router)
+  floor.add_routes(edit router)
   router.health("/healthz", () => true)
 }
 
@@ -23,7 +25,9 @@ fn main() {
   host = settings.host("HOST") else "127.0.0.1"
   port = settings.port("PORT") else 8080
   admin_key = access.read_admin_key()
-  http_config = http.Config { max_body: 65_536, logged_params: ["name"] }
+
+  // That's room for the largest check-in, even with every character of its labels escaped.
+  http_config = http.Config { max_body: 524_288, logged_params: ["name"] }
 
   // Check the settings first, since opening the data may upgrade it, and that can't be undone.
   http_config.validate(host)

@@ -4,6 +4,7 @@ import json
 import sha256
 import server/scenarios { Reply, TestClient, as_user }
 import ./main
+import ./names { PartId, Program }
 
 const admin_token = "the-admin-token-for-tests"
 
@@ -45,4 +46,46 @@ pub fn change(
     .put("revision", revision)
     .put("sha256", checksum(revision, text))
   by.post("/changes", body.finish())
+}
+
+// Eve is an engineer, Ida is an inspector, and the others are machines.
+pub data Shop { eve: TestClient, ida: TestClient, mill: TestClient, lathe: TestClient }
+
+// Operation 10 uses revision A from serial 1 and B from 100. Operation 20 uses A from serial 1.
+pub fn with_shop(scene: fn(Shop)) {
+  with_server(() => {
+    (eve, ida) = (new_account("eve", "engineer"), new_account("ida", "inspector"))
+    for (operation, revision, from) in [("10", "A", 1), ("10", "B", 100), ("20", "A", 1)] {
+      expect change(eve, revision, from, operation).status() == 201
+    }
+
+    (mill, lathe) = (new_account("mill", "machine"), new_account("lathe", "machine"))
+    scene(Shop { eve, ida, mill, lathe })
+  })
+}
+
+pub fn loaded(revision: Str, operation: Str = "10", text: Str = "") -> Program {
+  Program { part_number: "bracket", operation, revision, sha256: checksum(revision, text) }
+}
+
+data CheckIn is json.Json { programs: List<Program>, fixtures: List<Text>, next: PartId? }
+
+// `next` is a serial at operation 10.
+pub fn check_in(
+  by: TestClient,
+  programs: [Program],
+  next: Int? = none,
+  fixture: Str = "vise",
+) -> Reply {
+  part = next.map(serial => PartId { part_number: "bracket", operation: "10", serial })
+  by.post("/check-ins", json.encode(CheckIn { programs, fixtures: [fixture], next: part }))
+}
+
+// A check-in's instruction in brief, as in "load B" or "stop no_revision".
+pub fn told(reply: Reply) -> Text {
+  match reply.text_at("action") {
+    "idle" => "idle"
+    "stop" => "stop {reply.text_at("reason")}"
+    else => "{reply.text_at("action")} {reply.text_at("program.revision")}"
+  }
 }

@@ -2,6 +2,7 @@
 import error
 import server/saved_state { Tx }
 import server/store
+import ./machine { Machine }
 import ./names { Job, PartId, Program }
 import ./schedule { Change, Schedule }
 
@@ -34,6 +35,7 @@ pub AccountIndexes is store.Indexes<Text, Account> {
 pub type State {
   pub accounts: store.Table<Text, Account, store.InMemory, AccountIndexes> = store.Table(),
   pub schedules: store.Table<Job, Schedule> = store.Table(),
+  pub machines: store.Table<Text, Machine> = store.Table(),
 }
 
 pub State is store.Tables
@@ -46,6 +48,9 @@ pub fn State.applicable(self, part: PartId) -> Program? {
   Program { part_number: part.part_number, operation: part.operation, revision, sha256 }
 }
 
+// A machine has no row until it first checks in.
+pub fn State.machine(self, name: Str) -> Machine { @machines.get(name) else Machine.new() }
+
 pub State is saved_state.Stored {
   // A key may be revoked while a request that used it is still on its way.
   fn check_caller(self, user: saved_state.AppUser, _now: Moment) {
@@ -54,7 +59,8 @@ pub State is saved_state.Stored {
   }
 
   fn rules(before: State, after: State, edit tx: Tx) {
-    State { accounts, schedules } = after  // A new table won't compile until it's listed here.
+    // A new table won't compile until it's listed here.
+    State { accounts, schedules, machines } = after
 
     by_admin = accounts.all_changes(before.accounts, (_, _, _) => tx.role == admin_code)
     tx.guard_rule("only the admin changes accounts", by_admin)
@@ -62,5 +68,11 @@ pub State is saved_state.Stored {
     by_engineer =
       schedules.all_changes(before.schedules, (_, _, _) => tx.role == Role.engineer.code)
     tx.guard_rule("only an engineer changes programs", by_engineer)
+
+    by_itself = machines.all_changes(before.machines, (name, _, _) => {
+      tx.role == Role.machine.code and tx.user_id == name
+    })
+
+    tx.guard_rule("a machine speaks only for itself", by_itself)
   }
 }
