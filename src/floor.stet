@@ -1,14 +1,18 @@
 // The routes that machines call. A machine is known by its key, and never names itself.
+import error
 import json { Json }
-import server/http { Request, Response }
+import server/http { Created, Reply, Request, Response }
 import server/verbs { Verbs }
 import ./access { MachineTool }
 import ./machine { Obstacle }
 import ./names { Label, PartId, Program }
 import ./shop
 import ./state { database, State }
+import ./tracing
 
 pub fn add_routes(edit router: http.Router<Text>) {
+  router.write("POST /parts", start_part)
+
   // A report counts even if the machine hangs up before it's answered.
   router.with(
     http.Options { slow: :finish },
@@ -57,4 +61,17 @@ fn instruction(state: State, name: Str, next: PartId?) -> Instruction {
     program,
     needs_trial,
   }
+}
+
+data NewPart is Json { part: PartId, revision: Label }
+
+fn start_part(tool: MachineTool, request: Request, new: NewPart) -> Response {
+  database.write(request, tool.caller, (state, tx) => {
+    key = shop.start_part(edit state, tx.user_id, new.part, new.revision, tx.now) catch obstacle {
+      fail error.conflict(code: "{obstacle}")
+    }
+
+    part = state.parts.get(key) else panic("the part was just recorded")
+    Created(tracing.part_reply(key, part)).respond()
+  })
 }

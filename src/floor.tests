@@ -1,5 +1,6 @@
+import tasks
 import server/scenarios
-import ./scenes { change, check_in, checksum, loaded, new_account, refusal, told, with_shop }
+import ./scenes { change, check_in, checksum, cut, loaded, new_account, refusal, told, with_shop }
 
 with scenarios
 
@@ -23,5 +24,60 @@ test "a machine stops at a part that no revision covers, and idles without a par
 test "only a machine checks in" {
   with_shop(shop => {
     for person in [shop.eve, shop.ida] { expect refusal(check_in(person, [])) == "403 wrong_role" }
+  })
+}
+
+test "a part is only started with its own revision, once that's loaded" {
+  with_shop(shop => {
+    expect refusal(cut(shop.mill, 1)) == "409 not_loaded"
+    _ = check_in(shop.mill, [loaded("A")])
+    expect refusal(cut(shop.mill, 0)) == "409 no_revision"
+    expect refusal(cut(shop.mill, 100, "B")) == "409 not_loaded"
+    expect refusal(cut(shop.mill, 1, "B")) == "409 wrong_revision"
+    expect refusal(cut(shop.ida, 1)) == "403 wrong_role"
+    expect shop.ida.get("/parts?part_number=bracket").int_at("items.size") == 0
+  })
+}
+
+test "a change that comes after a check-in stops the machine from using the old revision" {
+  with_shop(shop => {
+    expect told(check_in(shop.mill, [loaded("A"), loaded("B")], next: 50)) == "make_trial A"
+    _ = change(shop.eve, "B", from: 50)
+    expect refusal(cut(shop.mill, 50, "A")) == "409 wrong_revision"
+  })
+}
+
+test "a machine is held at its trial part, and the part can be traced" {
+  with_shop(shop => {
+    _ = check_in(shop.mill, [loaded("A")])
+    expect cut(shop.mill, 7).json_at("is_trial") == "true"
+    expect refusal(cut(shop.mill, 8)) == "409 trial_pending"
+    expect told(check_in(shop.mill, [loaded("A")], next: 8, fixture: "chuck"))
+      == "stop trial_pending"
+
+    traced = shop.ida.get("/parts?part_number=bracket&serial=7")
+    expect traced.text_at("items.0.machine") == "mill" and traced.text_at("items.0.revision") == "A"
+    expect traced.json_at("items.0.fixtures") == `["vise"]`
+    expect shop.ida.get("/parts?part_number=bracket&serial=8").int_at("items.size") == 0
+  })
+}
+
+test "when two machines ask for the same part at once, only one gets it" {
+  with_shop(shop => {
+    machines = [shop.mill, shop.lathe]
+    for each in machines { _ = check_in(each, [loaded("A")]) }
+    replies = simulate(only: [], () => tasks.map_index(2, i => cut(machines[i], 1)))
+    expect replies.count(reply => reply.status() == 201) == 1
+    loser = replies.find_where(reply => reply.status() != 201) else panic("one was refused")
+    expect refusal(replies[loser]) == "409 already_made"
+    expect told(check_in(machines[loser], [loaded("A")], next: 1)) == "stop already_made"
+  })
+}
+
+test "a machine that asks for several parts at once only gets its trial part" {
+  with_shop(shop => {
+    _ = check_in(shop.mill, [loaded("A")])
+    statuses = simulate(only: [], () => tasks.map_index(3, i => cut(shop.mill, i + 1).status()))
+    expect statuses.sorted() == [201, 409, 409]
   })
 }

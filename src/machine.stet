@@ -45,7 +45,7 @@ pub fn Machine.set_up(edit self, programs: [Program], fixtures: Set<Label>) {
 }
 
 // Why a machine may not cut a part.
-pub type Obstacle = trial_pending | no_revision | not_loaded
+pub type Obstacle = trial_pending | no_revision | already_made | wrong_revision | not_loaded
 
 // What stops the machine from cutting any part at all.
 pub fn Machine.hold(self) -> Obstacle? {

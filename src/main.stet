@@ -12,11 +12,13 @@ import ./accounts
 import ./engineering
 import ./floor
 import ./state { database }
+import ./tracing
 
 fn add_routes(edit router: http.Router<Text>) {
   accounts.add_routes(edit router)
   engineering.add_routes(edit router)
   floor.add_routes(edit router)
+  tracing.add_routes(edit router)
   router.health("/healthz", () => true)
 }
 

@@ -89,3 +89,11 @@ pub fn told(reply: Reply) -> Text {
     else => "{reply.text_at("action")} {reply.text_at("program.revision")}"
   }
 }
+
+fn about_part(serial: Int, operation: Str) -> json.Writer {
+  json.object().put("part", PartId { part_number: "bracket", operation, serial })
+}
+
+pub fn cut(by: TestClient, serial: Int, revision: Str = "A", operation: Str = "10") -> Reply {
+  by.post("/parts", about_part(serial, operation).put("revision", revision).finish())
+}

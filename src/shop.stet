@@ -1,6 +1,7 @@
 // Everything that can happen in the shop, each as one change to the State.
 import ./machine { Obstacle }
 import ./names { Job, Label, PartId, Program }
+import ./records { MachineKey, Part }
 import ./schedule { Change, Schedule }
 import ./state { State }
 
@@ -21,5 +22,35 @@ pub fn obstacle(state: State, name: Str, part: PartId) -> Obstacle? {
   machine = state.machine(name)
   if machine.hold() is some(hold) { return hold }
   program = state.applicable(part) else return :no_revision
+  if state.find_part(part) is not none { return :already_made }
   machine.obstacle(program)
+}
+
+// Records a part that the machine is about to cut with `revision`, or fails if it mustn't. The
+// machine names the revision, since another may have come to apply after it checked in.
+pub fn start_part(
+  edit state: State,
+  name: Str,
+  id: PartId,
+  revision: Str,
+  now: Moment,
+) -> MachineKey {
+  if obstacle(state, name, id) is some(found) { fail found }
+  program = state.applicable(id) else panic("a part with no revision has an obstacle")
+  if program.revision != revision { fail Obstacle.wrong_revision }
+
+  var machine = state.machine(name)
+  is_trial = machine.start_part(program)
+  key: MachineKey = (name, machine.parts_made)
+  state.parts.insert(key, Part {
+    id,
+    revision: program.revision,
+    sha256: program.sha256,
+    fixtures: machine.fixtures.keys(),
+    is_trial,
+    started_at: now,
+  })
+
+  state.machines.put(name, machine)
+  key
 }

@@ -4,6 +4,7 @@ import server/saved_state { Tx }
 import server/store
 import ./machine { Machine }
 import ./names { Job, PartId, Program }
+import ./records { MachineKey, Part, PartIndexes }
 import ./schedule { Change, Schedule }
 
 // Names are lower case, so none can be mistaken for the admin's, which is ADMIN_TOKEN.
@@ -36,6 +37,7 @@ pub type State {
   pub accounts: store.Table<Text, Account, store.InMemory, AccountIndexes> = store.Table(),
   pub schedules: store.Table<Job, Schedule> = store.Table(),
   pub machines: store.Table<Text, Machine> = store.Table(),
+  pub parts: store.Table<MachineKey, Part, store.InMemory, PartIndexes> = store.Table(),
 }
 
 pub State is store.Tables
@@ -51,6 +53,10 @@ pub fn State.applicable(self, part: PartId) -> Program? {
 // A machine has no row until it first checks in.
 pub fn State.machine(self, name: Str) -> Machine { @machines.get(name) else Machine.new() }
 
+pub fn State.find_part(self, id: PartId) -> (MachineKey, Part)? {
+  @parts.find(it => it.at_operation, (id.part_number, id.operation, id.serial))
+}
+
 pub State is saved_state.Stored {
   // A key may be revoked while a request that used it is still on its way.
   fn check_caller(self, user: saved_state.AppUser, _now: Moment) {
@@ -60,7 +66,7 @@ pub State is saved_state.Stored {
 
   fn rules(before: State, after: State, edit tx: Tx) {
     // A new table won't compile until it's listed here.
-    State { accounts, schedules, machines } = after
+    State { accounts, schedules, machines, parts: _ } = after
 
     by_admin = accounts.all_changes(before.accounts, (_, _, _) => tx.role == admin_code)
     tx.guard_rule("only the admin changes accounts", by_admin)

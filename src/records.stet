@@ -1,0 +1,29 @@
+// What's kept for tracing parts.
+import server/store
+import ./names { Label, PartId, Sha256 }
+
+// A machine's name, and a number that counts from 1 on that machine.
+pub type MachineKey = (Text, Int)
+
+// A part at one operation, with the conditions that it was cut under.
+pub data Part {
+  id: PartId,
+  revision: Label,
+  sha256: Sha256,
+  fixtures: List<Label>,
+  is_trial: Bool,
+  started_at: Moment,
+}
+
+pub data PartIndexes {
+  at_operation: store.Index<(Text, Text, Int)>,  // part number, operation and serial
+  serial: store.Index<(Text, Int, Text)>,        // part number, serial and operation
+}
+
+pub PartIndexes is store.Indexes<MachineKey, Part> {
+  fn add_keys(edit self, _key: MachineKey, part: Part) {
+    PartId { part_number, operation, serial } = part.id
+    @at_operation.add_unique((part_number, operation, serial))
+    @serial.add((part_number, serial, operation))
+  }
+}

@@ -1,0 +1,49 @@
+// The routes that show what was made, and how.
+import json { Json }
+import server/http { Request }
+import server/verbs { Verbs }
+import ./access { Person }
+import ./names { Label, PartId, Serial }
+import ./pages { Page, PageSize }
+import ./records { MachineKey, Part }
+import ./state { database }
+
+pub fn add_routes(edit router: http.Router<Text>) { router.read("GET /parts", list_parts) }
+
+pub data PartReply {
+  part: PartId,
+  machine: Text,
+  number: Int,
+  revision: Text,
+  sha256: Text,
+  fixtures: List<Label>,
+  started_at: Moment,
+  is_trial: Bool,
+}
+
+pub PartReply is Json { writes_null = true }
+
+pub fn part_reply(key: MachineKey, part: Part) -> PartReply {
+  (machine, number) = key
+  Part { id, revision, sha256, fixtures, is_trial, started_at } = part
+  PartReply { part: id, machine, number, revision, sha256, fixtures, started_at, is_trial }
+}
+
+data WantedParts is http.Query {
+  part_number: Label,
+  serial: Serial?,
+  from: Text = "",
+  limit: PageSize = pages.usual_size,
+}
+
+fn list_parts(_: Person, request: Request, wanted: WantedParts) -> Page<PartReply> {
+  database.read(request, state => {
+    all = state.parts.all_by(it => it.serial)
+    rows = match wanted.serial {
+      some(serial) => all.under((wanted.part_number, serial))
+      none => all.under(wanted.part_number)
+    }
+
+    pages.reply(rows.page(wanted.from, wanted.limit, (key, part) => part_reply(key, part)))
+  })
+}
