@@ -54,6 +54,16 @@ pub Engineer is verbs.Caller<Text> {
   }
 }
 
+pub check Inspector { pub caller: SignedIn<Text> }
+
+pub Inspector is verbs.Caller<Text> {
+  checks = ["inspector"]
+  fn admit(take by: SignedIn<Text>, _given: (), edit _tx: verbs.NoDatabase) -> Inspector {
+    permit(by.role == Role.inspector.code)
+    Inspector { caller: by }
+  }
+}
+
 // Anyone but a machine. They may all read the shop's records.
 pub check Person { pub caller: SignedIn<Text> }
 

@@ -71,7 +71,6 @@ fn start_part(tool: MachineTool, request: Request, new: NewPart) -> Response {
       fail error.conflict(code: "{obstacle}")
     }
 
-    part = state.parts.get(key) else panic("the part was just recorded")
-    Created(tracing.part_reply(key, part)).respond()
+    Created(tracing.part_reply(state, key)).respond()
   })
 }

@@ -11,6 +11,7 @@ import ./access
 import ./accounts
 import ./engineering
 import ./floor
+import ./inspection
 import ./state { database }
 import ./tracing
 
@@ -18,6 +19,7 @@ fn add_routes(edit router: http.Router<Text>) {
   accounts.add_routes(edit router)
   engineering.add_routes(edit router)
   floor.add_routes(edit router)
+  inspection.add_routes(edit router)
   tracing.add_routes(edit router)
   router.health("/healthz", () => true)
 }

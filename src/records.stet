@@ -1,4 +1,5 @@
 // What's kept for tracing parts.
+import json { Json }
 import server/store
 import ./names { Label, PartId, Sha256 }
 
@@ -27,3 +28,11 @@ pub PartIndexes is store.Indexes<MachineKey, Part> {
     @serial.add((part_number, serial, operation))
   }
 }
+
+pub type Note = Text where it.size <= 2_000
+
+// Which inspector decided something, when, and why.
+pub data SignOff is Json { by: Text, at: Moment, note: Note }
+
+pub type Outcome = accepted | rejected
+pub data Verdict is Json { outcome: Outcome, sign_off: SignOff }

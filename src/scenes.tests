@@ -97,3 +97,7 @@ fn about_part(serial: Int, operation: Str) -> json.Writer {
 pub fn cut(by: TestClient, serial: Int, revision: Str = "A", operation: Str = "10") -> Reply {
   by.post("/parts", about_part(serial, operation).put("revision", revision).finish())
 }
+
+pub fn judge(by: TestClient, serial: Int, outcome: Str, operation: Str = "10") -> Reply {
+  by.post("/verdicts", about_part(serial, operation).put("outcome", outcome).finish())
+}

@@ -1,7 +1,7 @@
 // Everything that can happen in the shop, each as one change to the State.
 import ./machine { Obstacle }
 import ./names { Job, Label, PartId, Program }
-import ./records { MachineKey, Part }
+import ./records { MachineKey, Part, Verdict }
 import ./schedule { Change, Schedule }
 import ./state { State }
 
@@ -53,4 +53,15 @@ pub fn start_part(
 
   state.machines.put(name, machine)
   key
+}
+
+pub type VerdictRefusal = not_a_pending_trial
+
+pub fn judge_trial(edit state: State, key: MachineKey, verdict: Verdict) {
+  (name, number) = key
+  var machine = state.machine(name)
+  if machine.trial != :pending(number) { fail VerdictRefusal.not_a_pending_trial }
+  machine.judge_trial(verdict.outcome is :accepted)
+  state.machines.put(name, machine)
+  state.verdicts.insert(key, verdict)
 }

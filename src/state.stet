@@ -4,7 +4,7 @@ import server/saved_state { Tx }
 import server/store
 import ./machine { Machine }
 import ./names { Job, PartId, Program }
-import ./records { MachineKey, Part, PartIndexes }
+import ./records { MachineKey, Part, PartIndexes, Verdict }
 import ./schedule { Change, Schedule }
 
 // Names are lower case, so none can be mistaken for the admin's, which is ADMIN_TOKEN.
@@ -38,6 +38,7 @@ pub type State {
   pub schedules: store.Table<Job, Schedule> = store.Table(),
   pub machines: store.Table<Text, Machine> = store.Table(),
   pub parts: store.Table<MachineKey, Part, store.InMemory, PartIndexes> = store.Table(),
+  pub verdicts: store.Table<MachineKey, Verdict> = store.Table(),  // by the trial part's key
 }
 
 pub State is store.Tables
@@ -53,6 +54,10 @@ pub fn State.applicable(self, part: PartId) -> Program? {
 // A machine has no row until it first checks in.
 pub fn State.machine(self, name: Str) -> Machine { @machines.get(name) else Machine.new() }
 
+pub fn State.part(self, key: MachineKey) -> Part {
+  @parts.get(key) else panic("every number that a machine has used has its part")
+}
+
 pub fn State.find_part(self, id: PartId) -> (MachineKey, Part)? {
   @parts.find(it => it.at_operation, (id.part_number, id.operation, id.serial))
 }
@@ -66,7 +71,7 @@ pub State is saved_state.Stored {
 
   fn rules(before: State, after: State, edit tx: Tx) {
     // A new table won't compile until it's listed here.
-    State { accounts, schedules, machines, parts: _ } = after
+    State { accounts, schedules, machines, parts: _, verdicts } = after
 
     by_admin = accounts.all_changes(before.accounts, (_, _, _) => tx.role == admin_code)
     tx.guard_rule("only the admin changes accounts", by_admin)
@@ -75,8 +80,12 @@ pub State is saved_state.Stored {
       schedules.all_changes(before.schedules, (_, _, _) => tx.role == Role.engineer.code)
     tx.guard_rule("only an engineer changes programs", by_engineer)
 
+    is_inspector = tx.role == Role.inspector.code
+    by_inspector = verdicts.all_changes(before.verdicts, (_, _, _) => is_inspector)
+    tx.guard_rule("only an inspector gives a verdict", by_inspector)
+
     by_itself = machines.all_changes(before.machines, (name, _, _) => {
-      tx.role == Role.machine.code and tx.user_id == name
+      is_inspector or (tx.role == Role.machine.code and tx.user_id == name)
     })
 
     tx.guard_rule("a machine speaks only for itself", by_itself)

@@ -5,8 +5,8 @@ import server/verbs { Verbs }
 import ./access { Person }
 import ./names { Label, PartId, Serial }
 import ./pages { Page, PageSize }
-import ./records { MachineKey, Part }
-import ./state { database }
+import ./records { MachineKey, Part, Verdict }
+import ./state { database, State }
 
 pub fn add_routes(edit router: http.Router<Text>) { router.read("GET /parts", list_parts) }
 
@@ -19,14 +19,16 @@ pub data PartReply {
   fixtures: List<Label>,
   started_at: Moment,
   is_trial: Bool,
+  verdict: Verdict?,
 }
 
 pub PartReply is Json { writes_null = true }
 
-pub fn part_reply(key: MachineKey, part: Part) -> PartReply {
+pub fn part_reply(state: State, key: MachineKey) -> PartReply {
   (machine, number) = key
-  Part { id, revision, sha256, fixtures, is_trial, started_at } = part
-  PartReply { part: id, machine, number, revision, sha256, fixtures, started_at, is_trial }
+  Part { id, revision, sha256, fixtures, is_trial, started_at } = state.part(key)
+  verdict = state.verdicts.get(key)
+  PartReply { part: id, machine, number, revision, sha256, fixtures, started_at, is_trial, verdict }
 }
 
 data WantedParts is http.Query {
@@ -44,6 +46,6 @@ fn list_parts(_: Person, request: Request, wanted: WantedParts) -> Page<PartRepl
       none => all.under(wanted.part_number)
     }
 
-    pages.reply(rows.page(wanted.from, wanted.limit, (key, part) => part_reply(key, part)))
+    pages.reply(rows.page(wanted.from, wanted.limit, (key, _) => part_reply(state, key)))
   })
 }

@@ -1,0 +1,56 @@
+import tasks
+import server/scenarios
+import ./scenes { check_in, cut, judge, loaded, refusal, told, with_shop }
+
+with scenarios
+
+test "a machine goes on once an inspector accepts its trial part" {
+  with_shop(shop => {
+    for each in [shop.mill, shop.lathe] { _ = check_in(each, [loaded("A")]) }
+    _ = cut(shop.mill, 1)
+    held = shop.ida.get("/machines?held=true")
+    expect held.int_at("items.size") == 1 and held.int_at("items.0.pending_trial.serial") == 1
+    expect shop.ida.get("/machines").int_at("items.size") == 2
+
+    expect judge(shop.ida, 1, "accepted").text_at("verdict.sign_off.by") == "ida"
+    expect told(check_in(shop.mill, [loaded("A")], next: 2)) == "run A"
+    expect cut(shop.mill, 2).json_at("is_trial") == "false"
+    expect shop.ida.get("/machines?held=true").int_at("items.size") == 0
+
+    // That says nothing for another machine, fixture or revision.
+    expect told(check_in(shop.lathe, [loaded("A")], next: 3)) == "make_trial A"
+    expect told(check_in(shop.mill, [loaded("A"), loaded("B")], next: 100)) == "make_trial B"
+    expect told(check_in(shop.mill, [loaded("A")], next: 3, fixture: "chuck")) == "make_trial A"
+  })
+}
+
+test "a rejected trial is followed by another, which the first part's verdict can't pass" {
+  with_shop(shop => {
+    _ = check_in(shop.mill, [loaded("A")])
+    _ = cut(shop.mill, 1)
+    expect judge(shop.ida, 1, "rejected").status() == 201
+    expect cut(shop.mill, 2).json_at("is_trial") == "true"
+    expect refusal(judge(shop.ida, 1, "accepted")) == "409 not_a_pending_trial"
+    expect judge(shop.ida, 3, "accepted").status() == 404
+    for other in [shop.mill, shop.eve] {
+      expect refusal(judge(other, 2, "accepted")) == "403 wrong_role"
+    }
+
+    expect refusal(cut(shop.mill, 3)) == "409 trial_pending"
+  })
+}
+
+test "of two verdicts at once, one stands and the machine follows it" {
+  with_shop(shop => {
+    _ = check_in(shop.mill, [loaded("A")])
+    _ = cut(shop.mill, 1)
+    outcomes = ["accepted", "rejected"]
+    statuses = simulate(only: [], () => {
+      tasks.map_index(2, i => judge(shop.ida, 1, outcomes[i]).status())
+    })
+
+    expect statuses.sorted() == [201, 409]
+    expect told(check_in(shop.mill, [loaded("A")], next: 2))
+      == if statuses[0] == 201 { "run A" } else { "make_trial A" }
+  })
+}
