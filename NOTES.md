@@ -38,3 +38,5 @@ Each has the answer that the program gives today.
   it has already tried. Going back to a job's earlier revision takes a new trial.
 - A trial that's accepted doesn't cover a program or fixture that changed while it was waiting.
 - After a rejected trial, the machine's next part is a trial whatever the job.
+- Any reported program whose checksum, revision, part number or operation no engineer has entered is
+  an unapproved edit, even if the next part doesn't use it. A superseded revision isn't one.

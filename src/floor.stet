@@ -33,7 +33,8 @@ Instruction is Json { writes_null = true }
 
 fn take_check_in(tool: MachineTool, request: Request, report: CheckIn) -> Response {
   database.write(request, tool.caller, (state, tx) => {
-    shop.check_in(edit state, tx.user_id, report.programs, Set.of(report.fixtures))
+    tx.allow_when_full()  // It may report an edit.
+    shop.check_in(edit state, tx.user_id, report.programs, Set.of(report.fixtures), tx.now)
     http.json_of(200, instruction(state, tx.user_id, report.next))
   })
 }

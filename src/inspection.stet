@@ -4,7 +4,7 @@ import json { Json }
 import server/http { Created, Reply, Request, Response }
 import server/verbs { Verbs }
 import ./access { Inspector, Person }
-import ./machine { Machine }
+import ./machine { EditHold, Machine }
 import ./names { Label, PartId, Program }
 import ./pages { Page }
 import ./records { Note, Outcome, SignOff, Verdict }
@@ -23,6 +23,8 @@ data MachineReply {
   fixtures: List<Label>,
   parts_made: Int,
   pending_trial: PartId?,
+  edit_hold: EditHold,
+  edits: Int,
 }
 
 MachineReply is Json { writes_null = true }
@@ -33,6 +35,8 @@ fn machine_reply(state: State, name: Str, machine: Machine) -> MachineReply {
     programs: machine.programs,
     fixtures: machine.fixtures.keys(),
     parts_made: machine.parts_made,
+    edit_hold: machine.edit_hold,
+    edits: machine.edits,
     pending_trial: if machine.trial is :pending(number) {
       state.part((name, number)).id
     } else {

@@ -29,6 +29,7 @@ test "a rejected trial is followed by another, which the first part's verdict ca
     _ = check_in(shop.mill, [loaded("A")])
     _ = cut(shop.mill, 1)
     expect judge(shop.ida, 1, "rejected").status() == 201
+    expect shop.ida.get("/doubtful-parts").json_at("items.0.doubts") == `["rejected_trial"]`
     expect cut(shop.mill, 2).json_at("is_trial") == "true"
     expect refusal(judge(shop.ida, 1, "accepted")) == "409 not_a_pending_trial"
     expect judge(shop.ida, 3, "accepted").status() == 404

@@ -5,14 +5,26 @@ import ./names { Label, Program }
 // How the machine's latest trial part stands. A machine numbers its parts from 1.
 pub type Trial = none_yet | pending(Int) | accepted | rejected
 
+// After an unapproved edit, a machine is `edited` until a report matches again, and then `restored`
+// until an inspector releases it.
+pub type EditHold = clear | edited | restored
+
+// An edit flags all of these in one change, so there has to be a limit.
+pub const max_parts_between_reports = 1_000
+
 pub type Machine {
   pub readonly programs: List<Program> = [],  // These two are as it last reported them.
   pub readonly fixtures: Set<Label> = Set(),
   pub readonly tried: List<Program> = [],  // the programs whose trial parts still count
   pub readonly trial: Trial = :none_yet,
   pub readonly parts_made: Int = 0,
+  pub readonly matched_through: Int = 0,  // `parts_made` at its last matching report
+  pub readonly edit_hold: EditHold = :clear,
+  pub readonly edits: Int = 0,  // how many unapproved edits it has reported
 }
   claim if @trial is :none_yet | :rejected { @tried.is_empty() }
+  claim if @edit_hold is not :clear { @tried.is_empty() }
+  claim 0 <= @matched_through <= @parts_made
 
 pub Machine is store.Row
 
@@ -44,16 +56,39 @@ pub fn Machine.set_up(edit self, programs: [Program], fixtures: Set<Label>) {
   @fixtures = fixtures
 }
 
+pub fn Machine.report_match(edit self) {
+  @matched_through = @parts_made
+  if @edit_hold is :edited { @edit_hold = :restored }
+}
+
+// Returns whether this is a new edit, and not the same one reported again. Call it before `set_up`.
+pub fn Machine.report_edit(edit self, unapproved: [Program]) -> Bool {
+  is_new = @edit_hold is not :edited or unapproved.any(program => not @programs.has(program))
+  if is_new { @edits += 1 }
+  @tried.clear()  // The trial parts may have been cut with the edit too.
+  @edit_hold = :edited
+  is_new
+}
+
 // Why a machine may not cut a part.
-pub type Obstacle = trial_pending | no_revision | already_made | wrong_revision | not_loaded
+pub type Obstacle =
+  | unapproved_edit
+  | trial_pending
+  | check_in_due
+  | no_revision
+  | already_made
+  | wrong_revision
+  | not_loaded
 
 // What stops the machine from cutting any part at all.
 pub fn Machine.hold(self) -> Obstacle? {
+  if @edit_hold is not :clear { return :unapproved_edit }
   if @trial is :pending(_) { :trial_pending } else { none }
 }
 
 pub fn Machine.obstacle(self, program: Program) -> Obstacle? {
   if @hold() is some(hold) { return hold }
+  if @parts_made - @matched_through >= max_parts_between_reports { return :check_in_due }
   if @programs.has(program) { none } else { :not_loaded }
 }
 
@@ -61,7 +96,11 @@ pub fn Machine.needs_trial(self, program: Program) -> Bool { not @tried.has(prog
 
 // Counts one more part, and returns whether it's a trial part.
 pub fn Machine.start_part(edit self, program: Program) -> Bool {
-  claim succeeds == ((old @trial) is not :pending(_) and (old @programs).has(program))
+  claim succeeds
+    == ((old @trial) is not :pending(_)
+      and (old @edit_hold) is :clear
+      and (old @programs).has(program)
+      and old @parts_made - old @matched_through < 1_000)
   claim if fails { identical(self, old self) }
   claim if succeeds {
     @parts_made == old @parts_made + 1 and result == not (old @tried).has(program)

@@ -72,3 +72,12 @@ test "after a rejected trial, only another trial can be cut" {
   machine.judge_trial(false)
   expect machine.hold() is none and all_programs.all(each => machine.needs_trial(each))
 }
+
+test "a machine has to report again after 1,000 parts" {
+  var machine = running_machine()
+  machine.report_match()
+  for _ in 0..1_000 { _ = machine.start_part(rough_a) }
+  expect machine.start_part(rough_a) fails :check_in_due
+  machine.report_match()
+  expect not machine.start_part(rough_a)
+}

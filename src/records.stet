@@ -1,7 +1,7 @@
 // What's kept for tracing parts.
 import json { Json }
 import server/store
-import ./names { Label, PartId, Sha256 }
+import ./names { Label, PartId, Program, Sha256 }
 
 // A machine's name, and a number that counts from 1 on that machine.
 pub type MachineKey = (Text, Int)
@@ -36,3 +36,11 @@ pub data SignOff is Json { by: Text, at: Moment, note: Note }
 
 pub type Outcome = accepted | rejected
 pub data Verdict is Json { outcome: Outcome, sign_off: SignOff }
+
+// A report of programs that no engineer has approved.
+pub data Edit { programs: List<Program>, reported_at: Moment }
+
+pub type Doubt = unapproved_edit | rejected_trial
+
+// Why a part is doubtful. `edit_number` is the first of its machine's edits that flagged it.
+pub data Flags { doubts: List<Doubt> = [], edit_number: Int? = none }

@@ -101,3 +101,17 @@ pub fn cut(by: TestClient, serial: Int, revision: Str = "A", operation: Str = "1
 pub fn judge(by: TestClient, serial: Int, outcome: Str, operation: Str = "10") -> Reply {
   by.post("/verdicts", about_part(serial, operation).put("outcome", outcome).finish())
 }
+
+// Has the machine cut these serials with revision A, the first as a trial that's accepted.
+pub fn Shop.run_batch(self, machine: TestClient, serials: [Int]) {
+  _ = check_in(machine, [loaded("A")])
+  for at, serial in serials {
+    expect cut(machine, serial).status() == 201
+    if at == 0 { expect judge(@ida, serial, "accepted").status() == 201 }
+  }
+}
+
+pub fn Shop.doubtful_serials(self, query: Str = "") -> List<Int> {
+  listed = @ida.get("/doubtful-parts{query}")
+  List.filled_by(listed.int_at("items.size"), at => listed.int_at("items.{at}.part.serial"))
+}

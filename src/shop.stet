@@ -1,7 +1,7 @@
 // Everything that can happen in the shop, each as one change to the State.
 import ./machine { Obstacle }
 import ./names { Job, Label, PartId, Program }
-import ./records { MachineKey, Part, Verdict }
+import ./records { Doubt, Edit, Flags, MachineKey, Part, Verdict }
 import ./schedule { Change, Schedule }
 import ./state { State }
 
@@ -11,10 +11,37 @@ pub fn change_program(edit state: State, job: Job, change: Change) {
   state.schedules.put(job, schedule)
 }
 
-pub fn check_in(edit state: State, name: Str, programs: [Program], fixtures: Set<Label>) {
+pub fn check_in(
+  edit state: State,
+  name: Str,
+  programs: [Program],
+  fixtures: Set<Label>,
+  now: Moment,
+) {
   var machine = state.machine(name)
+  unapproved = programs.filter(program => not state.is_approved(program))
+  if unapproved.is_empty() {
+    machine.report_match()
+  } else {
+    if machine.report_edit(unapproved) {
+      state.edits.insert((name, machine.edits), Edit { programs: unapproved, reported_at: now })
+    }
+
+    for earlier in machine.matched_through..machine.parts_made {
+      flag(edit state, (name, earlier + 1), :unapproved_edit, machine.edits)
+    }
+  }
+
   machine.set_up(programs, fixtures)
   state.machines.put(name, machine)
+}
+
+fn flag(edit state: State, key: MachineKey, doubt: Doubt, edit_number: Int? = none) {
+  var flags = state.flags_of(key)
+  if flags.doubts.has(doubt) { return }
+  flags.doubts.push(doubt)
+  if flags.edit_number is none { flags.edit_number = edit_number }
+  state.flags.put(key, flags)
 }
 
 // What stops this machine from cutting this part, if anything does.
@@ -63,5 +90,6 @@ pub fn judge_trial(edit state: State, key: MachineKey, verdict: Verdict) {
   if machine.trial != :pending(number) { fail VerdictRefusal.not_a_pending_trial }
   machine.judge_trial(verdict.outcome is :accepted)
   state.machines.put(name, machine)
+  if verdict.outcome is :rejected { flag(edit state, key, :rejected_trial) }
   state.verdicts.insert(key, verdict)
 }

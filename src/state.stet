@@ -4,7 +4,7 @@ import server/saved_state { Tx }
 import server/store
 import ./machine { Machine }
 import ./names { Job, PartId, Program }
-import ./records { MachineKey, Part, PartIndexes, Verdict }
+import ./records { Edit, Flags, MachineKey, Part, PartIndexes, Verdict }
 import ./schedule { Change, Schedule }
 
 // Names are lower case, so none can be mistaken for the admin's, which is ADMIN_TOKEN.
@@ -39,6 +39,8 @@ pub type State {
   pub machines: store.Table<Text, Machine> = store.Table(),
   pub parts: store.Table<MachineKey, Part, store.InMemory, PartIndexes> = store.Table(),
   pub verdicts: store.Table<MachineKey, Verdict> = store.Table(),  // by the trial part's key
+  pub flags: store.Table<MachineKey, Flags> = store.Table(),       // by the doubtful part's key
+  pub edits: store.Table<MachineKey, Edit> = store.Table(),
 }
 
 pub State is store.Tables
@@ -51,12 +53,18 @@ pub fn State.applicable(self, part: PartId) -> Program? {
   Program { part_number: part.part_number, operation: part.operation, revision, sha256 }
 }
 
+pub fn State.is_approved(self, program: Program) -> Bool {
+  @schedules.read(program.job(), it => it.approves(program.revision, program.sha256)) == true
+}
+
 // A machine has no row until it first checks in.
 pub fn State.machine(self, name: Str) -> Machine { @machines.get(name) else Machine.new() }
 
 pub fn State.part(self, key: MachineKey) -> Part {
   @parts.get(key) else panic("every number that a machine has used has its part")
 }
+
+pub fn State.flags_of(self, key: MachineKey) -> Flags { @flags.get(key) else Flags {} }
 
 pub fn State.find_part(self, id: PartId) -> (MachineKey, Part)? {
   @parts.find(it => it.at_operation, (id.part_number, id.operation, id.serial))
@@ -71,7 +79,7 @@ pub State is saved_state.Stored {
 
   fn rules(before: State, after: State, edit tx: Tx) {
     // A new table won't compile until it's listed here.
-    State { accounts, schedules, machines, parts: _, verdicts } = after
+    State { accounts, schedules, machines, parts: _, verdicts, flags: _, edits: _ } = after
 
     by_admin = accounts.all_changes(before.accounts, (_, _, _) => tx.role == admin_code)
     tx.guard_rule("only the admin changes accounts", by_admin)

@@ -5,10 +5,13 @@ import server/verbs { Verbs }
 import ./access { Person }
 import ./names { Label, PartId, Serial }
 import ./pages { Page, PageSize }
-import ./records { MachineKey, Part, Verdict }
-import ./state { database, State }
+import ./records { Doubt, Flags, MachineKey, Part, Verdict }
+import ./state { database, Name, State }
 
-pub fn add_routes(edit router: http.Router<Text>) { router.read("GET /parts", list_parts) }
+pub fn add_routes(edit router: http.Router<Text>) {
+  router.read("GET /parts", list_parts)
+  router.read("GET /doubtful-parts", list_doubtful_parts)
+}
 
 pub data PartReply {
   part: PartId,
@@ -20,6 +23,8 @@ pub data PartReply {
   started_at: Moment,
   is_trial: Bool,
   verdict: Verdict?,
+  doubts: List<Doubt>,
+  edit_number: Int?,
 }
 
 pub PartReply is Json { writes_null = true }
@@ -28,7 +33,20 @@ pub fn part_reply(state: State, key: MachineKey) -> PartReply {
   (machine, number) = key
   Part { id, revision, sha256, fixtures, is_trial, started_at } = state.part(key)
   verdict = state.verdicts.get(key)
-  PartReply { part: id, machine, number, revision, sha256, fixtures, started_at, is_trial, verdict }
+  Flags { doubts, edit_number } = state.flags_of(key)
+  PartReply {
+    part: id,
+    machine,
+    number,
+    revision,
+    sha256,
+    fixtures,
+    started_at,
+    is_trial,
+    verdict,
+    doubts,
+    edit_number,
+  }
 }
 
 data WantedParts is http.Query {
@@ -46,6 +64,16 @@ fn list_parts(_: Person, request: Request, wanted: WantedParts) -> Page<PartRepl
       none => all.under(wanted.part_number)
     }
 
+    pages.reply(rows.page(wanted.from, wanted.limit, (key, _) => part_reply(state, key)))
+  })
+}
+
+data ByMachine is http.Query { machine: Name?, from: Text = "", limit: PageSize = pages.usual_size }
+
+fn list_doubtful_parts(_: Person, request: Request, wanted: ByMachine) -> Page<PartReply> {
+  database.read(request, state => {
+    all = state.flags.all()
+    rows = if wanted.machine is some(name) { all.under(name) } else { all }
     pages.reply(rows.page(wanted.from, wanted.limit, (key, _) => part_reply(state, key)))
   })
 }
