@@ -40,3 +40,6 @@ Each has the answer that the program gives today.
 - After a rejected trial, the machine's next part is a trial whatever the job.
 - Any reported program whose checksum, revision, part number or operation no engineer has entered is
   an unapproved edit, even if the next part doesn't use it. A superseded revision isn't one.
+- After an edit, a machine can only be released once it has reported approved programs again, and it
+  then starts with a trial part.
+- Accepting a flagged trial part doesn't clear its flag, or release the machine from the edit.

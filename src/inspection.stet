@@ -9,12 +9,13 @@ import ./names { Label, PartId, Program }
 import ./pages { Page }
 import ./records { Note, Outcome, SignOff, Verdict }
 import ./shop
-import ./state { database, State }
+import ./state { database, Name, State }
 import ./tracing
 
 pub fn add_routes(edit router: http.Router<Text>) {
   router.read("GET /machines", list_machines)
   router.write("POST /verdicts", add_verdict)
+  router.write("POST /releases", add_release)
 }
 
 data MachineReply {
@@ -72,5 +73,19 @@ fn add_verdict(inspector: Inspector, request: Request, new: NewVerdict) -> Respo
     }
 
     Created(tracing.part_reply(state, key)).respond()
+  })
+}
+
+data NewRelease is Json { machine: Name, edit_number: Int, note: Note = "" }
+
+fn add_release(inspector: Inspector, request: Request, new: NewRelease) -> Response {
+  database.write(request, inspector.caller, (state, tx) => {
+    _ = error.found(state.edits.get((new.machine, new.edit_number)))
+    sign_off = SignOff { by: tx.user_id, at: tx.now, note: new.note }
+    shop.release(edit state, new.machine, new.edit_number, sign_off) catch refusal {
+      fail error.conflict(code: "{refusal}")
+    }
+
+    Created(machine_reply(state, new.machine, state.machine(new.machine))).respond()
   })
 }

@@ -1,6 +1,6 @@
 import tasks
 import server/scenarios
-import ./scenes { check_in, cut, judge, loaded, refusal, told, with_shop }
+import ./scenes { check_in, cut, judge, loaded, refusal, release, told, with_shop }
 
 with scenarios
 
@@ -53,5 +53,65 @@ test "of two verdicts at once, one stands and the machine follows it" {
     expect statuses.sorted() == [201, 409]
     expect told(check_in(shop.mill, [loaded("A")], next: 2))
       == if statuses[0] == 201 { "run A" } else { "make_trial A" }
+  })
+}
+
+test "an inspector releases a restored machine, which starts again with a trial" {
+  with_shop(shop => {
+    shop.run_batch(shop.mill, [1, 2])
+    _ = check_in(shop.mill, [loaded("A", text: "faster")])
+    expect refusal(release(shop.ida, "mill", 1)) == "409 still_edited"
+    _ = check_in(shop.mill, [loaded("A")])
+    expect shop.ida.get("/machines?held=true").text_at("items.0.edit_hold") == "restored"
+    for other in [shop.mill, shop.eve] {
+      expect refusal(release(other, "mill", 1)) == "403 wrong_role"
+    }
+
+    expect release(shop.ida, "mill", 1).text_at("edit_hold") == "clear"
+    expect refusal(release(shop.ida, "mill", 1)) == "409 not_held"
+    expect release(shop.ida, "lathe", 1).status() == 404
+    expect cut(shop.mill, 3).json_at("is_trial") == "true"
+    expect shop.doubtful_serials() == [1, 2]
+  })
+}
+
+test "a release has to name the latest edit, and an edit that's reported again isn't a new one" {
+  with_shop(shop => {
+    shop.run_batch(shop.mill, [1])
+    for text in ["faster", "faster", "deeper", ""] {
+      _ = check_in(shop.mill, [loaded("A", text: text)])
+    }
+
+    edits = shop.ida.get("/edits?machine=mill")
+    expect edits.int_at("items.size") == 2 and edits.json_at("items.0.release") == "null"
+    expect edits.text_at("items.1.programs.0.sha256") == loaded("A", text: "deeper").sha256
+    expect shop.ida.get("/doubtful-parts").int_at("items.0.edit_number") == 1
+
+    expect refusal(release(shop.ida, "mill", 1)) == "409 not_the_latest_edit"
+    expect release(shop.ida, "mill", 2).status() == 201
+    _ = check_in(shop.mill, [loaded("A", text: "faster")])
+    later = shop.ida.get("/edits")
+    expect [0, 1].all(at => later.text_at("items.{at}.release.by") == "ida")
+    expect later.json_at("items.2.release") == "null"
+  })
+}
+
+test "a release and a verdict don't stand in for each other" {
+  with_shop(shop => {
+    _ = check_in(shop.mill, [loaded("A")])
+    _ = cut(shop.mill, 1)
+    for text in ["faster", ""] { _ = check_in(shop.mill, [loaded("A", text: text)]) }
+    if each(true, false) {
+      _ = release(shop.ida, "mill", 1)
+      expect refusal(cut(shop.mill, 2)) == "409 trial_pending"
+      _ = judge(shop.ida, 1, "accepted")
+    } else {
+      _ = judge(shop.ida, 1, "accepted")
+      expect refusal(cut(shop.mill, 2)) == "409 unapproved_edit"
+      _ = release(shop.ida, "mill", 1)
+    }
+
+    expect cut(shop.mill, 2).json_at("is_trial") == "true"
+    expect shop.doubtful_serials() == [1]
   })
 }

@@ -70,6 +70,25 @@ pub fn Machine.report_edit(edit self, unapproved: [Program]) -> Bool {
   is_new
 }
 
+pub type ReleaseRefusal = not_held | still_edited | not_the_latest_edit
+
+// The inspector names the edit that they looked into, so a late release can't cover a newer one.
+pub fn Machine.release(edit self, edit_number: Int) {
+  claim succeeds == (old @edit_hold == :restored and edit_number == @edits)
+  claim identical(self, Machine {
+    ..old self,
+    edit_hold: if succeeds { :clear } else { old @edit_hold },
+  })
+
+  match @edit_hold {
+    :clear => fail ReleaseRefusal.not_held
+    :edited => fail ReleaseRefusal.still_edited
+    :restored => if edit_number != @edits { fail ReleaseRefusal.not_the_latest_edit }
+  }
+
+  @edit_hold = :clear
+}
+
 // Why a machine may not cut a part.
 pub type Obstacle =
   | unapproved_edit

@@ -115,3 +115,10 @@ pub fn Shop.doubtful_serials(self, query: Str = "") -> List<Int> {
   listed = @ida.get("/doubtful-parts{query}")
   List.filled_by(listed.int_at("items.size"), at => listed.int_at("items.{at}.part.serial"))
 }
+
+pub fn release(by: TestClient, machine: Str, edit_number: Int) -> Reply {
+  by.post(
+    "/releases",
+    json.object().put("machine", machine).put("edit_number", edit_number).finish(),
+  )
+}

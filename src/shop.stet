@@ -1,7 +1,7 @@
 // Everything that can happen in the shop, each as one change to the State.
 import ./machine { Obstacle }
 import ./names { Job, Label, PartId, Program }
-import ./records { Doubt, Edit, Flags, MachineKey, Part, Verdict }
+import ./records { Doubt, Edit, Flags, MachineKey, Part, SignOff, Verdict }
 import ./schedule { Change, Schedule }
 import ./state { State }
 
@@ -92,4 +92,11 @@ pub fn judge_trial(edit state: State, key: MachineKey, verdict: Verdict) {
   state.machines.put(name, machine)
   if verdict.outcome is :rejected { flag(edit state, key, :rejected_trial) }
   state.verdicts.insert(key, verdict)
+}
+
+pub fn release(edit state: State, name: Str, edit_number: Int, sign_off: SignOff) {
+  var machine = state.machine(name)
+  machine.release(edit_number)
+  state.machines.put(name, machine)
+  state.releases.insert((name, edit_number), sign_off)
 }

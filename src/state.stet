@@ -4,7 +4,7 @@ import server/saved_state { Tx }
 import server/store
 import ./machine { Machine }
 import ./names { Job, PartId, Program }
-import ./records { Edit, Flags, MachineKey, Part, PartIndexes, Verdict }
+import ./records { Edit, Flags, MachineKey, Part, PartIndexes, SignOff, Verdict }
 import ./schedule { Change, Schedule }
 
 // Names are lower case, so none can be mistaken for the admin's, which is ADMIN_TOKEN.
@@ -41,6 +41,7 @@ pub type State {
   pub verdicts: store.Table<MachineKey, Verdict> = store.Table(),  // by the trial part's key
   pub flags: store.Table<MachineKey, Flags> = store.Table(),       // by the doubtful part's key
   pub edits: store.Table<MachineKey, Edit> = store.Table(),
+  pub releases: store.Table<MachineKey, SignOff> = store.Table(),  // by the edit's key
 }
 
 pub State is store.Tables
@@ -79,7 +80,8 @@ pub State is saved_state.Stored {
 
   fn rules(before: State, after: State, edit tx: Tx) {
     // A new table won't compile until it's listed here.
-    State { accounts, schedules, machines, parts: _, verdicts, flags: _, edits: _ } = after
+    State { accounts, schedules, machines, parts: _, verdicts, flags: _, edits: _, releases } =
+      after
 
     by_admin = accounts.all_changes(before.accounts, (_, _, _) => tx.role == admin_code)
     tx.guard_rule("only the admin changes accounts", by_admin)
@@ -90,7 +92,8 @@ pub State is saved_state.Stored {
 
     is_inspector = tx.role == Role.inspector.code
     by_inspector = verdicts.all_changes(before.verdicts, (_, _, _) => is_inspector)
-    tx.guard_rule("only an inspector gives a verdict", by_inspector)
+      and releases.all_changes(before.releases, (_, _, _) => is_inspector)
+    tx.guard_rule("only an inspector gives a verdict or a release", by_inspector)
 
     by_itself = machines.all_changes(before.machines, (name, _, _) => {
       is_inspector or (tx.role == Role.machine.code and tx.user_id == name)

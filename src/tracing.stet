@@ -3,14 +3,15 @@ import json { Json }
 import server/http { Request }
 import server/verbs { Verbs }
 import ./access { Person }
-import ./names { Label, PartId, Serial }
+import ./names { Label, PartId, Program, Serial }
 import ./pages { Page, PageSize }
-import ./records { Doubt, Flags, MachineKey, Part, Verdict }
+import ./records { Doubt, Edit, Flags, MachineKey, Part, SignOff, Verdict }
 import ./state { database, Name, State }
 
 pub fn add_routes(edit router: http.Router<Text>) {
   router.read("GET /parts", list_parts)
   router.read("GET /doubtful-parts", list_doubtful_parts)
+  router.read("GET /edits", list_edits)
 }
 
 pub data PartReply {
@@ -75,5 +76,28 @@ fn list_doubtful_parts(_: Person, request: Request, wanted: ByMachine) -> Page<P
     all = state.flags.all()
     rows = if wanted.machine is some(name) { all.under(name) } else { all }
     pages.reply(rows.page(wanted.from, wanted.limit, (key, _) => part_reply(state, key)))
+  })
+}
+
+data EditReply {
+  machine: Text,
+  edit_number: Int,
+  programs: List<Program>,
+  reported_at: Moment,
+  release: SignOff?,
+}
+
+EditReply is Json { writes_null = true }
+
+fn list_edits(_: Person, request: Request, wanted: ByMachine) -> Page<EditReply> {
+  database.read(request, state => {
+    all = state.edits.all()
+    rows = if wanted.machine is some(name) { all.under(name) } else { all }
+    pages.reply(rows.page(wanted.from, wanted.limit, ((machine, edit_number), row) => {
+      // A release names the latest edit, and covers the earlier ones too.
+      later = state.releases.all().under(machine).from((machine, edit_number)).limit(1).values()
+      Edit { programs, reported_at } = row
+      EditReply { machine, edit_number, programs, reported_at, release: later.first() }
+    }))
   })
 }
