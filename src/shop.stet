@@ -22,6 +22,9 @@ pub fn check_in(
   unapproved = programs.filter(program => not state.is_approved(program))
   if unapproved.is_empty() {
     machine.report_match()
+    for program in programs {
+      _ = state.unconfirmed.remove_range(:under((name, program.part_number, program.operation)))
+    }
   } else {
     if machine.report_edit(unapproved) {
       state.edits.insert((name, machine.edits), Edit { programs: unapproved, reported_at: now })
@@ -30,10 +33,21 @@ pub fn check_in(
     for earlier in machine.matched_through..machine.parts_made {
       flag(edit state, (name, earlier + 1), :unapproved_edit, machine.edits)
     }
+
+    for program in unapproved {
+      flag_unconfirmed(edit state, name, program.job(), machine.edits)
+    }
   }
 
   machine.set_up(programs, fixtures)
   state.machines.put(name, machine)
+}
+
+// A report that left this job's program out said nothing about its parts, even if it matched.
+fn flag_unconfirmed(edit state: State, name: Str, job: Job, edit_number: Int) {
+  for ((_, _, _, number), _) in state.unconfirmed.remove_range(:under((name, job.0, job.1))) {
+    flag(edit state, (name, number), :unapproved_edit, edit_number)
+  }
 }
 
 fn flag(edit state: State, key: MachineKey, doubt: Doubt, edit_number: Int? = none) {
@@ -78,6 +92,7 @@ pub fn start_part(
     started_at: now,
   })
 
+  state.unconfirmed.put((name, id.part_number, id.operation, machine.parts_made), ())
   state.machines.put(name, machine)
   key
 }

@@ -42,6 +42,10 @@ pub type State {
   pub flags: store.Table<MachineKey, Flags> = store.Table(),       // by the doubtful part's key
   pub edits: store.Table<MachineKey, Edit> = store.Table(),
   pub releases: store.Table<MachineKey, SignOff> = store.Table(),  // by the edit's key
+
+  // The parts that no matching report with their job's program has followed yet, by machine, part
+  // number, operation and the machine's number for the part.
+  pub unconfirmed: store.Table<(Text, Text, Text, Int), ()> = store.Table(),
 }
 
 pub State is store.Tables
@@ -80,8 +84,17 @@ pub State is saved_state.Stored {
 
   fn rules(before: State, after: State, edit tx: Tx) {
     // A new table won't compile until it's listed here.
-    State { accounts, schedules, machines, parts: _, verdicts, flags: _, edits: _, releases } =
-      after
+    State {
+      accounts,
+      schedules,
+      machines,
+      parts: _,
+      verdicts,
+      flags: _,
+      edits: _,
+      releases,
+      unconfirmed: _,
+    } = after
 
     by_admin = accounts.all_changes(before.accounts, (_, _, _) => tx.role == admin_code)
     tx.guard_rule("only the admin changes accounts", by_admin)

@@ -53,3 +53,18 @@ test "a part that races with the report of an edit is either refused or flagged"
     expect shop.doubtful_serials() == if statuses[0] == 201 { [1, 2] } else { [1] }
   })
 }
+
+test "an edit can't be hidden by leaving its program out of a report" {
+  with_shop(shop => {
+    shop.run_batch(shop.mill, [1, 2])
+    _ = check_in(shop.mill, [loaded("A")])
+    for serial in [3, 4] { _ = cut(shop.mill, serial) }
+    _ = check_in(shop.mill, [])
+
+    // Another operation's edit doesn't reach back past that report, but this one's does.
+    _ = check_in(shop.mill, [loaded("A", operation: "20", text: "faster")])
+    expect shop.doubtful_serials().is_empty()
+    _ = check_in(shop.mill, [loaded("A", text: "faster")])
+    expect shop.doubtful_serials() == [3, 4]
+  })
+}
