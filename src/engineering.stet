@@ -22,14 +22,18 @@ data NewChange is Json {
   from_serial: Serial,
   revision: Label,
   sha256: Sha256,
+  flag_made_parts: Bool = false,
 }
 
 fn add_change(engineer: Engineer, request: Request, new: NewChange) -> Response {
-  NewChange { part_number, operation, from_serial, revision, sha256 } = new
+  NewChange { part_number, operation, from_serial, revision, sha256, flag_made_parts } = new
   database.write(request, engineer.caller, (state, tx) => {
     change = Change { from_serial, revision, sha256, by: tx.user_id, at: tx.now }
-    shop.change_program(edit state, (part_number, operation), change) catch refusal {
-      fail error.conflict(code: "{refusal}")
+    shop.change_program(edit state, (part_number, operation), change, flag_made_parts) catch e {
+      match e {
+        schedule.Refusal(refusal) => fail error.conflict(code: "{refusal}")
+        shop.ChangeRefusal(refusal) => fail error.conflict(code: "{refusal}")
+      }
     }
 
     Created(change).respond()

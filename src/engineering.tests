@@ -1,5 +1,5 @@
 import server/scenarios { TestClient, kill, start }
-import ./scenes { change, new_account, refusal, with_server }
+import ./scenes { change, new_account, refusal, with_server, with_shop }
 
 with scenarios
 
@@ -45,5 +45,25 @@ test "a change is refused if it's malformed, redefines a revision or isn't an en
     }
 
     expect revision_for(eve, 5) == "A"
+  })
+}
+
+test "a change only covers parts that are already made if the engineer has them flagged" {
+  with_shop(shop => {
+    shop.run_batch(shop.mill, [4, 5, 8])
+    expect refusal(change(shop.eve, "C", from: 8)) == "409 covers_made_parts"
+    expect revision_for(shop.eve, 8) == "A"
+
+    // These leave every part with the revision that it was made with.
+    expect change(shop.eve, "C", from: 9).status() == 201
+    expect change(shop.eve, "A", from: 2).status() == 201
+    expect change(shop.eve, "C", from: 1, operation: "20").status() == 201
+    expect shop.doubtful_serials().is_empty()
+
+    expect change(shop.eve, "C", from: 5, flags: true).status() == 201
+    expect shop.doubtful_serials() == [5, 8]
+    flagged = shop.ida.get("/doubtful-parts")
+    expect flagged.json_at("items.0.doubts") == `["superseded_revision"]`
+    expect flagged.text_at("items.0.revision") == "A"
   })
 }

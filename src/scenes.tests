@@ -38,6 +38,7 @@ pub fn change(
   from: Int,
   operation: Str = "10",
   text: Str = "",
+  flags: Bool = false,
 ) -> Reply {
   body = json.object()
     .put("part_number", "bracket")
@@ -45,6 +46,7 @@ pub fn change(
     .put("from_serial", from)
     .put("revision", revision)
     .put("sha256", checksum(revision, text))
+    .put("flag_made_parts", flags)
   by.post("/changes", body.finish())
 }
 

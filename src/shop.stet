@@ -5,9 +5,25 @@ import ./records { Doubt, Edit, Flags, MachineKey, Part, SignOff, Verdict }
 import ./schedule { Change, Schedule }
 import ./state { State }
 
-pub fn change_program(edit state: State, job: Job, change: Change) {
+// They're all looked at in one change, so there has to be a limit.
+const max_parts_covered = 10_000
+
+pub type ChangeRefusal = covers_made_parts | covers_too_many_parts
+
+// A change that covers parts made with another revision is usually a slip, so it's refused unless
+// the engineer asks for them to be flagged.
+pub fn change_program(edit state: State, job: Job, change: Change, flags_made_parts: Bool) {
   var schedule = state.schedules.get(job) else Schedule.new()
   schedule.add(change)
+
+  made = state.parts.all_by(it => it.at_operation).under(job)
+  covered = made.from((job.0, job.1, change.from_serial)).limit(max_parts_covered + 1).keys()
+  if covered.size > max_parts_covered { fail ChangeRefusal.covers_too_many_parts }
+  superseded =
+    covered.filter(key => state.parts.read(key, part => part.revision != change.revision) == true)
+  if not superseded.is_empty() and not flags_made_parts { fail ChangeRefusal.covers_made_parts }
+
+  for key in superseded { flag(edit state, key, :superseded_revision) }
   state.schedules.put(job, schedule)
 }
 
