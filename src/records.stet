@@ -39,8 +39,3 @@ pub data Verdict is Json { outcome: Outcome, sign_off: SignOff }
 
 // A report of programs that no engineer has approved.
 pub data Edit { programs: List<Program>, reported_at: Moment }
-
-pub type Doubt = unapproved_edit | rejected_trial | superseded_revision
-
-// Why a part is doubtful. `edit_number` is the first of its machine's edits that flagged it.
-pub data Flags { doubts: List<Doubt> = [], edit_number: Int? = none }

@@ -1,7 +1,8 @@
 // Everything that can happen in the shop, each as one change to the State.
+import ./flags { flag_all }
 import ./machine { Obstacle }
 import ./names { Job, Label, PartId, Program }
-import ./records { Doubt, Edit, Flags, MachineKey, Part, SignOff, Verdict }
+import ./records { Edit, MachineKey, Part, SignOff, Verdict }
 import ./schedule { Change, Schedule }
 import ./state { State }
 
@@ -23,7 +24,7 @@ pub fn change_program(edit state: State, job: Job, change: Change, flags_made_pa
     covered.filter(key => state.parts.read(key, part => part.revision != change.revision) == true)
   if not superseded.is_empty() and not flags_made_parts { fail ChangeRefusal.covers_made_parts }
 
-  for key in superseded { flag(edit state, key, :superseded_revision) }
+  flag_all(edit state.flags, superseded, :superseded_revision)
   state.schedules.put(job, schedule)
 }
 
@@ -46,32 +47,28 @@ pub fn check_in(
       state.edits.insert((name, machine.edits), Edit { programs: unapproved, reported_at: now })
     }
 
-    for earlier in machine.matched_through..machine.parts_made {
-      flag(edit state, (name, earlier + 1), :unapproved_edit, machine.edits)
-    }
-
-    for program in unapproved {
-      flag_unconfirmed(edit state, name, program.job(), machine.edits)
-    }
+    in_doubt = parts_in_doubt(state, name, unapproved)
+    flag_all(edit state.flags, in_doubt, :unapproved_edit, machine.edits)
   }
 
   machine.set_up(programs, fixtures)
   state.machines.put(name, machine)
 }
 
-// A report that left this job's program out said nothing about its parts, even if it matched.
-fn flag_unconfirmed(edit state: State, name: Str, job: Job, edit_number: Int) {
-  for ((_, _, _, number), _) in state.unconfirmed.remove_range(:under((name, job.0, job.1))) {
-    flag(edit state, (name, number), :unapproved_edit, edit_number)
-  }
-}
+// The parts that an edit to these programs puts in doubt.
+fn parts_in_doubt(state: State, name: Str, edited: [Program]) -> List<MachineKey> {
+  machine = state.machine(name)
+  var keys = List<MachineKey>()
+  for earlier in machine.matched_through..machine.parts_made { keys.push((name, earlier + 1)) }
 
-fn flag(edit state: State, key: MachineKey, doubt: Doubt, edit_number: Int? = none) {
-  var flags = state.flags_of(key)
-  if flags.doubts.has(doubt) { return }
-  flags.doubts.push(doubt)
-  if flags.edit_number is none { flags.edit_number = edit_number }
-  state.flags.put(key, flags)
+  // A report that left a job's program out said nothing about its parts, even if it matched.
+  for job in Set.of(edited.map(program => program.job())) {
+    for (_, _, _, number) in state.unconfirmed.keys_in(:under((name, job.0, job.1))) {
+      keys.push((name, number))
+    }
+  }
+
+  keys
 }
 
 // What stops this machine from cutting this part, if anything does.
@@ -121,7 +118,7 @@ pub fn judge_trial(edit state: State, key: MachineKey, verdict: Verdict) {
   if machine.trial != :pending(number) { fail VerdictRefusal.not_a_pending_trial }
   machine.judge_trial(verdict.outcome is :accepted)
   state.machines.put(name, machine)
-  if verdict.outcome is :rejected { flag(edit state, key, :rejected_trial) }
+  if verdict.outcome is :rejected { flag_all(edit state.flags, [key], :rejected_trial) }
   state.verdicts.insert(key, verdict)
 }
 

@@ -2,9 +2,11 @@
 import error
 import server/saved_state { Tx }
 import server/store
+import ./flags { Flags, FlagTable }
 import ./machine { Machine }
 import ./names { Job, PartId, Program }
-import ./records { Edit, Flags, MachineKey, Part, PartIndexes, SignOff, Verdict }
+import ./records { Edit, MachineKey, Part, PartIndexes, SignOff, Verdict }
+import ./rules
 import ./schedule { Change, Schedule }
 
 // Names are lower case, so none can be mistaken for the admin's, which is ADMIN_TOKEN.
@@ -39,7 +41,7 @@ pub type State {
   pub machines: store.Table<Text, Machine> = store.Table(),
   pub parts: store.Table<MachineKey, Part, store.InMemory, PartIndexes> = store.Table(),
   pub verdicts: store.Table<MachineKey, Verdict> = store.Table(),  // by the trial part's key
-  pub flags: store.Table<MachineKey, Flags> = store.Table(),       // by the doubtful part's key
+  pub flags: FlagTable = store.Table(),                            // by the doubtful part's key
   pub edits: store.Table<MachineKey, Edit> = store.Table(),
   pub releases: store.Table<MachineKey, SignOff> = store.Table(),  // by the edit's key
 
@@ -83,35 +85,43 @@ pub State is saved_state.Stored {
   }
 
   fn rules(before: State, after: State, edit tx: Tx) {
-    // A new table won't compile until it's listed here.
+    // A new table won't compile until it's listed here. Give it a rule, or say why it needs none.
     State {
-      accounts,
-      schedules,
-      machines,
+      accounts: _,
+      schedules: _,
+      machines: _,
       parts: _,
-      verdicts,
+      verdicts: _,
       flags: _,
       edits: _,
-      releases,
-      unconfirmed: _,
+      releases: _,
+      unconfirmed: _,  // It's a work list, and not a record.
     } = after
 
-    by_admin = accounts.all_changes(before.accounts, (_, _, _) => tx.role == admin_code)
-    tx.guard_rule("only the admin changes accounts", by_admin)
+    tx.guard_rule("each role does only its own work", rules.roles_are_kept(before, after, tx))
 
-    by_engineer =
-      schedules.all_changes(before.schedules, (_, _, _) => tx.role == Role.engineer.code)
-    tx.guard_rule("only an engineer changes programs", by_engineer)
+    kept_history = tx.keeps_rule("history is only added to", rules.history_is_kept(before, after))
+    proved require kept_history
 
-    is_inspector = tx.role == Role.inspector.code
-    by_inspector = verdicts.all_changes(before.verdicts, (_, _, _) => is_inspector)
-      and releases.all_changes(before.releases, (_, _, _) => is_inspector)
-    tx.guard_rule("only an inspector gives a verdict or a release", by_inspector)
+    kept_revisions = tx.keeps_rule(
+      "a part is cut with the program that applies to it",
+      rules.parts_use_their_revision(before, after),
+    )
 
-    by_itself = machines.all_changes(before.machines, (name, _, _) => {
-      is_inspector or (tx.role == Role.machine.code and tx.user_id == name)
-    })
+    proved require kept_revisions
 
-    tx.guard_rule("a machine speaks only for itself", by_itself)
+    kept_trials = tx.keeps_rule(
+      "a machine goes no further than its trial part until that's accepted",
+      rules.trials_hold_machines(before, after),
+    )
+
+    proved require kept_trials
+
+    kept_edits = tx.keeps_rule(
+      "an edit stops a machine until it's released",
+      rules.edits_hold_machines(before, after),
+    )
+
+    proved require kept_edits
   }
 }

@@ -3,9 +3,10 @@ import json { Json }
 import server/http { Request }
 import server/verbs { Verbs }
 import ./access { Person }
+import ./flags { Doubt, Flags }
 import ./names { Label, PartId, Program, Serial }
 import ./pages { Page, PageSize }
-import ./records { Doubt, Edit, Flags, MachineKey, Part, SignOff, Verdict }
+import ./records { Edit, MachineKey, Part, SignOff, Verdict }
 import ./state { database, Name, State }
 
 pub fn add_routes(edit router: http.Router<Text>) {

@@ -1,0 +1,81 @@
+// The tests that `State.rules` puts to every change, whichever route makes it.
+import server/saved_state { Tx }
+import ./state { admin_code, Role, State }
+
+pub fn roles_are_kept(before: State, after: State, tx: Tx) -> Bool {
+  is_inspector = tx.role == Role.inspector.code
+  is_machine = tx.role == Role.machine.code
+  after.accounts.all_changes(before.accounts, (_, _, _) => tx.role == admin_code)
+    and after.schedules.all_changes(before.schedules, (_, _, _) => tx.role == Role.engineer.code)
+    and after.verdicts.all_changes(before.verdicts, (_, _, _) => is_inspector)
+    and after.releases.all_changes(before.releases, (_, _, _) => is_inspector)
+    and after.parts.all_changes(
+      before.parts,
+      ((name, _), _, _) => is_machine and tx.user_id == name,
+    )
+    and after.machines.all_changes(before.machines, (name, _, _) => {
+      is_inspector or (is_machine and tx.user_id == name)
+    })
+}
+
+pub fn history_is_kept(before: State, after: State) -> Bool {
+  after.parts.all_old_rows(before.parts, _ => false)
+    and after.verdicts.all_old_rows(before.verdicts, _ => false)
+    and after.edits.all_old_rows(before.edits, _ => false)
+    and after.releases.all_old_rows(before.releases, _ => false)
+    and after.schedules.all_changes(before.schedules, (_, was, now) => {
+      earlier = was else return true
+      now is some(later) and later.changes.first_items(earlier.changes.size) == earlier.changes
+    })
+    and after.flags.all_changes(before.flags, (_, was, now) => {
+      earlier = was else return true
+      earlier.doubts.all(doubt => now is some(later) and later.doubts.has(doubt))
+    })
+}
+
+pub fn parts_use_their_revision(before: State, after: State) -> Bool {
+  after.parts.all_changes(before.parts, ((name, _), _, now) => {
+    part = now else return true
+    program = before.applicable(part.id) else return false
+    part.revision == program.revision
+      and part.sha256 == program.sha256
+      and before.machine(name).programs.has(program)
+  })
+}
+
+pub fn trials_hold_machines(before: State, after: State) -> Bool {
+  parts_wait = after.parts.all_changes(before.parts, ((name, number), _, now) => {
+    part = now else return true
+    if part.is_trial {
+      before.machine(name).trial is not :pending(_)
+        and after.machine(name).trial == :pending(number)
+    } else {
+      before.machine(name).trial is :accepted
+    }
+  })
+
+  // A trial only ends by a verdict on its own part, and nothing else makes one accepted.
+  parts_wait and after.machines.all_changes(before.machines, (name, _, _) => {
+    (was, now) = (before.machine(name).trial, after.machine(name).trial)
+    if now == was { return true }
+    :pending(number) = was else return now is :pending(_)
+    verdict = after.verdicts.get((name, number)) else return false
+    now == if verdict.outcome is :accepted { :accepted } else { :rejected }
+  })
+}
+
+pub fn edits_hold_machines(before: State, after: State) -> Bool {
+  after.edits.all_changes(
+    before.edits,
+    ((name, _), _, _) => after.machine(name).edit_hold is :edited,
+  )
+    and after.parts.all_changes(
+      before.parts,
+      ((name, _), _, _) => before.machine(name).edit_hold is :clear,
+    )
+    and after.machines.all_changes(before.machines, (name, _, _) => {
+      (was, now) = (before.machine(name), after.machine(name))
+      is_freed = was.edit_hold is not :clear and now.edit_hold is :clear
+      not is_freed or (was.edit_hold is :restored and after.releases.has((name, was.edits)))
+    })
+}

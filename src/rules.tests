@@ -1,0 +1,115 @@
+// These break each rule on purpose. The routes never do, so nothing else would notice if one were
+// weakened.
+import ./flags { Flags }
+import ./machine { Machine }
+import ./names { PartId }
+import ./records { Edit, Part, SignOff, Verdict }
+import ./scenes { checksum, loaded }
+import ./schedule { Change, Schedule }
+import ./shop
+import ./state { Account }
+
+const epoch = Moment.epoch()
+const sign_off = SignOff { by: "ida", at: epoch, note: "" }
+
+fn part_id(serial: Int) -> PartId { PartId { part_number: "bracket", operation: "10", serial } }
+
+fn part(revision: Str, is_trial: Bool) -> Part {
+  Part {
+    id: part_id(2),
+    revision,
+    sha256: checksum(revision),
+    fixtures: [],
+    is_trial,
+    started_at: epoch,
+  }
+}
+
+fn add_change(edit state: State) {
+  change = Change { from_serial: 1, revision: "A", sha256: checksum("A"), by: "eve", at: epoch }
+  shop.change_program(edit state, ("bracket", "10"), change, false)
+}
+
+fn report(edit state: State, revision: Str) {
+  shop.check_in(edit state, "mill", [loaded(revision)], Set(), epoch)
+}
+
+fn accept(edit state: State) {
+  shop.judge_trial(edit state, ("mill", 1), Verdict { outcome: :accepted, sign_off })
+}
+
+// The mill has cut one part, and each stage goes on from the one before.
+type Stage = trial_pending | running | edited | restored
+
+fn state_at(stage: Stage) -> State {
+  var state = State {}
+  add_change(edit state)
+  report(edit state, "A")
+  _ = shop.start_part(edit state, "mill", part_id(1), "A", epoch)
+  if Int(stage) >= Int(Stage.running) { accept(edit state) }
+  if Int(stage) >= Int(Stage.edited) { report(edit state, "Z") }
+  if stage is :restored { report(edit state, "A") }
+  state
+}
+
+// Returns the name of the rule that refuses this edit, or "" if none does.
+fn broken(stage: Stage, user: Str, role: Role, make_edit: fn(edit State)) -> Text {
+  before = state_at(stage)
+  var after = copy before, tx = saved_state.fake_tx(user, epoch, role.code)
+  make_edit(edit after)
+  saved_state.run_rules(before, after, edit tx)
+  if tx.broken_rule is some(rule) { rule.text() } else { "" }
+}
+
+fn broken_by_mill(stage: Stage, make_edit: fn(edit State)) -> Text {
+  broken(stage, "mill", :machine, make_edit)
+}
+
+test "each role does only its own work" {
+  rule = "each role does only its own work"
+  expect broken(:trial_pending, "ida", :inspector, state => accept(edit state)) == ""
+  expect broken_by_mill(:trial_pending, state => accept(edit state)) == rule
+  expect broken_by_mill(:restored, state => shop.release(edit state, "mill", 1, sign_off)) == rule
+  expect broken_by_mill(:running, state => add_change(edit state)) == rule
+  expect broken(:running, "lathe", :machine, state => report(edit state, "A")) == rule
+  account = Account { role: :inspector, key_hash: none }
+  expect broken_by_mill(:running, state => state.accounts.put("mill", account)) == rule
+}
+
+test "history is only added to" {
+  rule = "history is only added to"
+  expect broken_by_mill(:edited, state => state.parts.remove(("mill", 1))) == rule
+  expect broken_by_mill(:edited, state => state.edits.remove(("mill", 1))) == rule
+  expect broken_by_mill(:edited, state => state.flags.remove(("mill", 1))) == rule
+  expect broken_by_mill(:edited, state => state.flags.put(("mill", 1), Flags {})) == rule
+  expect broken(:edited, "ida", :inspector, state => state.verdicts.remove(("mill", 1))) == rule
+  job = ("bracket", "10")
+  expect broken(:edited, "eve", :engineer, state => state.schedules.put(job, Schedule.new()))
+    == rule
+}
+
+test "a part is cut with the program that applies to it" {
+  expect broken_by_mill(:running, state => state.parts.put(("mill", 2), part("A", false))) == ""
+  expect broken_by_mill(:running, state => state.parts.put(("mill", 2), part("B", false)))
+    == "a part is cut with the program that applies to it"
+}
+
+test "a machine goes no further than its trial part until that's accepted" {
+  rule = "a machine goes no further than its trial part until that's accepted"
+  next = part("A", each(true, false))
+  expect broken_by_mill(:trial_pending, state => state.parts.put(("mill", 2), next)) == rule
+  expect broken_by_mill(:trial_pending, state => state.machines.put("mill", Machine.new())) == rule
+  expect broken_by_mill(:trial_pending, state => {
+    _ = state.machines.update("mill", machine => machine.judge_trial(true))
+  }) == rule
+}
+
+test "an edit stops a machine until it's released" {
+  rule = "an edit stops a machine until it's released"
+  unheld = Edit { programs: [], reported_at: epoch }
+  expect broken_by_mill(:running, state => state.edits.put(("mill", 1), unheld)) == rule
+  expect broken_by_mill(:restored, state => state.parts.put(("mill", 2), part("A", false))) == rule
+  expect broken_by_mill(:restored, state => {
+    _ = state.machines.update("mill", machine => machine.release(1))
+  }) == rule
+}
