@@ -1,5 +1,6 @@
 // The tests that `State.rules` puts to every change, whichever route makes it.
 import server/saved_state { Tx }
+import ./names { PartId, Program }
 import ./state { admin_code, Role, State }
 
 pub fn roles_are_kept(before: State, after: State, tx: Tx) -> Bool {
@@ -50,7 +51,9 @@ pub fn trials_hold_machines(before: State, after: State) -> Bool {
       before.machine(name).trial is not :pending(_)
         and after.machine(name).trial == :pending(number)
     } else {
-      before.machine(name).trial is :accepted
+      PartId { part_number, operation, .. } = part.id
+      program = Program { part_number, operation, revision: part.revision, sha256: part.sha256 }
+      before.machine(name).trial is :accepted and before.machine(name).tried.has(program)
     }
   })
 

@@ -108,8 +108,21 @@ test "an edit stops a machine until it's released" {
   rule = "an edit stops a machine until it's released"
   unheld = Edit { programs: [], reported_at: epoch }
   expect broken_by_mill(:running, state => state.edits.put(("mill", 1), unheld)) == rule
-  expect broken_by_mill(:restored, state => state.parts.put(("mill", 2), part("A", false))) == rule
   expect broken_by_mill(:restored, state => {
     _ = state.machines.update("mill", machine => machine.release(1))
   }) == rule
+
+  // The rule on trials would refuse this part first, so this asks the rule itself.
+  before = state_at(:restored)
+  var after = copy before
+  after.parts.put(("mill", 2), part("A", false))
+  expect not edits_hold_machines(before, after)
+}
+
+test "a part after a fixture change can't skip its trial" {
+  var before = state_at(:running)
+  shop.check_in(edit before, "mill", [loaded("A")], Set.of(["chuck"]), epoch)
+  var after = copy before
+  after.parts.put(("mill", 2), part("A", false))
+  expect not trials_hold_machines(before, after)
 }

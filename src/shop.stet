@@ -1,6 +1,6 @@
 // Everything that can happen in the shop, each as one change to the State.
-import ./flags { flag_all }
-import ./machine { Obstacle }
+import ./flags { flag_all, has_doubt }
+import ./machine { Machine, Obstacle }
 import ./names { Job, Label, PartId, Program }
 import ./records { Edit, MachineKey, Part, SignOff, Verdict }
 import ./schedule { Change, Schedule }
@@ -28,6 +28,20 @@ pub fn change_program(edit state: State, job: Job, change: Change, flags_made_pa
   state.schedules.put(job, schedule)
 }
 
+spec fn machine_in(state: State, name: Text) -> Machine {
+  state.machines.row(name) else Machine.new()
+}
+
+// Whether an engineer has entered every one of these programs, with just this checksum.
+spec fn all_match(state: State, programs: [Program]) -> Bool {
+  every program in programs {
+    state.schedules.row((program.part_number, program.operation)) is some(schedule)
+      and any change in schedule.changes {
+        change.revision == program.revision and change.sha256 == program.sha256
+      }
+  }
+}
+
 pub fn check_in(
   edit state: State,
   name: Str,
@@ -35,6 +49,35 @@ pub fn check_in(
   fixtures: Set<Label>,
   now: Moment,
 ) {
+  spec was = machine_in(old state, name)
+  spec matches = all_match(old state, programs)
+
+  // An edit stops the machine, and flags every part since its last matching report.
+  claim if not matches {
+    machine_in(state, name).edit_hold is :edited
+      and every number in was.matched_through + 1..was.parts_made + 1 {
+        has_doubt(state.flags, (name, number), :unapproved_edit)
+      }
+  }
+
+  // Only a matching report moves that mark.
+  claim machine_in(state, name).matched_through
+    == if matches { was.parts_made } else { was.matched_through }
+
+  // A matching report casts doubt on no part, and no report does on another machine's.
+  claim every key: MachineKey {
+    if matches or key.0 != name {
+      has_doubt(state.flags, key, :unapproved_edit)
+        == has_doubt(old state.flags, key, :unapproved_edit)
+    }
+  }
+
+  // A trial stops counting once its program is unloaded, a fixture changes or there's an edit.
+  claim every program: Program {
+    machine_in(state, name).tried.has(program)
+      == (was.tried.has(program) and programs.has(program) and fixtures == was.fixtures and matches)
+  }
+
   var machine = state.machine(name)
   unapproved = programs.filter(program => not state.is_approved(program))
   if unapproved.is_empty() {
@@ -57,6 +100,12 @@ pub fn check_in(
 
 // The parts that an edit to these programs puts in doubt.
 fn parts_in_doubt(state: State, name: Str, edited: [Program]) -> List<MachineKey> {
+  claim every key in result { key.0 == name }
+  claim every number in machine_in(state, name).matched_through + 1
+      ..machine_in(state, name).parts_made + 1 {
+    result.has((name, number))
+  }
+
   machine = state.machine(name)
   var keys = List<MachineKey>()
   for earlier in machine.matched_through..machine.parts_made { keys.push((name, earlier + 1)) }

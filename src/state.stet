@@ -55,6 +55,16 @@ pub State is store.Tables
 pub const database = saved_state.Database<State>.new()
 
 pub fn State.applicable(self, part: PartId) -> Program? {
+  claim match @schedules.row((part.part_number, part.operation))?.applicable(part.serial) {
+    some(change) => result == Program {
+      part_number: part.part_number,
+      operation: part.operation,
+      revision: change.revision,
+      sha256: change.sha256,
+    }
+    none => result is none
+  }
+
   change = try (try @schedules.read(part.job(), schedule => schedule.applicable(part.serial)))
   Change { revision, sha256, .. } = change
   Program { part_number: part.part_number, operation: part.operation, revision, sha256 }
