@@ -1,0 +1,91 @@
+// Tests of the whole server under faults and hostile callers.
+import tasks
+import server/access_test { Customer }
+import server/request_search
+import server/scenarios { Reply, TestClient }
+import ./scenes {
+  admin, change, check_in, cut, judge, loaded, new_account, refusal, release, with_server,
+  with_shop,
+}
+
+with scenarios
+
+fn cut_once(machine: TestClient, serial: Int) -> Reply {
+  cut(machine.with_header("idempotency-key", "part-{serial}"), serial)
+}
+
+// `simulate` runs many times, with a crash, a power loss or a disk fault at each step in turn.
+test "whatever fails, a part that was allowed is on record, and a retry doesn't count it twice" {
+  with_shop(shop => {
+    shop.run_batch(shop.mill, [1])
+    replies = simulate(() => tasks.map_index(2, i => cut_once(shop.mill, i + 2)))
+    for i, reply in replies {
+      if reply.end is :status(201) {
+        expect shop.ida.get("/parts?part_number=bracket&serial={i + 2}").int_at("items.size") == 1
+      }
+    }
+
+    for serial in [2, 3] { expect cut_once(shop.mill, serial).status() == 201 }
+    expect shop.ida.get("/machines").int_at("items.0.parts_made") == 3
+  })
+}
+
+test "whatever fails, an edit's hold and its flags are saved together" {
+  with_shop(shop => {
+    shop.run_batch(shop.mill, [1, 2])
+    edited = [loaded("A", text: "faster")]
+    reply = simulate(() => check_in(shop.mill, edited))
+    is_held = shop.ida.get("/machines").text_at("items.0.edit_hold") == "edited"
+    if reply.end is :status(200) { expect is_held }
+    expect shop.doubtful_serials() == if is_held { [1, 2] } else { [] }
+
+    _ = check_in(shop.mill, edited)
+    expect shop.doubtful_serials() == [1, 2] and shop.ida.get("/edits").int_at("items.size") == 1
+    expect refusal(cut(shop.mill, 3)) == "409 unapproved_edit"
+  })
+}
+
+// A server has one shop, so each "customer" is a crew in it, with an operation of its own. This
+// goes through every route that writes, so that the next two tests have requests to start from.
+fn set_up_crew(name: Str) -> Customer {
+  (engineer, inspector) =
+    (new_account("{name}-eng", "engineer"), new_account("{name}-qa", "inspector"))
+  machine = new_account(name, "machine")
+  _ = new_account("{name}-new", "machine")
+  _ = admin().post("/accounts/{name}-new/key", "")
+  _ = admin().delete("/accounts/{name}-new/key")
+
+  _ = change(engineer, "A", from: 1, operation: name)
+  _ = check_in(machine, [loaded("A", name)])
+  _ = cut(machine, 1, operation: name)
+  _ = judge(inspector, 1, "accepted", name)
+  _ = cut(machine, 2, operation: name)
+  for text in ["faster", ""] { _ = check_in(machine, [loaded("A", name, text)], next: 3) }
+  expect release(inspector, name, 1).status() == 201
+  _ = cut(machine, 3, operation: name)  // This trial is left waiting for a verdict.
+  _ = inspector.get("/parts?part_number=bracket")
+  _ = machine.get("/program?part_number=bracket&operation={name}&serial=1")
+
+  Customer {
+    people: [admin(), inspector, engineer, machine],
+    refused: [
+      (machine, "/* except /check-ins /parts /program /healthz"),
+      (machine, "GET /parts"),
+      (engineer, "POST DELETE /* except /changes"),
+      (inspector, "POST DELETE /* except /verdicts /releases"),
+      (admin(), "POST /* except /accounts/*"),
+      (engineer, "/accounts/*"),
+      (inspector, "/accounts/*"),
+    ],
+  }
+}
+
+test "each role is refused by the routes that aren't its own" {
+  set_time_limit(5m)
+  access_test.run(with_server, set_up_crew, [:shared("/*")])
+}
+
+test "no sequence of requests breaks a rule or gets a 500" (seed: request_search.Seed) {
+  set_time_limit(5m)
+  request_search.run(with_server, seed, set_up_crew)
+}
