@@ -63,11 +63,18 @@ fn set_up_crew(name: Str) -> Customer {
   for text in ["faster", ""] { _ = check_in(machine, [loaded("A", name, text)], next: 3) }
   expect release(inspector, name, 1).status() == 201
   _ = cut(machine, 3, operation: name)  // This trial is left waiting for a verdict.
+
+  // A second machine is left free to cut.
+  spare = new_account("{name}-spare", "machine")
+  _ = check_in(spare, [loaded("A", name)])
+  _ = cut(spare, 4, operation: name)
+  _ = judge(inspector, 4, "accepted", name)
+  _ = cut(spare, 5, operation: name)
   _ = inspector.get("/parts?part_number=bracket")
   _ = machine.get("/program?part_number=bracket&operation={name}&serial=1")
 
   Customer {
-    people: [admin(), inspector, engineer, machine],
+    people: [admin(), inspector, engineer, machine, spare],
     refused: [
       (machine, "/* except /check-ins /parts /program /healthz"),
       (machine, "GET /parts"),

@@ -188,7 +188,8 @@ fn Model.take_step(edit self, shop: Shop, step: Step) {
   }
 }
 
-type Steps = List<Step> where it.size <= 40
+// A short run seldom has the parts, the report that leaves them out and then the edit.
+type Steps = List<Step> where 100 <= it.size <= 150
 
 test "the server agrees with a model that only reads history" (steps: Steps) with scenarios {
   set_time_limit(5m)

@@ -101,7 +101,10 @@ pub fn cut(by: TestClient, serial: Int, revision: Str = "A", operation: Str = "1
 }
 
 pub fn judge(by: TestClient, serial: Int, outcome: Str, operation: Str = "10") -> Reply {
-  by.post("/verdicts", about_part(serial, operation).put("outcome", outcome).finish())
+  by.post(
+    "/verdicts",
+    about_part(serial, operation).put("outcome", outcome).put("note", "measured").finish(),
+  )
 }
 
 // Has the machine cut these serials with revision A, the first as a trial that's accepted.
