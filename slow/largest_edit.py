@@ -1,0 +1,29 @@
+#!/usr/bin/env python3
+"""The most that one report can flag: 200 jobs of 1,000 parts, each left out of the report after it.
+
+Run it in an empty folder, with the built server's path in PROGRAM and a free port in PORT.
+"""
+import os
+import sys
+from concurrent.futures import ThreadPoolExecutor
+
+sys.path.insert(0, os.path.join(os.path.dirname(os.path.abspath(__file__)), "..", "test", "lib"))
+from shop import account, change, check_in, cut_batch, list_all, program, server, timed
+
+with server() as process, ThreadPoolExecutor(16) as pool:
+    eve, ida, mill = account("eve", "engineer"), account("ida", "inspector"), account("mill", "machine")
+    programs = [program(f"part-{n}", "10", "A") for n in range(200)]
+    with timed("200,000 parts"):
+        for each in programs:
+            change(eve, each, 0)
+            check_in(mill, [each])
+            cut_batch(pool, mill, ida, each, range(1000))
+
+    with timed("an edit to all of their programs"):
+        assert check_in(mill, [{**each, "sha256": "0" * 64} for each in programs])["action"] == "stop"
+    with timed("a matching report of them all"):
+        check_in(mill, programs)
+    print(next(line for line in open(f"/proc/{process.pid}/status") if line.startswith("VmHWM")), end="")
+
+with timed("restarting and listing the doubtful parts"), server():
+    assert len(list_all(ida, "/doubtful-parts")) == 200_000

@@ -1,0 +1,57 @@
+#!/usr/bin/env python3
+"""Takes the built server to each of its limits, and then kills it and reads everything back."""
+import os
+import sys
+from concurrent.futures import ThreadPoolExecutor
+
+sys.path.insert(0, os.path.join(os.path.dirname(os.path.abspath(__file__)), "lib"))
+from shop import account, change, check_in, cut, cut_batch, list_all, part, program, server, timed
+
+MAX_SERIAL = 999_999_999_999_999
+
+
+def longest(number):
+    """A label of 100 bytes, most of which JSON has to escape."""
+    return f"{number:04}".ljust(100, "\x01")
+
+
+with server(), ThreadPoolExecutor(16) as pool:
+    eve, ida = account("eve", "engineer"), account("ida", "inspector")
+    mill, lathe = account("mill", "machine"), account("lathe", "machine")
+
+    with timed("1,000 changes to one operation"):
+        revisions = [program(longest(0), longest(0), longest(n)) for n in range(1000)]
+        for serial, revision in enumerate(revisions):
+            change(eve, revision, serial)
+        assert change(eve, revisions[0], 1000, 409)["error"] == "too_many_changes"
+    assert len(list_all(ida, "/schedules")[0]["in_force"]) == 1000
+
+    loaded, fixtures = revisions[-200:], [longest(n) for n in range(200)]
+    with timed("the largest check-in"):
+        assert check_in(mill, loaded, fixtures, part(loaded[0], MAX_SERIAL))["action"] == "make_trial"
+    check_in(mill, revisions[-201:], status=400)
+
+    with timed("1,000 parts between reports"):
+        cut_batch(pool, mill, ida, loaded[-1], range(MAX_SERIAL - 999, MAX_SERIAL + 1))
+    assert cut(mill, loaded[-1], 5000, 409)["error"] == "check_in_due"
+
+    with timed("the largest edit"):
+        edited = [{**each, "sha256": "0" * 64} for each in loaded]
+        assert check_in(mill, edited, fixtures)["reason"] == "unapproved_edit"
+
+    old, new = program("shaft", "10", "A"), program("shaft", "10", "B")
+    change(eve, old, 0)
+    with timed("10,001 ordinary parts"):
+        for first in range(0, 10_001, 1000):
+            check_in(lathe, [old])
+            cut_batch(pool, lathe, ida, old, range(first, min(first + 1000, 10_001)))
+    assert change(eve, new, 0, 409, flag_made_parts=True)["error"] == "covers_too_many_parts"
+    with timed("a change that flags 10,000 parts"):
+        change(eve, new, 1, flag_made_parts=True)
+
+with timed("restarting and reading it all back"), server():
+    assert len(list_all(ida, "/doubtful-parts", machine="mill")) == 1000
+    assert len(list_all(ida, "/doubtful-parts", machine="lathe")) == 10_000
+    assert [each["part"]["serial"] for each in list_all(ida, "/parts", part_number="shaft")] == list(range(10_001))
+    assert [each["name"] for each in list_all(ida, "/machines", held="true")] == ["mill"]
+    assert list_all(ida, "/edits")[0]["programs"] == edited
