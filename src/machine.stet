@@ -121,6 +121,14 @@ pub fn Machine.start_part(edit self, program: Program) -> Bool {
       and (old @programs).has(program)
       and old @parts_made - old @matched_through < 1_000)
   claim if fails { identical(self, old self) }
+  claim identical(self, Machine {
+    ..old self,
+    parts_made: @parts_made,
+    trial: @trial,
+    tried: @tried,
+  })
+
+  claim if succeeds and not result { @trial == old @trial and @tried == old @tried }
   claim if succeeds {
     @parts_made == old @parts_made + 1 and result == not (old @tried).has(program)
   }

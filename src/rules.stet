@@ -62,6 +62,7 @@ pub fn trials_hold_machines(before: State, after: State) -> Bool {
     (was, now) = (before.machine(name).trial, after.machine(name).trial)
     if now == was { return true }
     :pending(number) = was else return now is :pending(_)
+    if before.verdicts.has((name, number)) { return false }
     verdict = after.verdicts.get((name, number)) else return false
     now == if verdict.outcome is :accepted { :accepted } else { :rejected }
   })
@@ -79,6 +80,21 @@ pub fn edits_hold_machines(before: State, after: State) -> Bool {
     and after.machines.all_changes(before.machines, (name, _, _) => {
       (was, now) = (before.machine(name), after.machine(name))
       is_freed = was.edit_hold is not :clear and now.edit_hold is :clear
-      not is_freed or (was.edit_hold is :restored and after.releases.has((name, was.edits)))
+      is_released =
+        after.releases.has((name, was.edits)) and not before.releases.has((name, was.edits))
+      not is_freed or (was.edit_hold is :restored and is_released)
+    })
+}
+
+// An edit flags parts by their numbers, so it would miss one that was numbered out of turn.
+pub fn parts_are_counted(before: State, after: State) -> Bool {
+  after.parts.all_changes(before.parts, ((name, number), _, _) => {
+    (was, now) = (before.machine(name), after.machine(name))
+    was.parts_made < number
+      and number == now.parts_made
+      and now.matched_through == was.matched_through
+  })
+    and after.machines.all_changes(before.machines, (name, _, _) => {
+      after.machine(name).parts_made >= before.machine(name).parts_made
     })
 }

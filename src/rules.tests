@@ -89,7 +89,10 @@ test "history is only added to" {
 }
 
 test "a part is cut with the program that applies to it" {
-  expect broken_by_mill(:running, state => state.parts.put(("mill", 2), part("A", false))) == ""
+  expect broken_by_mill(:running, state => {
+    _ = shop.start_part(edit state, "mill", part_id(2), "A", epoch)
+  }) == ""
+
   expect broken_by_mill(:running, state => state.parts.put(("mill", 2), part("B", false)))
     == "a part is cut with the program that applies to it"
 }
@@ -125,4 +128,9 @@ test "a part after a fixture change can't skip its trial" {
   var after = copy before
   after.parts.put(("mill", 2), part("A", false))
   expect not trials_hold_machines(before, after)
+}
+
+test "each part is counted" {
+  expect broken_by_mill(:running, state => state.parts.put(("mill", 2), part("A", false)))
+    == "each part is counted"
 }

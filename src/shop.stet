@@ -52,6 +52,9 @@ pub fn check_in(
   spec was = machine_in(old state, name)
   spec matches = all_match(old state, programs)
 
+  claim machine_in(state, name).programs == programs
+    and machine_in(state, name).fixtures == fixtures
+
   // An edit stops the machine, and flags every part since its last matching report.
   claim if not matches {
     machine_in(state, name).edit_hold is :edited

@@ -133,5 +133,8 @@ pub State is saved_state.Stored {
     )
 
     proved require kept_edits
+
+    kept_count = tx.keeps_rule("each part is counted", rules.parts_are_counted(before, after))
+    proved require kept_count
   }
 }
