@@ -43,3 +43,9 @@ Each has the answer that the program gives today.
 - After an edit, a machine can only be released once it has reported approved programs again, and it
   then starts with a trial part.
 - Accepting a flagged trial part doesn't clear its flag, or release the machine from the edit.
+- A check-in that's refused, as for a malformed field, isn't a report. It neither holds the machine
+  nor vouches for any part.
+- Part numbers, operations, revisions and fixtures are compared exactly, including their case.
+- A revision's name can't be entered again for the same operation with another checksum.
+- An account keeps its name and its one role for good. The admin can read everything, but can't
+  change programs or release machines with the admin's own token.
