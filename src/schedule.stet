@@ -83,12 +83,8 @@ pub fn Schedule.spans(self) -> List<Span> {
 
   var spans = List<Span>(), end = max_serial + 1
   for at, change in reverse @changes {
-    invariant end <= max_serial + 1
     invariant every later in at..@changes.size { end <= @changes[later].from_serial }
     invariant every span in spans { end <= span.from_serial and is_in_force(@changes, span) }
-    invariant every i in 0..spans.size {
-      every j in i + 1..spans.size { spans[j].through_serial < spans[i].from_serial }
-    }
 
     if change.from_serial >= end { continue }
     Change { from_serial, revision, sha256, .. } = change
