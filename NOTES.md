@@ -12,8 +12,9 @@ Each has the answer that the program gives today.
    starts at a lower serial. That's also how a mistyped change is put right.
 4. **What if a change covers parts that are already made?** It's refused, unless the engineer asks
    for those parts to be flagged.
-5. **Is a report "matching" if it leaves a program out?** Yes, but not for that program's parts. If
-   that operation's program comes back edited, they're flagged too.
+5. **Is a report "matching" if it leaves a program out?** Yes, but not for that program's parts, even
+   if it lists another revision of the same operation. Until a matching report lists their own
+   revision, an edit to any program of that operation flags them too.
 6. **What's a fixture change?** Any difference in the set of fixtures that a machine reports. It
    calls for a new trial of every program there, as the service doesn't know which uses which.
 7. **May a part go through an operation twice, as for rework?** No, not even a rejected trial part.

@@ -14,6 +14,7 @@ import ./floor
 import ./inspection
 import ./state { database }
 import ./tracing
+import ./upgrade
 
 fn add_routes(edit router: http.Router<Text>) {
   accounts.add_routes(edit router)
@@ -36,6 +37,7 @@ fn main() {
   // Check the settings first, since opening the data may upgrade it, and that can't be undone.
   http_config.validate(host)
   with saved_state.Store = database.open() {
+    upgrade.fill_in_revisions()
     cores.each(config.core_count(port), _ => {
       http.serve(
         host,

@@ -16,6 +16,13 @@ pub data Part {
   started_at: Moment,
 }
 
+// A machine's name, a part number, an operation, a revision, and the machine's number for a part.
+pub type UnconfirmedKey = (Text, Text, Text, Text, Int)
+
+pub fn Part.unconfirmed_key(self, name: Str, number: Int) -> UnconfirmedKey {
+  (name, @id.part_number, @id.operation, @revision, number)
+}
+
 pub data PartIndexes {
   at_operation: store.Index<(Text, Text, Int)>,  // part number, operation and serial
   serial: store.Index<(Text, Int, Text)>,        // part number, serial and operation

@@ -2,17 +2,12 @@
 // weakened.
 import ./flags { Flags }
 import ./machine { Machine }
-import ./names { PartId }
 import ./records { Edit, Part, SignOff, Verdict }
 import ./scenes { checksum, loaded }
 import ./schedule { Change, Schedule }
 import ./shop
 import ./state { Account }
-
-const epoch = Moment.epoch()
-const sign_off = SignOff { by: "ida", at: epoch, note: "" }
-
-fn part_id(serial: Int) -> PartId { PartId { part_number: "bracket", operation: "10", serial } }
+import ./states { accept, add_change, epoch, part_id, report, sign_off, Stage, state_at }
 
 fn part(revision: Str, is_trial: Bool) -> Part {
   Part {
@@ -23,33 +18,6 @@ fn part(revision: Str, is_trial: Bool) -> Part {
     is_trial,
     started_at: epoch,
   }
-}
-
-fn add_change(edit state: State) {
-  change = Change { from_serial: 1, revision: "A", sha256: checksum("A"), by: "eve", at: epoch }
-  shop.change_program(edit state, ("bracket", "10"), change, false)
-}
-
-fn report(edit state: State, revision: Str) {
-  shop.check_in(edit state, "mill", [loaded(revision)], Set(), epoch)
-}
-
-fn accept(edit state: State) {
-  shop.judge_trial(edit state, ("mill", 1), Verdict { outcome: :accepted, sign_off })
-}
-
-// The mill has cut one part, and each stage goes on from the one before.
-type Stage = trial_pending | running | edited | restored
-
-fn state_at(stage: Stage) -> State {
-  var state = State {}
-  add_change(edit state)
-  report(edit state, "A")
-  _ = shop.start_part(edit state, "mill", part_id(1), "A", epoch)
-  if Int(stage) >= Int(Stage.running) { accept(edit state) }
-  if Int(stage) >= Int(Stage.edited) { report(edit state, "Z") }
-  if stage is :restored { report(edit state, "A") }
-  state
 }
 
 // Returns the name of the rule that refuses this edit, or "" if none does.

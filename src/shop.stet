@@ -86,7 +86,8 @@ pub fn check_in(
   if unapproved.is_empty() {
     machine.report_match()
     for program in programs {
-      _ = state.unconfirmed.remove_range(:under((name, program.part_number, program.operation)))
+      Program { part_number, operation, revision, .. } = program
+      _ = state.unconfirmed.remove_range(:under((name, part_number, operation, revision)))
     }
   } else {
     if machine.report_edit(unapproved) {
@@ -113,9 +114,10 @@ fn parts_in_doubt(state: State, name: Str, edited: [Program]) -> List<MachineKey
   var keys = List<MachineKey>()
   for earlier in machine.matched_through..machine.parts_made { keys.push((name, earlier + 1)) }
 
-  // A report that left a job's program out said nothing about its parts, even if it matched.
+  // A report that left a program out said nothing about its parts, even if it matched. An edit may
+  // have been renamed, so it counts against all of its job's revisions.
   for job in Set.of(edited.map(program => program.job())) {
-    for (_, _, _, number) in state.unconfirmed.keys_in(:under((name, job.0, job.1))) {
+    for (_, _, _, _, number) in state.unconfirmed.keys_in(:under((name, job.0, job.1))) {
       keys.push((name, number))
     }
   }
@@ -148,16 +150,17 @@ pub fn start_part(
   var machine = state.machine(name)
   is_trial = machine.start_part(program)
   key: MachineKey = (name, machine.parts_made)
-  state.parts.insert(key, Part {
+  part = Part {
     id,
     revision: program.revision,
     sha256: program.sha256,
     fixtures: machine.fixtures.keys(),
     is_trial,
     started_at: now,
-  })
+  }
 
-  state.unconfirmed.put((name, id.part_number, id.operation, machine.parts_made), ())
+  state.unconfirmed.put(part.unconfirmed_key(name, machine.parts_made), ())
+  state.parts.insert(key, part)
   state.machines.put(name, machine)
   key
 }

@@ -5,9 +5,10 @@ import server/store
 import ./flags { Flags, FlagTable }
 import ./machine { Machine }
 import ./names { Job, PartId, Program }
-import ./records { Edit, MachineKey, Part, PartIndexes, SignOff, Verdict }
+import ./records { Edit, MachineKey, Part, PartIndexes, SignOff, UnconfirmedKey, Verdict }
 import ./rules
 import ./schedule { Change, Schedule }
+import ./upgrade
 
 // Names are lower case, so none can be mistaken for the admin's, which is ADMIN_TOKEN.
 pub type Name = Text
@@ -45,12 +46,13 @@ pub type State {
   pub edits: store.Table<MachineKey, Edit> = store.Table(),
   pub releases: store.Table<MachineKey, SignOff> = store.Table(),  // by the edit's key
 
-  // The parts that no matching report with their job's program has followed yet, by machine, part
-  // number, operation and the machine's number for the part.
-  pub unconfirmed: store.Table<(Text, Text, Text, Int), ()> = store.Table(),
+  // The parts that no matching report with their own program has followed yet.
+  pub unconfirmed: store.Table<UnconfirmedKey, ()> = store.Table(),
 }
 
-pub State is store.Tables
+pub State is store.Tables {
+  unconfirmed as store.key_version(2, by: upgrade.with_unknown_revision)
+}
 
 pub const database = saved_state.Database<State>.new()
 

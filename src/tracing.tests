@@ -1,6 +1,6 @@
 import tasks
 import server/scenarios
-import ./scenes { check_in, cut, loaded, refusal, told, with_shop }
+import ./scenes { check_in, cut, judge, loaded, refusal, told, with_shop }
 
 with scenarios
 
@@ -66,5 +66,21 @@ test "an edit can't be hidden by leaving its program out of a report" {
     expect shop.doubtful_serials().is_empty()
     _ = check_in(shop.mill, [loaded("A", text: "faster")])
     expect shop.doubtful_serials() == [3, 4]
+  })
+}
+
+test "a report of one revision doesn't vouch for the parts of another that it leaves out" {
+  with_shop(shop => {
+    shop.run_batch(shop.mill, [1, 2])
+    _ = check_in(shop.mill, [loaded("A"), loaded("B")])
+    _ = cut(shop.mill, 100, "B")
+    _ = judge(shop.ida, 100, "accepted")
+    for serial in [101, 102] { _ = cut(shop.mill, serial, "B") }
+    _ = check_in(shop.mill, [loaded("A")])
+
+    // An edited program may come back under any name.
+    edited = loaded(each("B", "A", "Z"), text: "faster")
+    expect told(check_in(shop.mill, [loaded("A"), edited])) == "stop unapproved_edit"
+    expect shop.doubtful_serials() == [100, 101, 102]
   })
 }

@@ -1,0 +1,39 @@
+// Helpers for the tests that work on a State, with no server.
+import ./names { PartId }
+import ./records { SignOff, Verdict }
+import ./scenes { checksum, loaded }
+import ./schedule { Change }
+import ./shop
+import ./state { State }
+
+pub const epoch = Moment.epoch()
+pub const sign_off = SignOff { by: "ida", at: epoch, note: "" }
+
+pub fn part_id(serial: Int) -> PartId { PartId { part_number: "bracket", operation: "10", serial } }
+
+pub fn add_change(edit state: State) {
+  change = Change { from_serial: 1, revision: "A", sha256: checksum("A"), by: "eve", at: epoch }
+  shop.change_program(edit state, ("bracket", "10"), change, false)
+}
+
+pub fn report(edit state: State, revision: Str) {
+  shop.check_in(edit state, "mill", [loaded(revision)], Set(), epoch)
+}
+
+pub fn accept(edit state: State) {
+  shop.judge_trial(edit state, ("mill", 1), Verdict { outcome: :accepted, sign_off })
+}
+
+// The mill has cut one part, and each stage goes on from the one before.
+pub type Stage = trial_pending | running | edited | restored
+
+pub fn state_at(stage: Stage) -> State {
+  var state = State {}
+  add_change(edit state)
+  report(edit state, "A")
+  _ = shop.start_part(edit state, "mill", part_id(1), "A", epoch)
+  if Int(stage) >= Int(Stage.running) { accept(edit state) }
+  if Int(stage) >= Int(Stage.edited) { report(edit state, "Z") }
+  if stage is :restored { report(edit state, "A") }
+  state
+}
