@@ -1,8 +1,8 @@
 // Everything that can happen in the shop, each as one change to the State.
-import ./flags { flag_all, has_doubt }
+import ./flags { Doubt, flag_all, has_doubt }
 import ./machine { Machine, Obstacle }
 import ./names { Job, Label, PartId, Program }
-import ./records { Edit, MachineKey, Part, SignOff, Verdict }
+import ./records { Edit, MachineKey, Part, SignOff, UnconfirmedKey, Verdict }
 import ./schedule { Change, Schedule }
 import ./state { State }
 
@@ -32,13 +32,34 @@ spec fn machine_in(state: State, name: Text) -> Machine {
   state.machines.row(name) else Machine.new()
 }
 
-// Whether an engineer has entered every one of these programs, with just this checksum.
+// Whether an engineer has entered this program, with just this checksum.
+spec fn was_entered(state: State, program: Program) -> Bool {
+  state.schedules.row((program.part_number, program.operation)) is some(schedule)
+    and any change in schedule.changes {
+      change.revision == program.revision and change.sha256 == program.sha256
+    }
+}
+
 spec fn all_match(state: State, programs: [Program]) -> Bool {
-  every program in programs {
-    state.schedules.row((program.part_number, program.operation)) is some(schedule)
-      and any change in schedule.changes {
-        change.revision == program.revision and change.sha256 == program.sha256
-      }
+  every program in programs { was_entered(state, program) }
+}
+
+spec fn is_since_last_match(state: State, name: Text, number: Int) -> Bool {
+  machine_in(state, name).matched_through < number <= machine_in(state, name).parts_made
+}
+
+// Whether this is an unconfirmed part of the machine's, cut with any revision of this program's
+// job.
+spec fn is_unconfirmed_at(state: State, name: Text, program: Program, key: UnconfirmedKey) -> Bool {
+  state.unconfirmed.row(key) is not none
+    and key.0 == name
+    and key.1 == program.part_number
+    and key.2 == program.operation
+}
+
+spec fn was_cut_with(key: UnconfirmedKey, name: Text, programs: [Program]) -> Bool {
+  key.0 == name and any program in programs {
+    key.1 == program.part_number and key.2 == program.operation and key.3 == program.revision
   }
 }
 
@@ -63,17 +84,41 @@ pub fn check_in(
       }
   }
 
-  // Only a matching report moves that mark.
-  claim machine_in(state, name).matched_through
-    == if matches { was.parts_made } else { was.matched_through }
-
-  // A matching report casts doubt on no part, and no report does on another machine's.
-  claim every key: MachineKey {
-    if matches or key.0 != name {
-      has_doubt(state.flags, key, :unapproved_edit)
-        == has_doubt(old state.flags, key, :unapproved_edit)
+  // It also flags the edited job's parts that earlier reports left out.
+  claim every program in programs {
+    every key: UnconfirmedKey {
+      if not was_entered(old state, program) and is_unconfirmed_at(old state, name, program, key) {
+        has_doubt(state.flags, (name, key.4), :unapproved_edit)
+      }
     }
   }
+
+  // Every other part is spared, and a matching report casts doubt on none.
+  claim every part: MachineKey {
+    every doubt: Doubt {
+      if has_doubt(state.flags, part, doubt) != has_doubt(old state.flags, part, doubt) {
+        not matches
+          and doubt is :unapproved_edit
+          and part.0 == name
+          and (is_since_last_match(old state, name, part.1) or any program in programs {
+            not was_entered(old state, program) and any key: UnconfirmedKey {
+              key.4 == part.1 and is_unconfirmed_at(old state, name, program, key)
+            }
+          })
+      }
+    }
+  }
+
+  // A matching report confirms just this machine's parts of the very revisions that it lists.
+  claim every key: UnconfirmedKey {
+    (state.unconfirmed.row(key) is none)
+      == ((old state).unconfirmed.row(key) is none
+        or (matches and was_cut_with(key, name, programs)))
+  }
+
+  // Only a matching report moves the mark that an edit flags from.
+  claim machine_in(state, name).matched_through
+    == if matches { was.parts_made } else { was.matched_through }
 
   // A trial stops counting once its program is unloaded, a fixture changes or there's an edit.
   claim every program: Program {
@@ -104,7 +149,21 @@ pub fn check_in(
 
 // The parts that an edit to these programs puts in doubt.
 fn parts_in_doubt(state: State, name: Str, edited: [Program]) -> List<MachineKey> {
-  claim every key in result { key.0 == name }
+  claim every part in result {
+    part.0 == name
+      and (is_since_last_match(state, name, part.1) or any program in edited {
+        any key: UnconfirmedKey {
+          key.4 == part.1 and is_unconfirmed_at(state, name, program, key)
+        }
+      })
+  }
+
+  claim every program in edited {
+    every key: UnconfirmedKey {
+      if is_unconfirmed_at(state, name, program, key) { result.has((name, key.4)) }
+    }
+  }
+
   claim every number in machine_in(state, name).matched_through + 1
       ..machine_in(state, name).parts_made + 1 {
     result.has((name, number))
@@ -114,12 +173,36 @@ fn parts_in_doubt(state: State, name: Str, edited: [Program]) -> List<MachineKey
   var keys = List<MachineKey>()
   for earlier in machine.matched_through..machine.parts_made { keys.push((name, earlier + 1)) }
 
-  // A report that left a program out said nothing about its parts, even if it matched. An edit may
-  // have been renamed, so it counts against all of its job's revisions.
-  for job in Set.of(edited.map(program => program.job())) {
-    for (_, _, _, _, number) in state.unconfirmed.keys_in(:under((name, job.0, job.1))) {
-      keys.push((name, number))
+  // A report that left a program out said nothing about its parts, even if it matched.
+  keys + unconfirmed_at(state, name, edited).map(key => (key.0, key.4))
+}
+
+// An edited program may have been renamed, so this takes every revision of these programs' jobs.
+fn unconfirmed_at(state: State, name: Str, programs: [Program]) -> List<UnconfirmedKey> {
+  claim every key in result {
+    any program in programs { is_unconfirmed_at(state, name, program, key) }
+  }
+
+  claim every program in programs {
+    every key: UnconfirmedKey {
+      if is_unconfirmed_at(state, name, program, key) { result.has(key) }
     }
+  }
+
+  var keys = List<UnconfirmedKey>()
+  for at, next in programs {
+    invariant every key in keys {
+      any program in programs { is_unconfirmed_at(state, name, program, key) }
+    }
+
+    invariant every program in programs[..at] {
+      every key: UnconfirmedKey {
+        if is_unconfirmed_at(state, name, program, key) { keys.has(key) }
+      }
+    }
+
+    if programs[..at].any(earlier => earlier.job() == next.job()) { continue }
+    keys.append(state.unconfirmed.keys_in(:under((name, next.part_number, next.operation))))
   }
 
   keys
