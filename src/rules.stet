@@ -1,7 +1,9 @@
 // The tests that `State.rules` puts to every change, whichever route makes it.
 import server/saved_state { Tx }
 import ./names { PartId, Program }
+import ./records { MachineKey, UnconfirmedKey }
 import ./state { admin_code, Role, State }
+import ./upgrade { unknown_revision }
 
 pub fn roles_are_kept(before: State, after: State, tx: Tx) -> Bool {
   is_inspector = tx.role == Role.inspector.code
@@ -97,4 +99,43 @@ pub fn parts_are_counted(before: State, after: State) -> Bool {
     and after.machines.all_changes(before.machines, (name, _, _) => {
       after.machine(name).parts_made >= before.machine(name).parts_made
     })
+}
+
+// An edit finds the parts that a report left out in `unconfirmed`. So each part goes in there when
+// it's cut, and stays until a matching report lists its program.
+pub spec fn parts_wait_for_their_report(before: State, after: State) -> Bool {
+  are_listed = every key: MachineKey {
+    if before.parts.row(key) is none and after.parts.row(key) is not none { is_listed(after, key) }
+  }
+
+  are_listed and every key: UnconfirmedKey {
+    match (before.unconfirmed.row(key), after.unconfirmed.row(key)) {
+      (none, some(_)) => listing_of(after, (key.0, key.4)) == some(key)
+      (some(_), none) => if key.3 == unknown_revision {
+        is_listed(after, (key.0, key.4))
+      } else {
+        is_vouched_for(after, key)
+      }
+      else => true
+    }
+  }
+}
+
+spec fn listing_of(state: State, key: MachineKey) -> UnconfirmedKey? {
+  part = try state.parts.row(key)
+  (key.0, part.id.part_number, part.id.operation, part.revision, key.1)
+}
+
+spec fn is_listed(state: State, key: MachineKey) -> Bool {
+  listing_of(state, key) is some(listing) and state.unconfirmed.row(listing) is not none
+}
+
+// Whether the machine's last report matched, listed this part's program, and came after every part.
+spec fn is_vouched_for(state: State, key: UnconfirmedKey) -> Bool {
+  state.machines.row(key.0) is some(machine)
+    and machine.edit_hold is not :edited
+    and machine.matched_through == machine.parts_made
+    and any program in machine.programs {
+      key.1 == program.part_number and key.2 == program.operation and key.3 == program.revision
+    }
 }

@@ -107,7 +107,7 @@ pub State is saved_state.Stored {
       flags: _,
       edits: _,
       releases: _,
-      unconfirmed: _,  // It's a work list, and not a record.
+      unconfirmed: _,
     } = after
 
     tx.guard_rule("each role does only its own work", rules.roles_are_kept(before, after, tx))
@@ -138,5 +138,10 @@ pub State is saved_state.Stored {
 
     kept_count = tx.keeps_rule("each part is counted", rules.parts_are_counted(before, after))
     proved require kept_count
+
+    // What follows is proved and never run, as it would slow the largest changes down.
+    if not tx.skips_proof {
+      proved require rules.parts_wait_for_their_report(before, after)
+    }
   }
 }
