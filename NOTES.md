@@ -28,7 +28,8 @@ Each has the answer that the program gives today.
 4. A machine cannot continue past its trial part until an inspector accepts it.
 5. An unapproved edit flags every part made since that machine's last matching report, and stops the
    machine until an inspector releases it.
-6. The record of a part is never lost or rewritten, and a flag never comes off.
+6. The record of a part has the fixtures that its machine last reported. It's never lost or
+   rewritten, and a flag never comes off.
 7. Only engineers change programs, only inspectors release machines, and a machine speaks only for
    itself.
 

@@ -62,6 +62,22 @@ test "a machine is held at its trial part, and the part can be traced" {
   })
 }
 
+test "each part keeps all the fixtures of the report before it" {
+  with_shop(shop => {
+    shop.run_batch(shop.mill, [1])
+    fixtures: List<Text> = ["chuck", "clamp", "chuck"]
+    programs: List<Program> = [loaded("A")]
+    report = json.object().put("programs", programs).put("fixtures", fixtures)
+    _ = shop.mill.post("/check-ins", report.finish())
+    _ = cut(shop.mill, 2)
+    _ = check_in(shop.mill, [loaded("A")], fixture: "pallet")
+
+    traced = shop.ida.get("/parts?part_number=bracket")
+    expect traced.json_at("items.0.fixtures") == `["vise"]`
+    expect traced.json_at("items.1.fixtures") == `["chuck","clamp"]`
+  })
+}
+
 test "when two machines ask for the same part at once, only one gets it" {
   with_shop(shop => {
     machines = [shop.mill, shop.lathe]

@@ -2,7 +2,7 @@
 import server/saved_state { Tx }
 import ./names { PartId, Program }
 import ./records { MachineKey, UnconfirmedKey }
-import ./state { admin_code, Role, State }
+import ./state { admin_code, machine_in, Role, State }
 import ./upgrade { unknown_revision }
 
 pub fn roles_are_kept(before: State, after: State, tx: Tx) -> Bool {
@@ -43,6 +43,13 @@ pub fn parts_use_their_revision(before: State, after: State) -> Bool {
     part.revision == program.revision
       and part.sha256 == program.sha256
       and before.machine(name).programs.has(program)
+  })
+}
+
+pub fn parts_have_their_fixtures(before: State, after: State) -> Bool {
+  after.parts.all_changes(before.parts, ((name, _), _, now) => {
+    part = now else return true
+    before.machines.read(name, machine => Set.of(part.fixtures) == machine.fixtures) == true
   })
 }
 
@@ -138,4 +145,20 @@ spec fn is_vouched_for(state: State, key: UnconfirmedKey) -> Bool {
     and any program in machine.programs {
       key.1 == program.part_number and key.2 == program.operation and key.3 == program.revision
     }
+}
+
+// The other rules take a machine's row for what it last reported, so a part, a verdict or a release
+// mustn't pass for a report.
+pub spec fn only_reports_change_setups(before: State, after: State) -> Bool {
+  every key: MachineKey {
+    is_added = (before.parts.row(key) is none and after.parts.row(key) is not none)
+      or (before.verdicts.row(key) is none and after.verdicts.row(key) is not none)
+      or (before.releases.row(key) is none and after.releases.row(key) is not none)
+    (was, now) = (machine_in(before, key.0), machine_in(after, key.0))
+    if is_added {
+      now.programs == was.programs
+        and now.fixtures == was.fixtures
+        and now.matched_through == was.matched_through
+    }
+  }
 }

@@ -65,6 +65,18 @@ test "a part is cut with the program that applies to it" {
     == "a part is cut with the program that applies to it"
 }
 
+test "a part's record has the fixtures that its machine last reported" {
+  on_chuck = Part { ..part("A", false), fixtures: ["chuck"] }
+  expect broken_by_mill(:running, state => state.parts.put(("mill", 2), on_chuck))
+    == "a part's record has the fixtures that its machine last reported"
+
+  var before = state_at(:running)
+  shop.check_in(edit before, "mill", [loaded("A")], Set.of(["chuck", "clamp"]), epoch)
+  var after = copy before
+  after.parts.put(("mill", 2), on_chuck)
+  expect not parts_have_their_fixtures(before, after)
+}
+
 test "a machine goes no further than its trial part until that's accepted" {
   rule = "a machine goes no further than its trial part until that's accepted"
   next = part("A", each(true, false))

@@ -4,7 +4,7 @@ import ./machine { Machine, Obstacle }
 import ./names { Job, Label, PartId, Program }
 import ./records { Edit, MachineKey, Part, SignOff, UnconfirmedKey, Verdict }
 import ./schedule { Change, Schedule }
-import ./state { State }
+import ./state { machine_in, State }
 
 // They're all looked at in one change, so there has to be a limit.
 const max_parts_covered = 10_000
@@ -26,10 +26,6 @@ pub fn change_program(edit state: State, job: Job, change: Change, flags_made_pa
 
   flag_all(edit state.flags, superseded, :superseded_revision)
   state.schedules.put(job, schedule)
-}
-
-spec fn machine_in(state: State, name: Text) -> Machine {
-  state.machines.row(name) else Machine.new()
 }
 
 // Whether an engineer has entered this program, with just this checksum.

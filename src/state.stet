@@ -79,6 +79,10 @@ pub fn State.is_approved(self, program: Program) -> Bool {
 // A machine has no row until it first checks in.
 pub fn State.machine(self, name: Str) -> Machine { @machines.get(name) else Machine.new() }
 
+pub spec fn machine_in(state: State, name: Text) -> Machine {
+  state.machines.row(name) else Machine.new()
+}
+
 pub fn State.part(self, key: MachineKey) -> Part {
   @parts.get(key) else panic("every number that a machine has used has its part")
 }
@@ -122,6 +126,13 @@ pub State is saved_state.Stored {
 
     proved require kept_revisions
 
+    kept_fixtures = tx.keeps_rule(
+      "a part's record has the fixtures that its machine last reported",
+      rules.parts_have_their_fixtures(before, after),
+    )
+
+    proved require kept_fixtures
+
     kept_trials = tx.keeps_rule(
       "a machine goes no further than its trial part until that's accepted",
       rules.trials_hold_machines(before, after),
@@ -142,6 +153,7 @@ pub State is saved_state.Stored {
     // What follows is proved and never run, as it would slow the largest changes down.
     if not tx.skips_proof {
       proved require rules.parts_wait_for_their_report(before, after)
+      proved require rules.only_reports_change_setups(before, after)
     }
   }
 }
