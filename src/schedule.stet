@@ -32,6 +32,10 @@ pub type Refusal = revision_has_other_checksum | too_many_changes
 
 pub fn Schedule.add(edit self, change: Change) {
   claim @changes == if succeeds { old @changes + [change] } else { old @changes }
+  claim succeeds
+    == ((old @changes).size < 1_000 and every other in old @changes {
+      if other.revision == change.revision { other.sha256 == change.sha256 }
+    })
 
   if @changes.any(other => other.revision == change.revision and other.sha256 != change.sha256) {
     fail Refusal.revision_has_other_checksum

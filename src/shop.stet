@@ -1,7 +1,7 @@
 // Everything that can happen in the shop, each as one change to the State.
 import ./flags { Doubt, flag_all, has_doubt }
 import ./machine { Machine, Obstacle }
-import ./names { Job, Label, PartId, Program }
+import ./names { Job, Label, PartId, Program, Serial }
 import ./records { Edit, MachineKey, Part, SignOff, UnconfirmedKey, Verdict }
 import ./schedule { Change, Schedule }
 import ./state { machine_in, State }
@@ -11,21 +11,87 @@ const max_parts_covered = 10_000
 
 pub type ChangeRefusal = covers_made_parts | covers_too_many_parts
 
+// Whether the change covers this part, which was cut with another revision.
+spec fn is_superseded(state: State, key: MachineKey, job: Job, change: Change) -> Bool {
+  state.parts.row(key) is some(part)
+    and part.id.part_number == job.0
+    and part.id.operation == job.1
+    and part.id.serial >= change.from_serial
+    and part.revision != change.revision
+}
+
+spec fn changes_in(state: State, job: Job) -> [Change] {
+  if state.schedules.row(job) is some(schedule) { schedule.changes } else { [] }
+}
+
 // A change that covers parts made with another revision is usually a slip, so it's refused unless
 // the engineer asks for them to be flagged.
 pub fn change_program(edit state: State, job: Job, change: Change, flags_made_parts: Bool) {
+  spec found = parts_covered(old state, job, change.from_serial) else []
+  spec supersedes = any key in found { is_superseded(old state, key, job, change) }
+
+  // It flags each superseded part that's found, and no other.
+  claim every key: MachineKey {
+    every doubt: Doubt {
+      has_doubt(state.flags, key, doubt)
+        == (has_doubt(old state.flags, key, doubt)
+          or (succeeds
+            and doubt is :superseded_revision
+            and found.has(key)
+            and is_superseded(old state, key, job, change)))
+    }
+  }
+
+  // It needs the engineer's say-so just when there's such a part.
+  claim if supersedes and not flags_made_parts { fails }
+  claim if fails ChangeRefusal.covers_made_parts { supersedes and not flags_made_parts }
+  claim if parts_covered(old state, job, change.from_serial) is none {
+    fails
+  } else {
+    never (fails ChangeRefusal.covers_too_many_parts)
+  }
+
+  claim if fails { identical(state, old state) }
+  claim if succeeds {
+    changes_in(state, job) == changes_in(old state, job) + [change]
+  }
+
+  claim state.schedules.differs_only_at(old state.schedules, job)
+
   var schedule = state.schedules.get(job) else Schedule.new()
   schedule.add(change)
 
-  made = state.parts.all_by(it => it.at_operation).under(job)
-  covered = made.from((job.0, job.1, change.from_serial)).limit(max_parts_covered + 1).keys()
-  if covered.size > max_parts_covered { fail ChangeRefusal.covers_too_many_parts }
-  superseded =
-    covered.filter(key => state.parts.read(key, part => part.revision != change.revision) == true)
+  covered =
+    parts_covered(state, job, change.from_serial) else fail ChangeRefusal.covers_too_many_parts
+
+  // The serial is tested again, so that sparing the lower ones doesn't rest on the search.
+  superseded = covered.filter(key => {
+    state.parts.read(
+      key,
+      part => part.id.serial >= change.from_serial and part.revision != change.revision,
+    ) == true
+  })
+
   if not superseded.is_empty() and not flags_made_parts { fail ChangeRefusal.covers_made_parts }
 
   flag_all(edit state.flags, superseded, :superseded_revision)
   state.schedules.put(job, schedule)
+}
+
+// The job's parts from this serial onward, or none if there are too many. That it misses none is
+// only tested, as no proof was found of what `from` keeps of this index.
+fn parts_covered(state: State, job: Job, from_serial: Serial) -> List<MachineKey>? {
+  claim if result is some(keys) {
+    every key in keys {
+      state.parts.row(key) is some(part)
+        and part.id.part_number == job.0
+        and part.id.operation == job.1
+    }
+  }
+
+  made = state.parts.all_by(it => it.at_operation).under(job)
+  covered = made.from((job.0, job.1, from_serial)).limit(max_parts_covered + 1).keys()
+  if covered.size > max_parts_covered { none } else { covered }
 }
 
 // Whether an engineer has entered this program, with just this checksum.
