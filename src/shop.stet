@@ -1,5 +1,6 @@
 // Everything that can happen in the shop, each as one change to the State.
 import ./flags { Doubt, flag_all, has_doubt }
+import ./instructions { instruction }
 import ./machine { Machine, Obstacle }
 import ./names { Job, Label, PartId, Program, Serial }
 import ./records { Edit, MachineKey, Part, SignOff, UnconfirmedKey, Verdict }
@@ -288,6 +289,30 @@ pub fn start_part(
   revision: Str,
   now: Moment,
 ) -> MachineKey {
+  spec told = instruction(old state, name, id)
+
+  // A machine gets the part just if it would be told to cut it, and names the revision it'd be
+  // told.
+  claim succeeds
+    == (told.action is :run | :make_trial
+      and told.program is some(named)
+      and named.revision == revision)
+  claim if told.action is :load { fails Obstacle.not_loaded }
+  claim if told.reason is some(reason) { fails refusal and refusal == reason }
+  claim if fails { identical(state, old state) }
+
+  // The record is of that machine, part and program, and it's a trial just if it was to be one.
+  claim if succeeds {
+    result.0 == name
+      and state.parts.row(result) is some(made)
+      and made.id == id
+      and told.program is some(named)
+      and made.revision == named.revision
+      and made.sha256 == named.sha256
+      and made.is_trial == told.needs_trial
+      and made.is_trial == (told.action is :make_trial)
+  }
+
   if obstacle(state, name, id) is some(found) { fail found }
   program = state.applicable(id) else panic("a part with no revision has an obstacle")
   if program.revision != revision { fail Obstacle.wrong_revision }
