@@ -162,3 +162,26 @@ pub spec fn only_reports_change_setups(before: State, after: State) -> Bool {
     }
   }
 }
+
+// `trials_hold_machines` lets a machine run any program in `tried`. Only a trial part puts one
+// there, and it doesn't outlast its fixtures, its unloading or a trial of another revision.
+pub spec fn trials_cover_one_setup(before: State, after: State) -> Bool {
+  every name: Text {
+    (was, now) = (machine_in(before, name), machine_in(after, name))
+    new_part = if now.parts_made > was.parts_made {
+      after.parts.row((name, now.parts_made))
+    } else {
+      none
+    }
+
+    every program in now.tried {
+      if new_part is some(part) and part.is_trial and part.id.job() == program.job() {
+        part.revision == program.revision and part.sha256 == program.sha256
+      } else {
+        was.tried.has(program)
+          and now.fixtures == was.fixtures
+          and (now.programs.has(program) or now.programs == was.programs)
+      }
+    }
+  }
+}

@@ -154,6 +154,7 @@ pub State is saved_state.Stored {
     if not tx.skips_proof {
       proved require rules.parts_wait_for_their_report(before, after)
       proved require rules.only_reports_change_setups(before, after)
+      proved require rules.trials_cover_one_setup(before, after)
     }
   }
 }
