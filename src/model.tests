@@ -1,29 +1,50 @@
 // Compares the server with a slow model that's written from SPEC.md and NOTES.md. The model keeps
 // only what happened, and works out each answer by reading that backward.
+import json
 import server/scenarios { TestClient, kill, start }
-import ./names { Program }
+import ./names { PartId, Program }
 import ./scenes { Shop, change, check_in, cut, judge, loaded, refusal, release, told, with_shop }
 
 type Tool = mill | lathe
 
-table Operation | label: Str {
-  rough         | "10"
-  finish        | "20"
+// Two of these share a part number, and two share an operation.
+table Job | part_number: Str | operation: Str {
+  rough   | "bracket"        | "10"
+  finish  | "bracket"        | "20"
+  hinge   | "hinge"          | "10"
 }
 
-type Loadout = everything | everything_on_chuck | only(Operation) | edited(Operation)
+table Revision | label: Str {
+  a            | "A"
+  b            | "B"
+}
+
+fn Job.program(self, revision: Revision, text: Str = "") -> Program {
+  loaded(revision.label, @operation, text, @part_number)
+}
+
+// There are few, so that parts and changes often meet at one.
+type Serial = Int where 94 <= it <= 106
+
+type Loadout =
+  | everything
+  | everything_on_chuck
+  | only(Job)
+  | only_revision(Revision)
+  | edited(Job, Revision)
 
 type Step =
-  | report(Tool, Loadout)
-  | cut_part(Tool, Operation)
-  | cut_and_accept(Tool, Operation)
+  | report(Tool, Loadout, Job, Serial)
+  | cut_part(Tool, Job, Serial, Revision)
+  | cut_and_accept(Tool, Job, Serial)
   | give_verdict(Tool, Bool)
   | restore_and_release(Tool)
-  | switch_revision(Operation)
+  | enter_change(Job, Revision, Serial, Bool)
   | crash
 
-data Report { programs: List<Program>, fixture: Text, edited: Operation? }
-data Made { serial: Int, operation: Operation, revision: Text, fixture: Text, is_trial: Bool }
+data Change { job: Job, revision: Revision, from: Int }
+data Report { programs: List<Program>, fixture: Text, edited: Job? }
+data Made { job: Job, serial: Int, revision: Revision, fixture: Text, is_trial: Bool }
 type Event = reported(Report) | made(Made) | judged(Bool) | released
 
 type History { events: List<Event> = [] }
@@ -54,14 +75,15 @@ fn History.waiting_trial(self) -> Made? {
   none
 }
 
-fn History.needs_trial(self, operation: Operation, revision: Str, fixture: Str) -> Bool {
+fn History.needs_trial(self, job: Job, revision: Revision) -> Bool {
+  fixture = (@last_report() else return true).fixture
   for event in reverse @events {
     match event {
-      :made(part) => if part.operation == operation {
+      :made(part) => if part.job == job {
         return part.revision != revision or part.fixture != fixture
       }
       :reported(report) => {
-        is_loaded = report.programs.has(loaded(revision, operation.label))
+        is_loaded = report.programs.has(job.program(revision))
         if report.edited is not none or report.fixture != fixture or not is_loaded { return true }
       }
       :judged(is_accepted) => if not is_accepted { return true }
@@ -72,120 +94,206 @@ fn History.needs_trial(self, operation: Operation, revision: Str, fixture: Str) 
   true
 }
 
-fn History.spoiled_by_edit(self, operation: Operation) -> List<Int> {
-  var serials = List<Int>(), is_past_a_match = false
+fn History.spoiled_by_edit(self, job: Job) -> List<Made> {
+  var spoiled = List<Made>(), matched_since = List<Program>(), is_past_a_match = false
   for event in reverse @events {
     if event is :reported(report) and report.edited is none {
-      if report.programs.any(program => program.operation == operation.label) { break }
+      matched_since.extend(report.programs)
       is_past_a_match = true
     }
 
-    if event is :made(part) and (not is_past_a_match or part.operation == operation) {
-      serials.push(part.serial)
-    }
+    :made(part) = event else continue
+    was_left_out = part.job == job and not matched_since.has(job.program(part.revision))
+    if not is_past_a_match or was_left_out { spoiled.push(part) }
   }
 
-  serials
+  spoiled
 }
 
-// Every part takes the next serial, and each change of revision starts there.
+fn History.parts(self) -> List<Made> {
+  @events.filter_map(event => if event is :made(part) { some(part) } else { none })
+}
+
 type Model {
   histories: List<History> = [History {}, History {}],
-  revisions: List<Text> = ["B", "A"],
-  next_serial: Int = 100,
-  doubtful: Set<Int> = Set(),
+  doubts: List<(Made, Text)> = [],
+
+  // These are the ones that `with_shop` enters.
+  changes: List<Change> = [
+    Change { job: :rough, revision: :a, from: 1 },
+    Change { job: :rough, revision: :b, from: 100 },
+    Change { job: :finish, revision: :a, from: 1 },
+  ],
 }
 
 fn client(shop: Shop, tool: Tool) -> TestClient {
   if tool is :mill { shop.mill } else { shop.lathe }
 }
 
-// What the machine should be told about its next part at this operation.
-fn Model.instruction(self, tool: Tool, operation: Operation) -> Text {
-  (history, revision) = (@histories[Int(tool)], @revisions[Int(operation)])
+fn Model.revision(self, job: Job, serial: Int) -> Revision? {
+  for entered in reverse @changes {
+    if entered.job == job and entered.from <= serial { return entered.revision }
+  }
+
+  none
+}
+
+fn Model.parts(self, job: Job) -> List<Made> {
+  @histories.flat_map(history => history.parts()).filter(part => part.job == job)
+}
+
+fn Model.is_made(self, job: Job, serial: Int) -> Bool {
+  @parts(job).any(part => part.serial == serial)
+}
+
+// What the machine should be told about this part.
+fn Model.instruction(self, tool: Tool, job: Job, serial: Int) -> Text {
+  history = @histories[Int(tool)]
   if history.has_unreleased_edit() { return "stop unapproved_edit" }
   if history.waiting_trial() is not none { return "stop trial_pending" }
-  report = history.last_report() else return "load {revision}"
-  if not report.programs.has(loaded(revision, operation.label)) { return "load {revision}" }
-  if history.needs_trial(operation, revision, report.fixture) {
-    "make_trial {revision}"
+  revision = @revision(job, serial) else return "stop no_revision"
+  if @is_made(job, serial) { return "stop already_made" }
+  if history.last_report()?.programs.has(job.program(revision)) != true {
+    return "load {revision.label}"
+  }
+
+  if history.needs_trial(job, revision) {
+    "make_trial {revision.label}"
   } else {
-    "run {revision}"
+    "run {revision.label}"
   }
 }
 
-fn Model.report(edit self, shop: Shop, tool: Tool, loadout: Loadout) {
-  all = Operation.all.flat_map(it => [loaded("A", it.label), loaded("B", it.label)])
+fn Model.report(edit self, shop: Shop, tool: Tool, loadout: Loadout, job: Job, serial: Int) {
+  all = Job.all.flat_map(it => [it.program(:a), it.program(:b)])
   report = Report {
     programs: match loadout {
       :everything | :everything_on_chuck => all
-      :only(operation) => all.filter(program => program.operation == operation.label)
-      :edited(operation) => all + [loaded("A", operation.label, text: "faster")]
+      :only(kept) => [kept.program(:a), kept.program(:b)]
+      :only_revision(revision) => Job.all.map(it => it.program(revision))
+      :edited(edited, revision) => all + [edited.program(revision, "faster")]
     },
     fixture: if loadout is :everything_on_chuck { "chuck" } else { "vise" },
-    edited: if loadout is :edited(operation) { some(operation) } else { none },
+    edited: if loadout is :edited(edited, _) { some(edited) } else { none },
   }
 
-  reply = check_in(client(shop, tool), report.programs, @next_serial, report.fixture)
-  if report.edited is some(operation) {
-    @doubtful.extend(@histories[Int(tool)].spoiled_by_edit(operation))
+  reply = check_in(
+    client(shop, tool),
+    report.programs,
+    serial,
+    report.fixture,
+    job.operation,
+    job.part_number,
+  )
+  if report.edited is some(edited) {
+    for part in @histories[Int(tool)].spoiled_by_edit(edited) {
+      @doubts.push_unique((part, "unapproved_edit"))
+    }
   }
 
   @histories[Int(tool)].events.push(:reported(report))
-  expect told(reply) == @instruction(tool, :rough)
+  expect told(reply) == @instruction(tool, job, serial)
+  needs_trial = @revision(job, serial) is some(due) and @histories[Int(tool)].needs_trial(job, due)
+  expect reply.json_at("needs_trial") == "{needs_trial}"
 }
 
-fn Model.cut_part(edit self, shop: Shop, tool: Tool, operation: Operation) {
-  revision = @revisions[Int(operation)]
-  reply = cut(client(shop, tool), @next_serial, revision, operation.label)
-  instruction = @instruction(tool, operation)
+fn Model.cut_part(edit self, shop: Shop, tool: Tool, job: Job, serial: Int, revision: Revision) {
+  reply = cut(client(shop, tool), serial, revision.label, job.operation, job.part_number)
+  instruction = @instruction(tool, job, serial)
   if instruction.strip_prefix("stop ") is some(reason) {
     expect refusal(reply) == "409 {reason}"
   } else if instruction.starts_with("load") {
     expect refusal(reply) == "409 not_loaded"
+  } else if @revision(job, serial) != revision {
+    expect refusal(reply) == "409 wrong_revision"
   } else {
     is_trial = instruction.starts_with("make_trial")
     expect reply.status() == 201 and reply.json_at("is_trial") == "{is_trial}"
     report = @histories[Int(tool)].last_report() else panic("the program is loaded")
-    part = Made { serial: @next_serial, operation, revision, fixture: report.fixture, is_trial }
+    expect reply.json_at("fixtures") == "[\"{report.fixture}\"]"
+    expect reply.text_at("machine") == tool.name and reply.text_at("revision") == revision.label
+    part = Made { job, serial, revision, fixture: report.fixture, is_trial }
     @histories[Int(tool)].events.push(:made(part))
-    @next_serial += 1
   }
 }
 
 fn Model.give_verdict(edit self, shop: Shop, tool: Tool, is_accepted: Bool) {
   part = @histories[Int(tool)].waiting_trial() else return
   outcome = if is_accepted { "accepted" } else { "rejected" }
-  expect judge(shop.ida, part.serial, outcome, part.operation.label).status() == 201
+  reply = judge(shop.ida, part.serial, outcome, part.job.operation, part.job.part_number)
+  expect reply.status() == 201
   @histories[Int(tool)].events.push(:judged(is_accepted))
-  if not is_accepted { @doubtful.add(part.serial) }
+  if not is_accepted { @doubts.push_unique((part, "rejected_trial")) }
+}
+
+fn Model.enter_change(edit self, shop: Shop, job: Job, revision: Revision, from: Int, flags: Bool) {
+  reply = change(
+    shop.eve,
+    revision.label,
+    from,
+    job.operation,
+    flags: flags,
+    part_number: job.part_number,
+  )
+  superseded = @parts(job).filter(part => part.serial >= from and part.revision != revision)
+  if not superseded.is_empty() and not flags {
+    expect refusal(reply) == "409 covers_made_parts"
+    return
+  }
+
+  expect reply.status() == 201
+  @changes.push(Change { job, revision, from })
+  for part in superseded { @doubts.push_unique((part, "superseded_revision")) }
 }
 
 fn Model.take_step(edit self, shop: Shop, step: Step) {
   match step {
-    :report(tool, loadout) => @report(shop, tool, loadout)
-    :cut_part(tool, operation) => @cut_part(shop, tool, operation)
-    :cut_and_accept(tool, operation) => {
-      @cut_part(shop, tool, operation)
+    :report(tool, loadout, job, serial) => @report(shop, tool, loadout, job, serial)
+    :cut_part(tool, job, serial, revision) => @cut_part(shop, tool, job, serial, revision)
+    :cut_and_accept(tool, job, from) => {
+      var serial: Int = from
+      while @is_made(job, serial) { serial += 1 }
+      @cut_part(shop, tool, job, serial, @revision(job, serial) else :a)
       @give_verdict(shop, tool, true)
     }
     :give_verdict(tool, is_accepted) => @give_verdict(shop, tool, is_accepted)
     :restore_and_release(tool) => if @histories[Int(tool)].has_unreleased_edit() {
-      @report(shop, tool, :everything)
+      @report(shop, tool, :everything, :rough, 100)
       edits = shop.ida.get("/edits?machine={tool.name}").int_at("items.size")
       expect release(shop.ida, tool.name, edits).status() == 201
       @histories[Int(tool)].events.push(:released)
     }
-    :switch_revision(operation) => {
-      revision = if @revisions[Int(operation)] == "A" { "B" } else { "A" }
-      expect change(shop.eve, revision, @next_serial, operation.label).status() == 201
-      @revisions[Int(operation)] = revision
-    }
+    :enter_change(job, revision, from, flags) => @enter_change(shop, job, revision, from, flags)
     :crash => {
       kill()
       start([])
     }
   }
+}
+
+data Doubtful { machine: Text, part: PartId, doubts: List<Text> }
+data Listing is json.Json { items: List<Doubtful> }
+
+// The server lists them by machine name, and then in the order that they were made.
+fn Model.doubtful(self) -> List<Doubtful> {
+  var listed = List<Doubtful>()
+  for tool in [Tool.lathe, :mill] {
+    for made in @histories[Int(tool)].parts() {
+      doubts = @doubts.filter(it => it.0 == made).map(it => copy it.1)
+      part = PartId {
+        part_number: made.job.part_number,
+        operation: made.job.operation,
+        serial: made.serial,
+      }
+
+      if not doubts.is_empty() { listed.push(Doubtful { machine: tool.name, part, doubts }) }
+
+      // However the changes fell, no part passes for good with a revision that no longer applies.
+      expect @revision(made.job, made.serial) == made.revision or doubts.has("superseded_revision")
+    }
+  }
+
+  listed
 }
 
 // A short run seldom has the parts, the report that leaves them out and then the edit.
@@ -195,11 +303,14 @@ test "the server agrees with a model that only reads history" (steps: Steps) wit
   set_time_limit(5m)
   with_shop(shop => {
     var model = Model {}
-    expect change(shop.eve, "B", from: 1_000, operation: "20").status() == 201
-    for tool in Tool.all { model.report(shop, tool, :everything) }
+    model.enter_change(shop, :finish, :b, 1_000, false)
+    model.enter_change(shop, :hinge, :a, 96, false)
+    model.enter_change(shop, :hinge, :b, 103, false)
+    for tool in Tool.all { model.report(shop, tool, :everything, :rough, 100) }
     for step in steps {
       model.take_step(shop, step)
-      expect shop.doubtful_serials().sorted() == model.doubtful.keys().sorted()
+      listing = json.decode<Listing>(shop.ida.get("/doubtful-parts?limit=1000").body)
+      expect listing.items == model.doubtful()
     }
   })
 }

@@ -31,7 +31,7 @@ pub fn checksum(revision: Str, text: Str = "") -> Text {
   codec.hex(sha256.sha256("{revision}:{text}"))
 }
 
-// Every part in these tests is a bracket.
+// A part is a bracket, unless a test says otherwise.
 pub fn change(
   by: TestClient,
   revision: Str,
@@ -39,9 +39,10 @@ pub fn change(
   operation: Str = "10",
   text: Str = "",
   flags: Bool = false,
+  part_number: Str = "bracket",
 ) -> Reply {
   body = json.object()
-    .put("part_number", "bracket")
+    .put("part_number", part_number)
     .put("operation", operation)
     .put("from_serial", from)
     .put("revision", revision)
@@ -66,20 +67,27 @@ pub fn with_shop(scene: fn(Shop)) {
   })
 }
 
-pub fn loaded(revision: Str, operation: Str = "10", text: Str = "") -> Program {
-  Program { part_number: "bracket", operation, revision, sha256: checksum(revision, text) }
+pub fn loaded(
+  revision: Str,
+  operation: Str = "10",
+  text: Str = "",
+  part_number: Str = "bracket",
+) -> Program {
+  Program { part_number, operation, revision, sha256: checksum(revision, text) }
 }
 
 data CheckIn is json.Json { programs: List<Program>, fixtures: List<Text>, next: PartId? }
 
-// `next` is a serial at operation 10.
+// `next` is a serial of this part number, at this operation.
 pub fn check_in(
   by: TestClient,
   programs: [Program],
   next: Int? = none,
   fixture: Str = "vise",
+  operation: Str = "10",
+  part_number: Str = "bracket",
 ) -> Reply {
-  part = next.map(serial => PartId { part_number: "bracket", operation: "10", serial })
+  part = next.map(serial => PartId { part_number, operation, serial })
   by.post("/check-ins", json.encode(CheckIn { programs, fixtures: [fixture], next: part }))
 }
 
@@ -92,18 +100,33 @@ pub fn told(reply: Reply) -> Text {
   }
 }
 
-fn about_part(serial: Int, operation: Str) -> json.Writer {
-  json.object().put("part", PartId { part_number: "bracket", operation, serial })
+fn about_part(serial: Int, operation: Str, part_number: Str) -> json.Writer {
+  json.object().put("part", PartId { part_number, operation, serial })
 }
 
-pub fn cut(by: TestClient, serial: Int, revision: Str = "A", operation: Str = "10") -> Reply {
-  by.post("/parts", about_part(serial, operation).put("revision", revision).finish())
+pub fn cut(
+  by: TestClient,
+  serial: Int,
+  revision: Str = "A",
+  operation: Str = "10",
+  part_number: Str = "bracket",
+) -> Reply {
+  by.post("/parts", about_part(serial, operation, part_number).put("revision", revision).finish())
 }
 
-pub fn judge(by: TestClient, serial: Int, outcome: Str, operation: Str = "10") -> Reply {
+pub fn judge(
+  by: TestClient,
+  serial: Int,
+  outcome: Str,
+  operation: Str = "10",
+  part_number: Str = "bracket",
+) -> Reply {
   by.post(
     "/verdicts",
-    about_part(serial, operation).put("outcome", outcome).put("note", "measured").finish(),
+    about_part(serial, operation, part_number)
+      .put("outcome", outcome)
+      .put("note", "measured")
+      .finish(),
   )
 }
 
