@@ -1,5 +1,8 @@
-import server/scenarios { anonymous, kill, start }
-import ./scenes { admin, new_account, refusal, with_key, with_server }
+import tasks
+import server/scenarios { anonymous, kill, start, wait }
+import ./scenes {
+  admin, check_in, cut, loaded, new_account, refusal, with_key, with_server, with_shop,
+}
 
 with scenarios
 
@@ -46,6 +49,20 @@ test "a key stops working once it's replaced or revoked" {
       == `{"name":"ida","role":"inspector","has_key":false}`
     expect refusal(admin().post("/accounts", new_inspector)) == "409 taken"
     expect admin().post("/accounts/nobody/key", "").status() == 404
+  })
+}
+
+test "a request that's under way when its key is revoked saves nothing afterward" {
+  with_shop(shop => {
+    _ = check_in(shop.mill, [loaded("A")])
+    replies = tasks.map_index(2, i => {
+      if i == 0 { return cut(shop.mill.with_slow_body(2s), 1) }
+      wait(1s)
+      admin().delete("/accounts/mill/key")
+    })
+
+    expect refusal(replies[0]) == "401 key_revoked"
+    expect shop.ida.get("/machines").int_at("items.0.parts_made") == 0
   })
 }
 

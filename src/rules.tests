@@ -40,6 +40,18 @@ test "each role does only its own work" {
   expect broken_by_mill(:restored, state => shop.release(edit state, "mill", 1, sign_off)) == rule
   expect broken_by_mill(:running, state => add_change(edit state)) == rule
   expect broken(:running, "lathe", :machine, state => report(edit state, "A")) == rule
+  expect broken(
+    :running,
+    "lathe",
+    :machine,
+    state => state.parts.put(("mill", 2), part("A", false)),
+  ) == rule
+  expect broken(
+    :running,
+    "mill",
+    :engineer,
+    state => state.parts.put(("mill", 2), part("A", false)),
+  ) == rule
   account = Account { role: :inspector, key_hash: none }
   expect broken_by_mill(:running, state => state.accounts.put("mill", account)) == rule
 }
@@ -62,6 +74,19 @@ test "a part is cut with the program that applies to it" {
   }) == ""
 
   expect broken_by_mill(:running, state => state.parts.put(("mill", 2), part("B", false)))
+    == "a part is cut with the program that applies to it"
+
+  good = part("A", false)
+  bad = each(
+    Part { ..good, id: part_id(0) },
+    Part { ..good, revision: "B" },
+    Part { ..good, sha256: checksum("A", "faster") },
+  )
+  expect broken_by_mill(:running, state => state.parts.put(("mill", 2), bad))
+    == "a part is cut with the program that applies to it"
+
+  // At this stage, the mill's last report didn't list revision A.
+  expect broken_by_mill(:edited, state => state.parts.put(("mill", 2), good))
     == "a part is cut with the program that applies to it"
 }
 
