@@ -1,5 +1,5 @@
 #!/usr/bin/env python3
-"""The most that one report can flag: 200 jobs of 1,000 parts, each left out of the report after it.
+"""One report flags 200 jobs, each with three revisions of 1,000 parts that the next report left out.
 
 Run it in an empty folder, with the built server's path in PROGRAM and a free port in PORT.
 """
@@ -12,12 +12,13 @@ from shop import account, change, check_in, cut_batch, list_all, program, server
 
 with server() as process, ThreadPoolExecutor(16) as pool:
     eve, ida, mill = account("eve", "engineer"), account("ida", "inspector"), account("mill", "machine")
-    programs = [program(f"part-{n}", "10", "A") for n in range(200)]
-    with timed("200,000 parts"):
-        for each in programs:
-            change(eve, each, 0)
-            check_in(mill, [each])
-            cut_batch(pool, mill, ida, each, range(1000))
+    with timed("600,000 parts"):
+        for revision, first in [("A", 0), ("B", 1000), ("C", 2000)]:
+            programs = [program(f"part-{n}", "10", revision) for n in range(200)]
+            for each in programs:
+                change(eve, each, first)
+                check_in(mill, [each])
+                cut_batch(pool, mill, ida, each, range(first, first + 1000))
 
     with timed("an edit to all of their programs"):
         assert check_in(mill, [{**each, "sha256": "0" * 64} for each in programs])["action"] == "stop"
@@ -26,4 +27,4 @@ with server() as process, ThreadPoolExecutor(16) as pool:
     print(next(line for line in open(f"/proc/{process.pid}/status") if line.startswith("VmHWM")), end="")
 
 with timed("restarting and listing the doubtful parts"), server():
-    assert len(list_all(ida, "/doubtful-parts")) == 200_000
+    assert len(list_all(ida, "/doubtful-parts")) == 600_000

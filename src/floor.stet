@@ -13,9 +13,10 @@ import ./tracing
 pub fn add_routes(edit router: http.Router<Text>) {
   router.write("POST /parts", start_part)
 
-  // A report counts even if the machine hangs up before it's answered.
+  // A report counts even if the machine hangs up before it's answered. One that's stopped at a
+  // limit holds no machine, so there's room for an edit that flags a great many parts.
   router.with(
-    http.Options { slow: :finish },
+    http.Options { slow: :finish, cpu: 20s, memory: 1 << 30 },
     group => group.write("POST /check-ins", take_check_in),
   )
 }

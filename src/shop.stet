@@ -237,38 +237,49 @@ fn parts_in_doubt(state: State, name: Str, edited: [Program]) -> List<MachineKey
   for earlier in machine.matched_through..machine.parts_made { keys.push((name, earlier + 1)) }
 
   // A report that left a program out said nothing about its parts, even if it matched.
-  keys + unconfirmed_at(state, name, edited).map(key => (key.0, key.4))
+  keys.append(unconfirmed_at(state, name, edited).map(number => (Text(name), number)))
+  keys
 }
 
-// An edited program may have been renamed, so this takes every revision of these programs' jobs.
-fn unconfirmed_at(state: State, name: Str, programs: [Program]) -> List<UnconfirmedKey> {
-  claim every key in result {
-    any program in programs { is_unconfirmed_at(state, name, program, key) }
+// Returns the parts' numbers. An edited program may have been renamed, so this takes every revision
+// of these programs' jobs.
+fn unconfirmed_at(state: State, name: Str, programs: [Program]) -> List<Int> {
+  claim every number in result {
+    any program in programs {
+      any key: UnconfirmedKey {
+        key.4 == number and is_unconfirmed_at(state, name, program, key)
+      }
+    }
   }
 
   claim every program in programs {
     every key: UnconfirmedKey {
-      if is_unconfirmed_at(state, name, program, key) { result.has(key) }
+      if is_unconfirmed_at(state, name, program, key) { result.has(key.4) }
     }
   }
 
-  var keys = List<UnconfirmedKey>()
+  var numbers = List<Int>()
   for at, next in programs {
-    invariant every key in keys {
-      any program in programs { is_unconfirmed_at(state, name, program, key) }
+    invariant every number in numbers {
+      any program in programs {
+        any key: UnconfirmedKey {
+          key.4 == number and is_unconfirmed_at(state, name, program, key)
+        }
+      }
     }
 
     invariant every program in programs[..at] {
       every key: UnconfirmedKey {
-        if is_unconfirmed_at(state, name, program, key) { keys.has(key) }
+        if is_unconfirmed_at(state, name, program, key) { numbers.has(key.4) }
       }
     }
 
     if programs[..at].any(earlier => earlier.job() == next.job()) { continue }
-    keys.append(state.unconfirmed.keys_in(:under((name, next.part_number, next.operation))))
+    keys = state.unconfirmed.keys_in(:under((name, next.part_number, next.operation)))
+    numbers.append(keys.map(key => key.4))
   }
 
-  keys
+  numbers
 }
 
 // What stops this machine from cutting this part, if anything does.
