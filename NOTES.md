@@ -32,6 +32,10 @@ Each has the answer that the program gives today.
    rewritten, and a flag never comes off.
 7. Only engineers change programs, only inspectors release machines, and a machine speaks only for
    itself.
+8. An edit spares the parts that a matching report of their own program has vouched for.
+9. A change that covers a part made with another revision flags it, or else is refused.
+10. What a machine is told at a check-in is what happens when it asks for that part, unless something
+    has changed in between.
 
 ## Other rules
 - A machine's first part ever is a trial part, and so is its first with a program that it has

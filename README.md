@@ -12,7 +12,8 @@ Build it with `stet build`, and then:
     tmp/main &
 
 It listens on `HOST` and `PORT` (127.0.0.1:8080), and saves to the folder `DATA` (data/). Once it's
-on a network, set `HOSTS` to its names and put TLS in front of it.
+on a network, set `HOSTS` to its names and put TLS in front of it. Data from the first version is
+upgraded at the start, and that version can't read it afterward, so take a backup first.
 
     post() { curl -s "127.0.0.1:8080$2" -H "Authorization: Bearer $1" --json "$3"; echo; }
     account() { post $ADMIN_TOKEN /accounts '{"name":"'$1'","role":"'$2'"}' | grep -oP '"key":"\K[^"]+'; }
@@ -73,29 +74,57 @@ which is the last page's `next`. Send a fresh `Idempotency-Key` with a write to 
 Serials are whole numbers of up to 15 digits, labels have up to 100 bytes, and checksums are
 lower-case hex. A check-in lists up to 200 programs and 200 fixtures, and is due every 1,000 parts.
 An operation has up to 1,000 changes, and one change covers up to 10,000 parts that are already made.
-Records are kept for good and in memory, where 200,000 parts took under 140 MB.
+Records are kept for good and in memory, where 200,000 parts took about 140 MB. An edit's flags are
+saved in one change, which took about 2 s for 600,000 parts. One that needed over 20 s, or wrote
+over 64 MiB, would be refused.
 
 ## What's proved
-- The revision for a serial and operation is that of the latest change that covers it. The ranges
-  that are worked out for a schedule never overlap, and each names the revision that applies.
-- No route records a part unless the machine last reported the program that applies to it.
-- No route records a part while the machine's trial is pending, or while it's held for an edit. A
-  trial ends only by a verdict on that part, and an edit's hold only by a release of its latest edit
-  after a matching report.
+For every route:
+- No part is recorded unless the machine last reported the program that applies to it, and its
+  record has just the fixtures of that report. A part, a verdict or a release doesn't alter what the
+  machine is taken to have reported.
+- No part is recorded while the machine's trial is pending, or while it's held for an edit. A trial
+  ends only by a verdict on that part, and an edit's hold only by a release of its latest edit after
+  a matching report.
 - A part that isn't a trial needs the machine's latest trial accepted, and a trial of its own program
-  that still counts. A check-in ends a trial's standing just when the program is gone, the fixtures
-  differ or there's an edit, and a trial of one revision ends that of the job's others.
-- A check-in with an unapproved program holds the machine, and flags every part since its last
-  matching report. A matching one flags none, and none flags another machine's parts.
-- No route alters or removes a part, verdict, edit, release or change, or takes a doubt off a part.
+  that still counts. A trial stops counting once the fixtures change, its program is unloaded, or
+  another revision of the job is tried.
+- Each part is *unconfirmed* from when it's cut until a matching report from its machine lists its
+  own revision.
+- No part, verdict, edit, release or change is altered or removed, and no doubt comes off a part.
 
-The proofs take the store's word for what it saves.
+For the functions that make the decisions:
+- **Revisions.** The one for a serial and operation is that of the latest change that covers it. The
+  ranges that are worked out for a schedule never overlap, and each names the revision that applies.
+- **Check-ins.** An unapproved program holds the machine. It flags every part since that machine's
+  last matching report, and its unconfirmed parts at the edited operation. Every other part is spared.
+  A matching report flags none, and confirms just the machine's parts of the revisions that it lists.
+  A check-in ends a trial's standing just when the program is gone, the fixtures differ or there's
+  an edit.
+- **Instructions.** A machine is told the program that applies. It's told to stop just when there's
+  a true reason, and otherwise to load just when it lacks that program. If nothing happens in
+  between, it gets the part just when it was told `run` or `make_trial` and names that revision, and
+  the part is a trial just when it was told so. After `load` or `stop`, it's refused for that reason.
+- **Changes.** A change flags only the parts that it covers and that were cut with another revision.
+  If one is found, the change is refused without `flag_made_parts`, and with it flags each one found.
+  If none is, it doesn't need that field. That the search finds them all is only tested.
+- **Verdicts.** One is taken just when its part is the machine's pending trial. A rejection flags
+  that part and no other.
+
+The proofs take the store's word for what it saves and finds, and say nothing of a call that panics
+or is stopped at a limit, which saves nothing. They cover each write, and not rows that an earlier
+version saved.
 
 **Checked on every write, and tested:** that each role does only its own work, that a machine speaks
 only for itself, and that a part goes through an operation once.
 
-**Only tested:** signing in, who may read what, the replies and lists, that an edit spares the
-machine's earlier parts but reaches those of a program that a report left out, the flags for rejected
-trials and superseded revisions, and that what was acknowledged survives crashes and disk faults.
+**Only tested:**
+- That each route passes on what it was sent and replies with what was decided, and the lists.
+- That a change finds all the made parts that it covers, and is refused past 10,000 of them.
+- That a schedule's ranges leave out no serial, and how edits are numbered.
+- Signing in, revoking a key, and who may read what.
+- That what was acknowledged survives crashes and disk faults.
+- Upgrading one row of the first version's data. A whole folder was only tried by hand.
+
 src/model.tests compares the server with a plain model, and test/largest.py and slow/largest_edit.py
 take it to its limits.
