@@ -117,7 +117,8 @@ pub spec fn parts_wait_for_their_report(before: State, after: State) -> Bool {
 
   are_listed and every key: UnconfirmedKey {
     match (before.unconfirmed.row(key), after.unconfirmed.row(key)) {
-      (none, some(_)) => listing_of(after, (key.0, key.4)) == some(key)
+      (none, some(_)) =>
+        listing_of(after, (key.0, key.4)) == some(key) and awaits_listing(before, (key.0, key.4))
       (some(_), none) => if key.3 == unknown_revision {
         is_listed(after, (key.0, key.4))
       } else {
@@ -135,6 +136,16 @@ spec fn listing_of(state: State, key: MachineKey) -> UnconfirmedKey? {
 
 spec fn is_listed(state: State, key: MachineKey) -> Bool {
   listing_of(state, key) is some(listing) and state.unconfirmed.row(listing) is not none
+}
+
+// Whether this part is new, or is listed as it was before the upgrade.
+spec fn awaits_listing(state: State, part: MachineKey) -> Bool {
+  state.parts.row(part) is none or any key: UnconfirmedKey {
+    key.0 == part.0
+      and key.3 == unknown_revision
+      and key.4 == part.1
+      and state.unconfirmed.row(key) is not none
+  }
 }
 
 // Whether the machine's last report matched, listed this part's program, and came after every part.

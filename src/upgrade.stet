@@ -23,7 +23,8 @@ pub fn fill_in_revisions() {
 }
 
 fn fill_in_revision(edit state: State, key: UnconfirmedKey) {
-  (name, part_number, operation, _, number) = key
-  state.unconfirmed.remove((name, part_number, operation, unknown_revision, number))
+  (name, _, _, revision, number) = key
+  if revision != unknown_revision or not state.unconfirmed.has(key) { return }
+  state.unconfirmed.remove(key)
   state.unconfirmed.put(state.part((name, number)).unconfirmed_key(name, number), ())
 }
