@@ -97,3 +97,33 @@ test "a machine that asks for several parts at once only gets its trial part" {
     expect statuses.sorted() == [201, 409, 409]
   })
 }
+
+test "an edit stops the machine and flags its parts, even if its check-in is refused" {
+  with_shop(shop => {
+    shop.run_batch(shop.mill, [1])
+    with_used_key = shop.mill.with_header("idempotency-key", "used")
+    expect cut(with_used_key, 2).status() == 201
+
+    edited = [loaded("A", text: "faster")]
+    if each(true, false) {
+      expect check_in(shop.mill, edited, fixture: "").status() == 400
+    } else {
+      expect refusal(check_in(with_used_key, edited)) == "409 key_reused"
+    }
+
+    expect refusal(cut(shop.mill, 3)) == "409 unapproved_edit"
+    _ = check_in(shop.mill, [loaded("A")])
+    expect shop.doubtful_serials() == [1, 2]
+  })
+}
+
+test "a fixture change takes a trial, even if its check-in is refused" {
+  with_shop(shop => {
+    shop.run_batch(shop.mill, [1, 2])
+    expect shop.mill.post("/check-ins", `{"fixtures":["chuck"]}`).status() == 400
+    expect refusal(cut(shop.mill, 3)) == "409 not_loaded"
+    expect told(check_in(shop.mill, [loaded("A")], next: 3, fixture: each("chuck", "vise")))
+      == "make_trial A"
+    expect shop.doubtful_serials().is_empty()
+  })
+}
