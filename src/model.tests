@@ -3,7 +3,10 @@
 import json
 import server/scenarios { TestClient, kill, start }
 import ./names { PartId, Program }
-import ./scenes { Shop, change, check_in, cut, judge, loaded, refusal, release, told, with_shop }
+import ./scenes {
+  Flaw, Shop, change, check_in, cut, flawed_check_in, judge, loaded, refusal, release, told,
+  with_shop,
+}
 
 type Tool = mill | lathe
 
@@ -35,6 +38,7 @@ type Loadout =
 
 type Step =
   | report(Tool, Loadout, Job, Serial)
+  | flawed_report(Tool, Loadout, Flaw)
   | cut_part(Tool, Job, Serial, Revision)
   | cut_and_accept(Tool, Job, Serial)
   | give_verdict(Tool, Bool)
@@ -45,7 +49,9 @@ type Step =
 data Change { job: Job, revision: Revision, from: Int }
 data Report { programs: List<Program>, fixture: Text, edited: Job? }
 data Made { job: Job, serial: Int, revision: Revision, fixture: Text, is_trial: Bool }
-type Event = reported(Report) | made(Made) | judged(Bool) | released
+
+// `lost_track` is a refused check-in that showed other fixtures.
+type Event = reported(Report) | lost_track | made(Made) | judged(Bool) | released
 
 type History { events: List<Event> = [] }
 
@@ -55,6 +61,15 @@ fn History.last_report(self) -> Report? {
   }
 
   none
+}
+
+fn History.has_loaded(self, program: Program) -> Bool {
+  for event in reverse @events {
+    if event is :lost_track { return false }
+    if event is :reported(report) { return report.programs.has(program) }
+  }
+
+  false
 }
 
 fn History.has_unreleased_edit(self) -> Bool {
@@ -86,6 +101,7 @@ fn History.needs_trial(self, job: Job, revision: Revision) -> Bool {
         is_loaded = report.programs.has(job.program(revision))
         if report.edited is not none or report.fixture != fixture or not is_loaded { return true }
       }
+      :lost_track => return true
       :judged(is_accepted) => if not is_accepted { return true }
       :released => {}
     }
@@ -153,10 +169,7 @@ fn Model.instruction(self, tool: Tool, job: Job, serial: Int) -> Text {
   if history.waiting_trial() is not none { return "stop trial_pending" }
   revision = @revision(job, serial) else return "stop no_revision"
   if @is_made(job, serial) { return "stop already_made" }
-  if history.last_report()?.programs.has(job.program(revision)) != true {
-    return "load {revision.label}"
-  }
-
+  if not history.has_loaded(job.program(revision)) { return "load {revision.label}" }
   if history.needs_trial(job, revision) {
     "make_trial {revision.label}"
   } else {
@@ -164,9 +177,9 @@ fn Model.instruction(self, tool: Tool, job: Job, serial: Int) -> Text {
   }
 }
 
-fn Model.report(edit self, shop: Shop, tool: Tool, loadout: Loadout, job: Job, serial: Int) {
+fn report_of(loadout: Loadout) -> Report {
   all = Job.all.flat_map(it => [it.program(:a), it.program(:b)])
-  report = Report {
+  Report {
     programs: match loadout {
       :everything | :everything_on_chuck => all
       :only(kept) => [kept.program(:a), kept.program(:b)]
@@ -176,7 +189,20 @@ fn Model.report(edit self, shop: Shop, tool: Tool, loadout: Loadout, job: Job, s
     fixture: if loadout is :everything_on_chuck { "chuck" } else { "vise" },
     edited: if loadout is :edited(edited, _) { some(edited) } else { none },
   }
+}
 
+fn Model.note_report(edit self, tool: Tool, report: Report) {
+  if report.edited is some(edited) {
+    for part in @histories[Int(tool)].spoiled_by_edit(edited) {
+      @doubts.push_unique((part, "unapproved_edit"))
+    }
+  }
+
+  @histories[Int(tool)].events.push(:reported(report))
+}
+
+fn Model.report(edit self, shop: Shop, tool: Tool, loadout: Loadout, job: Job, serial: Int) {
+  report = report_of(loadout)
   reply = check_in(
     client(shop, tool),
     report.programs,
@@ -185,16 +211,22 @@ fn Model.report(edit self, shop: Shop, tool: Tool, loadout: Loadout, job: Job, s
     job.operation,
     job.part_number,
   )
-  if report.edited is some(edited) {
-    for part in @histories[Int(tool)].spoiled_by_edit(edited) {
-      @doubts.push_unique((part, "unapproved_edit"))
-    }
-  }
-
-  @histories[Int(tool)].events.push(:reported(report))
+  @note_report(tool, report)
   expect told(reply) == @instruction(tool, job, serial)
   needs_trial = @revision(job, serial) is some(due) and @histories[Int(tool)].needs_trial(job, due)
   expect reply.json_at("needs_trial") == "{needs_trial}"
+}
+
+// It's refused, and vouches for nothing. But an edit or a fixture change isn't lost with it.
+fn Model.flawed_report(edit self, shop: Shop, tool: Tool, loadout: Loadout, flaw: Flaw) {
+  report = report_of(loadout)
+  expect flawed_check_in(client(shop, tool), flaw, report.programs, report.fixture).status() == 400
+  last = @histories[Int(tool)].last_report() else panic("each machine starts with a report")
+  if report.edited is not none {
+    @note_report(tool, Report { ..report, fixture: last.fixture })
+  } else if report.fixture != last.fixture {
+    @histories[Int(tool)].events.push(:lost_track)
+  }
 }
 
 fn Model.cut_part(edit self, shop: Shop, tool: Tool, job: Job, serial: Int, revision: Revision) {
@@ -249,6 +281,7 @@ fn Model.enter_change(edit self, shop: Shop, job: Job, revision: Revision, from:
 fn Model.take_step(edit self, shop: Shop, step: Step) {
   match step {
     :report(tool, loadout, job, serial) => @report(shop, tool, loadout, job, serial)
+    :flawed_report(tool, loadout, flaw) => @flawed_report(shop, tool, loadout, flaw)
     :cut_part(tool, job, serial, revision) => @cut_part(shop, tool, job, serial, revision)
     :cut_and_accept(tool, job, from) => {
       var serial: Int = from

@@ -91,6 +91,38 @@ pub fn check_in(
   by.post("/check-ins", json.encode(CheckIn { programs, fixtures: [fixture], next: part }))
 }
 
+// What may be wrong with a check-in, without changing what it says is loaded and mounted.
+pub type Flaw =
+  | mistyped_serial
+  | unknown_field
+  | not_utf8
+  | upper_case_checksums
+  | numbers_for_operations
+  | too_many_programs
+
+pub fn flawed_check_in(by: TestClient, flaw: Flaw, programs: [Program], fixture: Str) -> Reply {
+  padding = List.filled(if flaw is :too_many_programs { 200 } else { 0 }, loaded("A"))
+  var body = json.encode(CheckIn { programs: padding + programs, fixtures: [fixture], next: none })
+  match flaw {
+    :mistyped_serial => body = `{"next":{"serial":"SN-4"},` + body[1..]
+    :unknown_field => body = `{"firmware":2,` + body[1..]
+    :not_utf8 => {
+      latin_1 = concat([`{"next":{"part_number":"`, [u8(0xd8)], `"},`, body[1..]])
+      as_json = by.with_header("content-type", "application/json")
+      return as_json.call_with_bytes("POST", "/check-ins", latin_1)
+    }
+    :upper_case_checksums => for each in programs {
+      body = body.replace(each.sha256, each.sha256.upper_ascii())
+    }
+    :numbers_for_operations => for each in programs {
+      body = body.replace("\"{each.operation}\"", each.operation)
+    }
+    :too_many_programs => {}
+  }
+
+  by.post("/check-ins", body)
+}
+
 // A check-in's instruction in brief, as in "load B" or "stop no_revision".
 pub fn told(reply: Reply) -> Text {
   match reply.text_at("action") {
