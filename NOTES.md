@@ -20,6 +20,9 @@ Each has the answer that the program gives today.
 7. **May a part go through an operation twice, as for rework?** No, not even a rejected trial part.
 8. **Can a flag be cleared?** No. Releasing a machine doesn't vouch for its parts, and what becomes
    of them is decided outside this service.
+9. **Is a program that can't be read an edit, such as one with no revision?** Yes, so a machine that
+   garbles one has its parts flagged. A bad label is recorded as `(unreadable)`, and a bad checksum as
+   zeros. A checksum in upper case, or a number for a label, is taken for what it means.
 
 ## Rules that must always hold
 1. Each serial number and operation has at most one applicable revision.
@@ -36,6 +39,7 @@ Each has the answer that the program gives today.
 9. A change that covers a part made with another revision flags it, or else is refused.
 10. What a machine is told at a check-in is what happens when it asks for that part, unless something
     has changed in between.
+11. A refused check-in vouches for no part, but an edit or a fixture change that it shows still counts.
 
 ## Other rules
 - A machine's first part ever is a trial part, and so is its first with a program that it has
@@ -49,8 +53,9 @@ Each has the answer that the program gives today.
 - After an edit, a machine can only be released once it has reported approved programs again, and it
   then starts with a trial part.
 - Accepting a flagged trial part doesn't clear its flag, or release the machine from the edit.
-- A check-in that's refused, as for a malformed field, isn't a report. It neither holds the machine
-  nor vouches for any part.
+- If a refused check-in shows an edit, the machine is listed with just its unapproved programs, up to
+  200. If it shows other fixtures, the machine is listed with no programs, and has to check in again
+  and make new trials. Nothing else in it counts.
 - Part numbers, operations, revisions and fixtures are compared exactly, including their case.
 - A revision's name can't be entered again for the same operation with another checksum.
 - An account keeps its name and its one role for good. The admin can read everything, but can't

@@ -64,6 +64,10 @@ the next part. The `action` is one of:
 - `stop`: the `reason` is `unapproved_edit`, `trial_pending`, `no_revision` or `already_made`.
 - `idle`: no next part was named.
 
+A check-in that's refused with a 4xx vouches for nothing, but an edit or a fixture change in it still
+counts, as long as it's JSON and within 512 KiB. One that gets a 5xx or no answer may be lost with its
+edit, so send it again before any other.
+
 A part can be refused for those four reasons, or as `wrong_revision`, `not_loaded` or `check_in_due`,
 which all mean "check in again". A part's `doubts` are any of `unapproved_edit`, `rejected_trial` and
 `superseded_revision`.
@@ -101,6 +105,9 @@ For the functions that make the decisions:
   A matching report flags none, and confirms just the machine's parts of the revisions that it lists.
   A check-in ends a trial's standing just when the program is gone, the fixtures differ or there's
   an edit.
+- **Refused check-ins.** One vouches for no part. An unapproved program in it holds the machine and
+  flags every part since the last matching report, and other fixtures end every trial's standing.
+  Finding those in its body is only tested.
 - **Instructions.** A machine is told the program that applies. It's told to stop just when there's
   a true reason, and otherwise to load just when it lacks that program. If nothing happens in
   between, it gets the part just when it was told `run` or `make_trial` and names that revision, and

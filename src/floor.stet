@@ -5,7 +5,9 @@ import server/http { Created, Reply, Request, Response }
 import server/verbs { Verbs }
 import ./access { MachineTool }
 import ./instructions { instruction }
+import ./machine { max_programs }
 import ./names { Label, PartId, Program }
+import ./salvage
 import ./shop
 import ./state { database }
 import ./tracing
@@ -21,15 +23,36 @@ pub fn add_routes(edit router: http.Router<Text>) {
   )
 }
 
-type Programs = List<Program> where it.size <= 200
+type Programs = List<Program> where it.size <= max_programs
 type Fixtures = List<Label> where it.size <= 200
 data CheckIn is Json { programs: Programs, fixtures: Fixtures, next: PartId? }
 
-fn take_check_in(tool: MachineTool, request: Request, report: CheckIn) -> Response {
+fn take_check_in(
+  tool: MachineTool,
+  request: Request,
+  body: http.Body,
+  report: http.Later<CheckIn>,
+) -> Response {
+  save_report(tool, request, report.read()) catch refusal {
+    if refusal.status < 500 { save_warnings(tool, body) }
+    fail refusal
+  }
+}
+
+fn save_report(tool: MachineTool, request: Request, report: CheckIn) -> Response {
   database.write(request, tool.caller, (state, tx) => {
     tx.allow_when_full()  // It may report an edit.
     shop.check_in(edit state, tx.user_id, report.programs, Set.of(report.fixtures), tx.now)
     http.json_of(200, instruction(state, tx.user_id, report.next))
+  })
+}
+
+// An edit or a fixture change mustn't be lost because something else was wrong with its check-in.
+fn save_warnings(tool: MachineTool, body: http.Body) {
+  shown = salvage.read_check_in(body.bytes) else return
+  database.change(tool.caller, (state, tx) => {
+    tx.allow_when_full()
+    shop.heed_refused_check_in(edit state, tx.user_id, shown.programs, shown.fixtures, tx.now)
   })
 }
 

@@ -1,6 +1,9 @@
 import tasks
 import server/scenarios
-import ./scenes { change, check_in, checksum, cut, loaded, new_account, refusal, told, with_shop }
+import ./scenes {
+  change, check_in, checksum, cut, Flaw, flawed_check_in, loaded, new_account, refusal, release,
+  told, with_shop,
+}
 
 with scenarios
 
@@ -125,5 +128,33 @@ test "a fixture change takes a trial, even if its check-in is refused" {
     expect told(check_in(shop.mill, [loaded("A")], next: 3, fixture: each("chuck", "vise")))
       == "make_trial A"
     expect shop.doubtful_serials().is_empty()
+  })
+}
+
+test "a program that can't be read is an edit, which reaches its operation's left-out parts" {
+  with_shop(shop => {
+    shop.run_batch(shop.mill, [1, 2])
+    _ = check_in(shop.mill, [])
+    programs: List<Program> = [loaded("A")]
+    body = json.object().put("programs", programs).put("fixtures", List<Text>()).finish()
+    (good, bad) = each((`"A"`, `""`), (`"A"`, "null"), (`"sha256":"`, `"sha256":"x`))
+    for _ in 0..2 {
+      expect shop.mill.post("/check-ins", body.replace(good, bad)).status() == 400
+    }
+
+    expect shop.doubtful_serials() == [1, 2] and shop.ida.get("/edits").int_at("items.size") == 1
+    _ = check_in(shop.mill, [loaded("A")])
+    expect release(shop.ida, "mill", 1).status() == 201
+  })
+}
+
+test "a refused check-in that shows nothing new neither stops the machine nor vouches for a part" {
+  with_shop(shop => {
+    shop.run_batch(shop.mill, [1])
+    expect flawed_check_in(shop.mill, each(Flaw.all), [loaded("A")], "vise").status() == 400
+    expect shop.mill.post("/check-ins", "not JSON").status() == 400
+    expect cut(shop.mill, 2).json_at("is_trial") == "false"
+    _ = check_in(shop.mill, [loaded("A", text: "faster")])
+    expect shop.doubtful_serials() == [1, 2]
   })
 }

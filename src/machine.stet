@@ -12,6 +12,8 @@ pub type EditHold = clear | edited | restored
 // An edit flags all of these in one change, so there has to be a limit.
 pub const max_parts_between_reports = 1_000
 
+pub const max_programs = 200
+
 pub type Machine {
   pub readonly programs: List<Program> = [],  // These two are as it last reported them.
   pub readonly fixtures: Set<Label> = Set(),

@@ -1,7 +1,7 @@
 // Everything that can happen in the shop, each as one change to the State.
 import ./flags { Doubt, flag_all, has_doubt }
 import ./instructions { instruction }
-import ./machine { Machine, Obstacle }
+import ./machine { Machine, max_programs, Obstacle }
 import ./names { Job, Label, PartId, Program, Serial }
 import ./records { Edit, MachineKey, Part, SignOff, UnconfirmedKey, Verdict }
 import ./schedule { Change, Schedule }
@@ -208,6 +208,51 @@ pub fn check_in(
 
   machine.set_up(programs, fixtures)
   state.machines.put(name, machine)
+}
+
+// What a refused check-in shows can count against the machine, but never in its favor.
+pub fn heed_refused_check_in(
+  edit state: State,
+  name: Str,
+  programs: [Program],
+  fixtures: Set<Label>?,
+  now: Moment,
+) {
+  spec was = machine_in(old state, name)
+
+  // An edit stops the machine, and flags every part since its last matching report.
+  claim if not all_match(old state, programs) {
+    machine_in(state, name).edit_hold is :edited
+      and every number in was.matched_through + 1..was.parts_made + 1 {
+        has_doubt(state.flags, (name, number), :unapproved_edit)
+      }
+  }
+
+  // Without one, no part is flagged, and no hold begins or ends.
+  claim if all_match(old state, programs) {
+    identical(state.flags, old state.flags) and machine_in(state, name).edit_hold == was.edit_hold
+  }
+
+  // No trial outlasts a sign of other fixtures.
+  claim if fixtures is some(shown) and shown != was.fixtures {
+    every program: Program { not machine_in(state, name).tried.has(program) }
+  }
+
+  // It vouches for no part.
+  claim machine_in(state, name).matched_through == was.matched_through
+  claim every key: UnconfirmedKey {
+    (state.unconfirmed.row(key) is none) == ((old state).unconfirmed.row(key) is none)
+  }
+
+  var machine = state.machine(name)
+  unapproved = programs.filter(program => not state.is_approved(program))
+  if not unapproved.is_empty() {
+    check_in(edit state, name, unapproved.first_items(max_programs), machine.fixtures, now)
+  } else if fixtures is some(shown) and shown != machine.fixtures {
+    // With nothing loaded, it can't cut until a check-in has said how it's set up.
+    machine.set_up([], machine.fixtures)
+    state.machines.put(name, machine)
+  }
 }
 
 // The parts that an edit to these programs puts in doubt.
