@@ -158,3 +158,26 @@ test "a refused check-in that shows nothing new neither stops the machine nor vo
     expect shop.doubtful_serials() == [1, 2]
   })
 }
+
+test "a retry isn't told to go once the machine, or the part's program, has moved on" {
+  with_shop(shop => {
+    shop.run_batch(shop.mill, [1])
+    retrying = shop.mill.with_header("idempotency-key", "part-2")
+    for _ in 0..2 { expect cut(retrying, 2).status() == 201 }
+
+    (event, reason) = each(
+      ("edit", "unapproved_edit"),
+      ("matching report", "already_made"),
+      ("new revision", "already_made"),
+    )
+
+    _ = match event {
+      "edit" => check_in(shop.mill, [loaded("A", text: "faster")])
+      "matching report" => check_in(shop.mill, [loaded("A")])
+      else => change(shop.eve, "B", from: 2, flags: true)
+    }
+
+    expect refusal(cut(retrying, 2)) == "409 {reason}"
+    expect shop.ida.get("/machines").int_at("items.0.parts_made") == 2
+  })
+}
