@@ -29,6 +29,8 @@ fn Job.program(self, revision: Revision, text: Str = "") -> Program {
 // There are few, so that parts and changes often meet at one.
 type Serial = Int where 94 <= it <= 106
 
+type PartsBack = Int where 0 <= it <= 2
+
 type Loadout =
   | everything
   | everything_on_chuck
@@ -41,6 +43,7 @@ type Step =
   | flawed_report(Tool, Loadout, Flaw)
   | cut_part(Tool, Job, Serial, Revision)
   | cut_and_accept(Tool, Job, Serial)
+  | retry_part(Tool, PartsBack)
   | give_verdict(Tool, Bool)
   | restore_and_release(Tool)
   | enter_change(Job, Revision, Serial, Bool)
@@ -124,6 +127,15 @@ fn History.spoiled_by_edit(self, job: Job) -> List<Made> {
   }
 
   spoiled
+}
+
+fn History.has_reported_since(self, part: Made) -> Bool {
+  for event in reverse @events {
+    if event == :made(part) { return false }
+    if event is :reported(_) { return true }
+  }
+
+  panic("the part is this machine's")
 }
 
 fn History.parts(self) -> List<Made> {
@@ -229,8 +241,14 @@ fn Model.flawed_report(edit self, shop: Shop, tool: Tool, loadout: Loadout, flaw
   }
 }
 
+// Each part that a machine gets has its own idempotency key, by its place in the machine's history.
+fn with_key_for(shop: Shop, tool: Tool, place: Int) -> TestClient {
+  client(shop, tool).with_header("idempotency-key", "part-{place}")
+}
+
 fn Model.cut_part(edit self, shop: Shop, tool: Tool, job: Job, serial: Int, revision: Revision) {
-  reply = cut(client(shop, tool), serial, revision.label, job.operation, job.part_number)
+  by = with_key_for(shop, tool, @histories[Int(tool)].parts().size)
+  reply = cut(by, serial, revision.label, job.operation, job.part_number)
   instruction = @instruction(tool, job, serial)
   if instruction.strip_prefix("stop ") is some(reason) {
     expect refusal(reply) == "409 {reason}"
@@ -246,6 +264,27 @@ fn Model.cut_part(edit self, shop: Shop, tool: Tool, job: Job, serial: Int, revi
     expect reply.text_at("machine") == tool.name and reply.text_at("revision") == revision.label
     part = Made { job, serial, revision, fixture: report.fixture, is_trial }
     @histories[Int(tool)].events.push(:made(part))
+  }
+}
+
+// The machine may not have had the first reply, so a 201 makes it cut the part now.
+fn Model.retry_part(self, shop: Shop, tool: Tool, back: PartsBack) {
+  history = @histories[Int(tool)]
+  place = history.parts().size - 1 - back
+  part = copy (history.parts().get(place) else return)
+  Made { job, serial, revision, is_trial, .. } = part
+  by = with_key_for(shop, tool, place)
+  reply = cut(by, serial, revision.label, job.operation, job.part_number)
+
+  is_safe = not history.has_reported_since(part)
+    and @revision(job, serial) == revision
+    and not history.needs_trial(job, revision)
+    and history.waiting_trial() == if is_trial { some(part) } else { none }
+
+  if is_safe {
+    expect reply.status() == 201 and reply.json_at("is_trial") == "{is_trial}"
+  } else {
+    expect refusal(reply) == @instruction(tool, job, serial).replace("stop", "409")
   }
 }
 
@@ -289,6 +328,7 @@ fn Model.take_step(edit self, shop: Shop, step: Step) {
       @cut_part(shop, tool, job, serial, @revision(job, serial) else :a)
       @give_verdict(shop, tool, true)
     }
+    :retry_part(tool, back) => @retry_part(shop, tool, back)
     :give_verdict(tool, is_accepted) => @give_verdict(shop, tool, is_accepted)
     :restore_and_release(tool) => if @histories[Int(tool)].has_unreleased_edit() {
       @report(shop, tool, :everything, :rough, 100)
