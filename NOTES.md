@@ -39,7 +39,8 @@ Each has the answer that the program gives today.
 9. A change that covers a part made with another revision flags it, or else is refused.
 10. What a machine is told at a check-in is what happens when it asks for that part, unless something
     has changed in between.
-11. A refused check-in vouches for no part, but an edit or a fixture change that it shows still counts.
+11. A refused check-in vouches for no part, but an edit or a fixture change in it still counts.
+12. A retry is only told to cut a part that the machine may still cut, and that an edit would flag.
 
 ## Other rules
 - A machine's first part ever is a trial part, and so is its first with a program that it has
@@ -56,6 +57,7 @@ Each has the answer that the program gives today.
 - If a refused check-in shows an edit, the machine is listed with just its unapproved programs, up to
   200. If it shows other fixtures, the machine is listed with no programs, and has to check in again
   and make new trials. Nothing else in it counts.
+- A retry that's refused leaves its part on record as made, even if the machine never cut it.
 - Part numbers, operations, revisions and fixtures are compared exactly, including their case.
 - A revision's name can't be entered again for the same operation with another checksum.
 - An account keeps its name and its one role for good. The admin can read everything, but can't

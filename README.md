@@ -74,6 +74,9 @@ which all mean "check in again". A part's `doubts` are any of `unapproved_edit`,
 
 Errors are `{error, message}`. Lists are `{items, next}`, and take `limit` (up to 1,000) and `from`,
 which is the last page's `next`. Send a fresh `Idempotency-Key` with a write to make its retry safe.
+Retry a part before checking in again. Its 201 is only repeated while the machine hasn't checked in
+since, and may still cut it. A retried check-in isn't a new report, but gets a fresh instruction. If
+it's refused or stopped as `check_in_due`, check in again with a new key.
 
 Serials are whole numbers of up to 15 digits, labels have up to 100 bytes, and checksums are
 lower-case hex. A check-in lists up to 200 programs and 200 fixtures, and is due every 1,000 parts.
@@ -112,6 +115,9 @@ For the functions that make the decisions:
   a true reason, and otherwise to load just when it lacks that program. If nothing happens in
   between, it gets the part just when it was told `run` or `make_trial` and names that revision, and
   the part is a trial just when it was told so. After `load` or `stop`, it's refused for that reason.
+- **Retries.** One is only told to go if the machine's next edit would flag the part, and it isn't
+  held for an edit or for another trial. That the revision still applies, and that a safe retry is
+  allowed, are only tested.
 - **Changes.** A change flags only the parts that it covers and that were cut with another revision.
   If one is found, the change is refused without `flag_made_parts`, and with it flags each one found.
   If none is, it doesn't need that field. That the search finds them all is only tested.

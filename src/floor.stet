@@ -9,7 +9,7 @@ import ./machine { max_programs }
 import ./names { Label, PartId, Program }
 import ./salvage
 import ./shop
-import ./state { database }
+import ./state { database, State }
 import ./tracing
 
 pub fn add_routes(edit router: http.Router<Text>) {
@@ -40,11 +40,23 @@ fn take_check_in(
 }
 
 fn save_report(tool: MachineTool, request: Request, report: CheckIn) -> Response {
-  database.write(request, tool.caller, (state, tx) => {
+  response = database.write(request, tool.caller, (state, tx) => {
     tx.allow_when_full()  // It may report an edit.
     shop.check_in(edit state, tx.user_id, report.programs, Set.of(report.fixtures), tx.now)
     http.json_of(200, instruction(state, tx.user_id, report.next))
   })
+
+  if response.is_repeat { answer_again(database.state(), tool.caller.id, report) } else { response }
+}
+
+// A retry isn't another report, and the instruction that was stored for it may be out of date.
+fn answer_again(state: State, name: Str, report: CheckIn) -> Response {
+  machine = state.machine(name)
+  if machine.programs != report.programs or machine.fixtures != Set.of(report.fixtures) {
+    fail error.conflict(code: "check_in_due")
+  }
+
+  http.json_of(200, instruction(state, name, report.next))
 }
 
 // An edit or a fixture change mustn't be lost because something else was wrong with its check-in.
@@ -59,11 +71,22 @@ fn save_warnings(tool: MachineTool, body: http.Body) {
 data NewPart is Json { part: PartId, revision: Label }
 
 fn start_part(tool: MachineTool, request: Request, new: NewPart) -> Response {
-  database.write(request, tool.caller, (state, tx) => {
+  response = database.write(request, tool.caller, (state, tx) => {
     key = shop.start_part(edit state, tx.user_id, new.part, new.revision, tx.now) catch obstacle {
       fail error.conflict(code: "{obstacle}")
     }
 
     Created(tracing.part_reply(state, key)).respond()
   })
+
+  if response.is_repeat { refuse_if_out_of_date(database.state(), new.part) }
+  response
+}
+
+// A retry gets the stored 201, which tells the machine to cut the part now.
+fn refuse_if_out_of_date(state: State, id: PartId) {
+  (key, _) = state.find_part(id) else panic("a part that was allowed is on record")
+  if shop.may_still_cut(state, key) { return }
+  obstacle = state.machine(key.0).hold() else :already_made
+  fail error.conflict(code: "{obstacle}")
 }

@@ -1,8 +1,8 @@
 import tasks
 import server/scenarios
 import ./scenes {
-  change, check_in, checksum, cut, Flaw, flawed_check_in, loaded, new_account, refusal, release,
-  told, with_shop,
+  change, check_in, checksum, cut, Flaw, flawed_check_in, judge, loaded, new_account, refusal,
+  release, told, with_shop,
 }
 
 with scenarios
@@ -179,5 +179,46 @@ test "a retry isn't told to go once the machine, or the part's program, has move
 
     expect refusal(cut(retrying, 2)) == "409 {reason}"
     expect shop.ida.get("/machines").int_at("items.0.parts_made") == 2
+  })
+}
+
+test "a trial part can be retried until it has been measured" {
+  with_shop(shop => {
+    _ = check_in(shop.mill, [loaded("A")])
+    retrying = shop.mill.with_header("idempotency-key", "part-1")
+    for _ in 0..2 { expect cut(retrying, 1).json_at("is_trial") == "true" }
+    _ = judge(shop.ida, 1, each("accepted", "rejected"))
+    expect refusal(cut(retrying, 1)) == "409 already_made"
+  })
+}
+
+test "a retried check-in is told how things stand now, and isn't another report" {
+  with_shop(shop => {
+    shop.run_batch(shop.mill, [1])
+    retrying = shop.mill.with_header("idempotency-key", "report")
+    for _ in 0..2 {
+      expect told(check_in(retrying, [loaded("A")], next: 2)) == "run A"
+    }
+
+    _ = cut(shop.mill, 2)
+    expect told(check_in(retrying, [loaded("A")], next: 2)) == "stop already_made"
+    _ = check_in(shop.mill, [loaded("A", text: "faster")])
+    expect shop.doubtful_serials() == [2]
+  })
+}
+
+test "a check-in can't be retried after one with another setup, but what it shows still counts" {
+  with_shop(shop => {
+    retrying = shop.mill.with_header("idempotency-key", "report")
+    (text, fixture, reason) =
+      each(("faster", "vise", "unapproved_edit"), ("", "chuck", "not_loaded"))
+    _ = check_in(retrying, [loaded("A", text: text)], next: 2, fixture: fixture)
+    _ = check_in(shop.mill, [loaded("A")])
+    _ = release(shop.ida, "mill", 1)
+    shop.run_batch(shop.mill, [1])
+
+    expect refusal(check_in(retrying, [loaded("A", text: text)], next: 2, fixture: fixture))
+      == "409 check_in_due"
+    expect refusal(cut(shop.mill, 2)) == "409 {reason}"
   })
 }

@@ -391,6 +391,27 @@ pub fn start_part(
   key
 }
 
+// Whether a machine that was allowed this part, but may not have heard, can still be told to cut
+// it.
+pub fn may_still_cut(state: State, key: MachineKey) -> Bool {
+  // The machine's next edit would flag the part.
+  claim if result { is_since_last_match(state, key.0, key.1) }
+
+  // The machine isn't held, unless it's for this very part.
+  claim if result {
+    machine_in(state, key.0).edit_hold is :clear
+      and if machine_in(state, key.0).trial is :pending(number) { number == key.1 } else { true }
+  }
+
+  (name, number) = key
+  (machine, part) = (state.machine(name), state.part(key))
+  program = state.applicable(part.id) else return false
+  machine.matched_through < number <= machine.parts_made
+    and program.revision == part.revision
+    and not machine.needs_trial(program)
+    and machine.trial == if part.is_trial { :pending(number) } else { :accepted }
+}
+
 pub type VerdictRefusal = not_a_pending_trial
 
 pub fn judge_trial(edit state: State, key: MachineKey, verdict: Verdict) {
