@@ -7,14 +7,16 @@ Each has the answer that the program gives today.
    the part counts as made from the moment that it's allowed. A part that's cut without asking can't
    be traced.
 2. **Which parts does a report speak for?** Those that were started before it, so a machine has to
-   check in between parts and not during one.
+   check in between parts and not during one. If it does, an edit later in that cut isn't traced.
 3. **What if two changes cover the same serial?** The one that was entered later applies, even if it
-   starts at a lower serial. That's also how a mistyped change is put right.
+   starts at a lower serial. That's also how a mistyped change is put right. So B from 100 cancels
+   an earlier plan for C from 200, without a warning.
 4. **What if a change covers parts that are already made?** It's refused, unless the engineer asks
-   for those parts to be flagged.
+   for those parts to be flagged. None can reach back over more than 10,000, even in steps.
 5. **Is a report "matching" if it leaves a program out?** Yes, but not for that program's parts, even
    if it lists another revision of the same operation. Until a matching report lists their own
-   revision, an edit to any program of that operation flags them too.
+   revision, an edit to any program of that operation flags them too. An edit under another part
+   number or operation doesn't, and no list shows the parts that are still waiting.
 6. **What's a fixture change?** Any difference in the set of fixtures that a machine reports. It
    calls for a new trial of every program there, as the service doesn't know which uses which.
 7. **May a part go through an operation twice, as for rework?** No, not even a rejected trial part.
@@ -23,6 +25,12 @@ Each has the answer that the program gives today.
 9. **Is a program that can't be read an edit, such as one with no revision?** Yes, so a machine that
    garbles one has its parts flagged. A bad label is recorded as `(unreadable)`, and a bad checksum as
    zeros. A checksum in upper case, or a number for a label, is taken for what it means.
+10. **Are parts doubtful if they were cut before a fixture change was reported?** No. They're recorded
+    with the old fixtures, so a machine has to check in as soon as its fixtures change.
+11. **May a doubtful or rejected part go on to its next operation?** Yes, even as a trial part.
+12. **What if a report of an edit can't be saved, as when memory is full?** It's answered with an
+    error, and nothing is held or flagged. If the machine doesn't send it again, its next matching
+    report vouches for those parts.
 
 ## Rules that must always hold
 1. Each serial number and operation has at most one applicable revision.

@@ -134,7 +134,8 @@ only for itself, and that a part goes through an operation once.
 **Only tested:**
 - That each route passes on what it was sent and replies with what was decided, and the lists.
 - That a change finds all the made parts that it covers, and is refused past 10,000 of them.
-- That a schedule's ranges leave out no serial, and how edits are numbered.
+- That a schedule's ranges leave out no serial.
+- That each edit is recorded and numbered, and that a restored machine can be released.
 - Signing in, revoking a key, and who may read what.
 - That what was acknowledged survives crashes and disk faults.
 - Upgrading one row of the first version's data. A whole folder was only tried by hand.
