@@ -29,7 +29,7 @@ with server(), ThreadPoolExecutor(16) as pool:
     loaded, fixtures = revisions[-200:], [longest(n) for n in range(200)]
     with timed("the largest check-in"):
         assert check_in(mill, loaded, fixtures, part(loaded[0], MAX_SERIAL))["action"] == "make_trial"
-    check_in(mill, revisions[-201:], status=400)
+    check_in(mill, revisions[-201:], fixtures, status=400)
 
     with timed("1,000 parts between reports"):
         cut_batch(pool, mill, ida, loaded[-1], range(MAX_SERIAL - 999, MAX_SERIAL + 1))
