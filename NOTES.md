@@ -1,36 +1,15 @@
 # Notes
 
 ## Open questions about the spec
-Each has the answer that the program gives today.
+Each has the answer that the program gives today, and the number that tickets know it by.
 
-1. **How does the service learn that a part was made?** A machine asks before it cuts each one, and
-   the part counts as made from the moment that it's allowed. A part that's cut without asking can't
-   be traced.
-2. **Which parts does a report speak for?** Those that were started before it, so a machine has to
-   check in between parts and not during one. If it does, an edit later in that cut isn't traced.
-3. **What if two changes cover the same serial?** The one that was entered later applies, even if it
-   starts at a lower serial. That's also how a mistyped change is put right. So B from 100 cancels
-   an earlier plan for C from 200, without a warning.
-4. **What if a change covers parts that are already made?** It's refused, unless the engineer asks
-   for those parts to be flagged. None can reach back over more than 10,000, even in steps.
-5. **Is a report "matching" if it leaves a program out?** Yes, but not for that program's parts, even
-   if it lists another revision of the same operation. Until a matching report lists their own
-   revision, an edit to any program of that operation flags them too. An edit under another part
-   number or operation doesn't, and no list shows the parts that are still waiting.
-6. **What's a fixture change?** Any difference in the set of fixtures that a machine reports. It
-   calls for a new trial of every program there, as the service doesn't know which uses which.
-7. **May a part go through an operation twice, as for rework?** No, not even a rejected trial part.
-8. **Can a flag be cleared?** No. Releasing a machine doesn't vouch for its parts, and what becomes
-   of them is decided outside this service.
-9. **Is a program that can't be read an edit, such as one with no revision?** Yes, so a machine that
-   garbles one has its parts flagged. A bad label is recorded as `(unreadable)`, and a bad checksum as
-   zeros. A checksum in upper case, or a number for a label, is taken for what it means.
-10. **Are parts doubtful if they were cut before a fixture change was reported?** No. They're recorded
-    with the old fixtures, so a machine has to check in as soon as its fixtures change.
-11. **May a doubtful or rejected part go on to its next operation?** Yes, even as a trial part.
-12. **What if a report of an edit can't be saved, as when memory is full?** It's answered with an
-    error, and nothing is held or flagged. If the machine doesn't send it again, its next matching
-    report vouches for those parts.
+- **7. May a part go through an operation twice, as for rework?** No, not even a rejected trial part.
+- **8. Can a flag be cleared?** No. Releasing a machine doesn't vouch for its parts, and what becomes
+  of them is decided outside this service.
+- **11. May a doubtful or rejected part go on to its next operation?** Yes, even as a trial part.
+- **12. What if a report of an edit can't be saved, as when memory is full?** It's answered with an
+  error, and nothing is held or flagged. If the machine doesn't send it again, its next matching
+  report vouches for those parts.
 
 ## Rules that must always hold
 1. Each serial number and operation has at most one applicable revision.
@@ -49,8 +28,31 @@ Each has the answer that the program gives today.
     has changed in between.
 11. A refused check-in vouches for no part, but an edit or a fixture change in it still counts.
 12. A retry is only told to cut a part that the machine may still cut, and that an edit would flag.
+13. No change takes away a revision that's planned for a higher serial unless the engineer said so.
 
 ## Other rules
+- A machine asks before it cuts each part, and the part counts as made from the moment that it's
+  allowed. A part that's cut without asking can't be traced.
+- A report speaks for the parts that were started before it, so a machine has to check in between
+  parts and not during one. If it does, an edit later in that cut isn't traced.
+- A report that leaves a program out is still matching, but not for that program's parts, even if it
+  lists another revision of the same operation. Until a matching report lists their own revision, an
+  edit to any program of that operation flags them too. An edit under another part number or
+  operation doesn't, and no list shows the parts that are still waiting.
+- A program that can't be read, such as one with no revision, is an edit. A bad label is recorded as
+  `(unreadable)`, and a bad checksum as zeros. A checksum in upper case, or a number for a label, is
+  taken for what it means.
+- Any difference in the set of fixtures that a machine reports is a fixture change. It calls for a
+  new trial of every program there, as the service doesn't know which uses which.
+- Parts that were cut before a fixture change was reported aren't doubtful. They're recorded with the
+  old fixtures, so a machine has to check in as soon as its fixtures change.
+- Of two changes that cover the same serial, the one that was entered later applies.
+- A change *cancels* an earlier entry for its operation if that starts at a higher serial, still
+  applies there, and names another revision. It's refused without `cancel_later_changes`, and the
+  message names the lowest such entry. Every other refusal comes first.
+- A change that covers parts made with another revision is refused without `flag_made_parts`. Neither
+  field stands in for the other. No change can reach back over more than 10,000 made parts, even in
+  steps.
 - A machine's first part ever is a trial part, and so is its first with a program that it has
   unloaded and loaded again.
 - Trials are kept for each part number and operation, so a machine can alternate between jobs that
