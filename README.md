@@ -44,7 +44,7 @@ A *part* is `{part_number, operation, serial}`, and a *program* is
 | `POST /accounts` | admin | `{name, role}`, where the role is `machine`, `engineer` or `inspector`. The reply has its `key`, once |
 | `POST`, `DELETE /accounts/:name/key` | admin | Replaces or revokes a key |
 | `GET /accounts` | admin | The accounts |
-| `POST /changes` | engineer | A program's fields, `from_serial` and `flag_made_parts?` |
+| `POST /changes` | engineer | A program's fields, `from_serial`, `flag_made_parts?` and `cancel_later_changes?` |
 | `POST /check-ins` | machine | `{programs, fixtures, next?}`: all that it has loaded and mounted, and its next part |
 | `POST /parts` | machine | `{part, revision}`, before each cut. 201 means go, and 409 means don't |
 | `POST /verdicts` | inspector | `{part, outcome, note?}`, where a trial part's outcome is `accepted` or `rejected` |
@@ -56,6 +56,9 @@ A *part* is `{part_number, operation, serial}`, and a *program* is
 | `GET /doubtful-parts` | people | The flagged parts, by `machine?` |
 | `GET /edits` | people | Unapproved edits and their releases, by `machine?` |
 | `GET /healthz` | anyone | Whether it's up |
+
+A change applies from its serial onward. If that would cancel another revision that's planned for a
+higher serial, it gets 409 `cancels_later_change` unless `cancel_later_changes` is true.
 
 A check-in is answered with `{action, reason, program, needs_trial}`, where `program` is the one for
 the next part. The `action` is one of:
@@ -121,6 +124,8 @@ For the functions that make the decisions:
 - **Changes.** A change flags only the parts that it covers and that were cut with another revision.
   If one is found, the change is refused without `flag_made_parts`, and with it flags each one found.
   If none is, it doesn't need that field. That the search finds them all is only tested.
+  Without `cancel_later_changes`, no change takes away a revision that's planned for a higher serial.
+  It's only refused for that if it would, and the entry that's named is one that it would cancel.
 - **Verdicts.** One is taken just when its part is the machine's pending trial. A rejection flags
   that part and no other.
 

@@ -23,21 +23,37 @@ data NewChange is Json {
   revision: Label,
   sha256: Sha256,
   flag_made_parts: Bool = false,
+  cancel_later_changes: Bool = false,
 }
 
 fn add_change(engineer: Engineer, request: Request, new: NewChange) -> Response {
-  NewChange { part_number, operation, from_serial, revision, sha256, flag_made_parts } = new
+  NewChange { part_number, operation, from_serial, revision, sha256, .. } = new
+  consent = shop.Consent {
+    flag_made_parts: new.flag_made_parts,
+    cancel_later_changes: new.cancel_later_changes,
+  }
+
   database.write(request, engineer.caller, (state, tx) => {
     change = Change { from_serial, revision, sha256, by: tx.user_id, at: tx.now }
-    shop.change_program(edit state, (part_number, operation), change, flag_made_parts) catch e {
+    shop.change_program(edit state, (part_number, operation), change, consent) catch e {
       match e {
         schedule.Refusal(refusal) => fail error.conflict(code: "{refusal}")
         shop.ChangeRefusal(refusal) => fail error.conflict(code: "{refusal}")
+        shop.CancelsLaterChange(planned) => return refuse_to_cancel(planned)
       }
     }
 
     Created(change).respond()
   })
+}
+
+// This is a reply and not a failure, since an Error's message can't hold a revision's name.
+fn refuse_to_cancel(planned: shop.CancelsLaterChange) -> Response {
+  message = "This would cancel revision {planned.revision} from serial {planned.from_serial}."
+  http.json(
+    409,
+    json.object().put("error", "cancels_later_change").put("message", message).finish(),
+  )
 }
 
 data WantedSchedules is http.Query {

@@ -1,5 +1,6 @@
+import tasks
 import server/scenarios { TestClient, kill, start }
-import ./scenes { change, new_account, refusal, with_server, with_shop }
+import ./scenes { change, check_in, cut, loaded, new_account, refusal, with_server, with_shop }
 
 with scenarios
 
@@ -55,8 +56,8 @@ test "a change only covers parts that are already made if the engineer has them 
     expect revision_for(shop.eve, 8) == "A"
 
     // These leave every part with the revision that it was made with.
-    expect change(shop.eve, "C", from: 9).status() == 201
-    expect change(shop.eve, "A", from: 2).status() == 201
+    expect change(shop.eve, "C", from: 9, cancels: true).status() == 201
+    expect change(shop.eve, "A", from: 2, cancels: true).status() == 201
     expect change(shop.eve, "C", from: 1, operation: "20").status() == 201
     expect shop.doubtful_serials().is_empty()
 
@@ -65,5 +66,70 @@ test "a change only covers parts that are already made if the engineer has them 
     flagged = shop.ida.get("/doubtful-parts")
     expect flagged.json_at("items.0.doubts") == `["superseded_revision"]`
     expect flagged.text_at("items.0.revision") == "A"
+  })
+}
+
+fn with_plan(plan: [(Str, Int)], scene: fn(TestClient)) {
+  with_server(() => {
+    eve = new_account("eve", "engineer")
+    for (revision, from) in plan { expect change(eve, revision, from).status() == 201 }
+    scene(eve)
+  })
+}
+
+fn would_cancel(reply: scenarios.Reply, revision: Str, from: Int) -> Bool {
+  refusal(reply) == "409 cancels_later_change"
+    and reply.text_at("message") == "This would cancel revision {revision} from serial {from}."
+}
+
+test "a change only cancels the planned ones if the engineer says so" {
+  with_plan([("A", 1), ("C", 500), ("D", 800)], eve => {
+    expect would_cancel(change(eve, "B", from: 200), "C", 500)
+    expect revision_for(eve, 200) == "A" and revision_for(eve, 500) == "C"
+    expect eve.get("/schedules").int_at("items.0.changes.size") == 3
+
+    expect change(eve, "B", from: 200, cancels: true).status() == 201
+    expect revision_for(eve, 199) == "A" and [200, 500, 800].all(n => revision_for(eve, n) == "B")
+    expect change(eve, "E", from: 300).status() == 201
+    expect change(eve, "F", from: 900, cancels: true).status() == 201
+  })
+}
+
+test "a change at the same serial, to the same revision or for another operation cancels nothing" {
+  with_plan([("A", 1), ("C", 500)], eve => {
+    for from in [500, 400] { expect change(eve, "D", from).status() == 201 }
+    expect change(eve, "B", from: 200, operation: "20").status() == 201
+    expect would_cancel(change(eve, "B", from: 399), "D", 400)
+  })
+}
+
+test "consent to flag made parts and consent to cancel don't stand in for each other" {
+  with_plan([("A", 1), ("C", 500)], eve => {
+    mill = new_account("mill", "machine")
+    _ = check_in(mill, [loaded("C")])
+    expect cut(mill, 500, "C").status() == 201
+    for cancels in [false, true] {
+      expect refusal(change(eve, "B", from: 200, cancels: cancels)) == "409 covers_made_parts"
+    }
+
+    expect refusal(change(eve, "A", from: 200, text: "other")) == "409 revision_has_other_checksum"
+    expect would_cancel(change(eve, "B", from: 200, flags: true), "C", 500)
+    expect eve.get("/doubtful-parts").int_at("items.size") == 0
+
+    expect change(eve, "B", from: 200, flags: true, cancels: true).status() == 201
+    flagged = eve.get("/doubtful-parts")
+    expect flagged.int_at("items.0.part.serial") == 500
+    expect flagged.json_at("items.0.doubts") == `["superseded_revision"]`
+  })
+}
+
+test "of two changes at once, the lower never cancels the higher" {
+  with_plan([("A", 1)], eve => {
+    statuses = simulate(only: [], () => tasks.map_index(2, i => {
+      (if i == 0 { change(eve, "B", from: 200) } else { change(eve, "C", from: 500) }).status()
+    }))
+
+    expect statuses[1] == 201 and revision_for(eve, 500) == "C"
+    expect (statuses[0], revision_for(eve, 200)) is (201, "B") | (409, "A")
   })
 }

@@ -38,6 +38,8 @@ type Loadout =
   | only_revision(Revision)
   | edited(Job, Revision)
 
+data Consent { flags: Bool = false, cancels: Bool = false }
+
 type Step =
   | report(Tool, Loadout, Job, Serial)
   | flawed_report(Tool, Loadout, Flaw)
@@ -46,7 +48,7 @@ type Step =
   | retry_part(Tool, PartsBack)
   | give_verdict(Tool, Bool)
   | restore_and_release(Tool)
-  | enter_change(Job, Revision, Serial, Bool)
+  | enter_change(Job, Revision, Serial, Consent)
   | crash
 
 data Change { job: Job, revision: Revision, from: Int }
@@ -158,13 +160,15 @@ fn client(shop: Shop, tool: Tool) -> TestClient {
   if tool is :mill { shop.mill } else { shop.lathe }
 }
 
-fn Model.revision(self, job: Job, serial: Int) -> Revision? {
+fn Model.entry_for(self, job: Job, serial: Int) -> Change? {
   for entered in reverse @changes {
-    if entered.job == job and entered.from <= serial { return entered.revision }
+    if entered.job == job and entered.from <= serial { return entered }
   }
 
   none
 }
+
+fn Model.revision(self, job: Job, serial: Int) -> Revision? { @entry_for(job, serial)?.revision }
 
 fn Model.parts(self, job: Job) -> List<Made> {
   @histories.flat_map(history => history.parts()).filter(part => part.job == job)
@@ -297,18 +301,39 @@ fn Model.give_verdict(edit self, shop: Shop, tool: Tool, is_accepted: Bool) {
   if not is_accepted { @doubts.push_unique((part, "rejected_trial")) }
 }
 
-fn Model.enter_change(edit self, shop: Shop, job: Job, revision: Revision, from: Int, flags: Bool) {
+fn Model.enter_change(
+  edit self,
+  shop: Shop,
+  job: Job,
+  revision: Revision,
+  from: Int,
+  consent: Consent,
+) {
   reply = change(
     shop.eve,
     revision.label,
     from,
     job.operation,
-    flags: flags,
+    flags: consent.flags,
+    cancels: consent.cancels,
     part_number: job.part_number,
   )
   superseded = @parts(job).filter(part => part.serial >= from and part.revision != revision)
-  if not superseded.is_empty() and not flags {
+  if not superseded.is_empty() and not consent.flags {
     expect refusal(reply) == "409 covers_made_parts"
+    return
+  }
+
+  cancelled = @changes.filter(entry => {
+    entry.job == job
+      and entry.from > from
+      and @entry_for(job, entry.from) == entry
+      and entry.revision != revision
+  })
+
+  if cancelled.min_by(entry => entry.from) is some(lowest) and not consent.cancels {
+    expect refusal(reply) == "409 cancels_later_change"
+    expect reply.text_at("message").ends_with(" {lowest.revision.label} from serial {lowest.from}.")
     return
   }
 
@@ -336,7 +361,7 @@ fn Model.take_step(edit self, shop: Shop, step: Step) {
       expect release(shop.ida, tool.name, edits).status() == 201
       @histories[Int(tool)].events.push(:released)
     }
-    :enter_change(job, revision, from, flags) => @enter_change(shop, job, revision, from, flags)
+    :enter_change(job, revision, from, consent) => @enter_change(shop, job, revision, from, consent)
     :crash => {
       kill()
       start([])
@@ -376,9 +401,9 @@ test "the server agrees with a model that only reads history" (steps: Steps) wit
   set_time_limit(5m)
   with_shop(shop => {
     var model = Model {}
-    model.enter_change(shop, :finish, :b, 1_000, false)
-    model.enter_change(shop, :hinge, :a, 96, false)
-    model.enter_change(shop, :hinge, :b, 103, false)
+    model.enter_change(shop, :finish, :b, 1_000, Consent {})
+    model.enter_change(shop, :hinge, :a, 96, Consent {})
+    model.enter_change(shop, :hinge, :b, 103, Consent {})
     for tool in Tool.all { model.report(shop, tool, :everything, :rough, 100) }
     for step in steps {
       model.take_step(shop, step)

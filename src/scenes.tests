@@ -39,6 +39,7 @@ pub fn change(
   operation: Str = "10",
   text: Str = "",
   flags: Bool = false,
+  cancels: Bool = false,
   part_number: Str = "bracket",
 ) -> Reply {
   body = json.object()
@@ -48,7 +49,10 @@ pub fn change(
     .put("revision", revision)
     .put("sha256", checksum(revision, text))
     .put("flag_made_parts", flags)
-  by.post("/changes", body.finish())
+  by.post(
+    "/changes",
+    (if cancels { body.put("cancel_later_changes", true) } else { body }).finish(),
+  )
 }
 
 // Eve is an engineer, Ida is an inspector, and the others are machines.

@@ -46,7 +46,7 @@ pub fn Schedule.add(edit self, change: Change) {
 }
 
 // Whether the change at this position covers the serial, and no later one does.
-spec fn governs(changes: [Change], at: Int, serial: Int) -> Bool {
+pub spec fn governs(changes: [Change], at: Int, serial: Int) -> Bool {
   0 <= at < changes.size
     and changes[at].from_serial <= serial
     and every later in at + 1..changes.size { serial < changes[later].from_serial }
@@ -61,6 +61,52 @@ pub fn Schedule.applicable(self, serial: Serial) -> Change? {
   claim if result is some(change) { @changes.has(change) and change.from_serial <= serial }
 
   @changes[try @changes.find_last_where(change => change.from_serial <= serial)]
+}
+
+// Whether the change would cancel the entry at this position.
+pub spec fn cancels(change: Change, changes: [Change], at: Int) -> Bool {
+  0 <= at < changes.size
+    and changes[at].from_serial > change.from_serial
+    and governs(changes, at, changes[at].from_serial)
+    and changes[at].revision != change.revision
+}
+
+// Of the entries that this change would cancel, the one that starts at the lowest serial.
+pub fn Schedule.lowest_cancelled_by(self, change: Change) -> Change? {
+  claim every at in 0..@changes.size {
+    if cancels(change, @changes, at) {
+      result is some(lowest) and lowest.from_serial <= @changes[at].from_serial
+    }
+  }
+
+  claim if result is some(lowest) {
+    any at in 0..@changes.size { cancels(change, @changes, at) and @changes[at] == lowest }
+  }
+
+  // `end` is where the later entries take over.
+  var lowest: Change? = none, end = max_serial + 1
+  for done, entry in reverse @changes {
+    invariant every later in done..@changes.size { end <= @changes[later].from_serial }
+    invariant end == max_serial + 1
+      or any later in done..@changes.size { end == @changes[later].from_serial }
+    invariant every at in done..@changes.size {
+      if cancels(change, @changes, at) {
+        lowest is some(found) and found.from_serial <= @changes[at].from_serial
+      }
+    }
+
+    invariant if lowest is some(found) {
+      any at in 0..@changes.size { cancels(change, @changes, at) and @changes[at] == found }
+    }
+
+    if entry.from_serial >= end { continue }
+    end = entry.from_serial
+    if entry.from_serial > change.from_serial and entry.revision != change.revision {
+      lowest = entry
+    }
+  }
+
+  lowest
 }
 
 // A revision stays approved after it has been superseded. To hold it is then not an edit.

@@ -4,13 +4,18 @@ import ./instructions { instruction }
 import ./machine { Machine, max_programs, Obstacle }
 import ./names { Job, Label, PartId, Program, Serial }
 import ./records { Edit, MachineKey, Part, SignOff, UnconfirmedKey, Verdict }
-import ./schedule { Change, Schedule }
+import ./schedule { cancels, Change, governs, Schedule }
 import ./state { machine_in, State }
 
 // They're all looked at in one change, so there has to be a limit.
 const max_parts_covered = 10_000
 
 pub type ChangeRefusal = covers_made_parts | covers_too_many_parts
+
+pub data CancelsLaterChange { revision: Label, from_serial: Serial }
+
+// What the engineer has agreed that a change may do.
+pub data Consent { flag_made_parts: Bool = false, cancel_later_changes: Bool = false }
 
 // Whether the change covers this part, which was cut with another revision.
 spec fn is_superseded(state: State, key: MachineKey, job: Job, change: Change) -> Bool {
@@ -25,9 +30,10 @@ spec fn changes_in(state: State, job: Job) -> [Change] {
   if state.schedules.row(job) is some(schedule) { schedule.changes } else { [] }
 }
 
-// A change that covers parts made with another revision is usually a slip, so it's refused unless
-// the engineer asks for them to be flagged.
-pub fn change_program(edit state: State, job: Job, change: Change, flags_made_parts: Bool) {
+// A change that covers parts made with another revision, or cancels a planned one, is usually a
+// slip. So each takes the engineer's consent.
+pub fn change_program(edit state: State, job: Job, change: Change, consent: Consent) {
+  spec earlier = changes_in(old state, job)
   spec found = parts_covered(old state, job, change.from_serial) else []
   spec supersedes = any key in found { is_superseded(old state, key, job, change) }
 
@@ -44,22 +50,44 @@ pub fn change_program(edit state: State, job: Job, change: Change, flags_made_pa
   }
 
   // It needs the engineer's say-so just when there's such a part.
-  claim if supersedes and not flags_made_parts { fails }
-  claim if fails ChangeRefusal.covers_made_parts { supersedes and not flags_made_parts }
+  claim if supersedes and not consent.flag_made_parts { fails }
+  claim if fails ChangeRefusal.covers_made_parts { supersedes and not consent.flag_made_parts }
   claim if parts_covered(old state, job, change.from_serial) is none {
     fails
   } else {
     never (fails ChangeRefusal.covers_too_many_parts)
   }
 
-  claim if fails { identical(state, old state) }
-  claim if succeeds {
-    changes_in(state, job) == changes_in(old state, job) + [change]
+  // Without consent, each serial that an entry from a higher serial had keeps its revision.
+  claim if succeeds and not consent.cancel_later_changes {
+    every at in 0..earlier.size {
+      every serial: Serial {
+        if governs(earlier, at, serial) and earlier[at].from_serial > change.from_serial {
+          earlier[at].revision == change.revision
+        }
+      }
+    }
   }
+
+  // It's only refused for that if it would cancel the entry that's named, and covers no made part
+  // that it mustn't.
+  claim if fails CancelsLaterChange { revision, from_serial } {
+    not consent.cancel_later_changes
+      and (consent.flag_made_parts or not supersedes)
+      and any at in 0..earlier.size {
+        cancels(change, earlier, at)
+          and earlier[at].revision == revision
+          and earlier[at].from_serial == from_serial
+      }
+  }
+
+  claim if fails { identical(state, old state) }
+  claim if succeeds { changes_in(state, job) == earlier + [change] }
 
   claim state.schedules.differs_only_at(old state.schedules, job)
 
   var schedule = state.schedules.get(job) else Schedule.new()
+  cancelled = schedule.lowest_cancelled_by(change)
   schedule.add(change)
 
   covered =
@@ -73,7 +101,13 @@ pub fn change_program(edit state: State, job: Job, change: Change, flags_made_pa
     ) == true
   })
 
-  if not superseded.is_empty() and not flags_made_parts { fail ChangeRefusal.covers_made_parts }
+  if not superseded.is_empty() and not consent.flag_made_parts {
+    fail ChangeRefusal.covers_made_parts
+  }
+
+  if cancelled is some(planned) and not consent.cancel_later_changes {
+    fail CancelsLaterChange { revision: planned.revision, from_serial: planned.from_serial }
+  }
 
   flag_all(edit state.flags, superseded, :superseded_revision)
   state.schedules.put(job, schedule)
