@@ -13,9 +13,9 @@ ADMIN_TOKEN = "the-admin-token-for-scripts"
 
 
 @contextlib.contextmanager
-def server():
+def server(**settings):
     """Runs the server for the length of a block, and then kills it without warning."""
-    env = {**os.environ, "ADMIN_TOKEN": ADMIN_TOKEN}
+    env = {**os.environ, "ADMIN_TOKEN": ADMIN_TOKEN, **settings}
     with open("server.log", "a") as log:
         process = subprocess.Popen([os.environ["PROGRAM"]], env=env, stdout=subprocess.PIPE, stderr=log)
     try:
@@ -33,15 +33,20 @@ def timed(what):
     print(f"{what}: {time.monotonic() - began:.2f} s", flush=True)
 
 
-def call(key, method, path, body=None, status=200):
-    """Returns the JSON of a reply, which has to have this status."""
+def send(key, method, path, body=None):
+    """Returns the status and the JSON of a reply."""
     headers = {"Content-Type": "application/json", "Authorization": f"Bearer {key}"}
     with contextlib.closing(http.client.HTTPConnection("127.0.0.1", PORT, timeout=60)) as connection:
         connection.request(method, path, None if body is None else json.dumps(body), headers)
         response = connection.getresponse()
-        text = response.read()
-    assert response.status == status, (method, path, response.status, text[:300])
-    return json.loads(text)
+        return response.status, json.loads(response.read())
+
+
+def call(key, method, path, body=None, status=200):
+    """Returns the JSON of a reply, which has to have this status."""
+    got, reply = send(key, method, path, body)
+    assert got == status, (method, path, got, str(reply)[:300])
+    return reply
 
 
 def list_all(key, path, **query):
@@ -85,3 +90,23 @@ def cut_batch(pool, machine, inspector, using, serials):
     if cut(machine, using, serials[0])["is_trial"]:
         call(inspector, "POST", "/verdicts", {"part": part(using, serials[0]), "outcome": "accepted"}, 201)
     list(pool.map(lambda serial: cut(machine, using, serial), serials[1:]))
+
+
+def release(inspector, machine_name, edit_number, status=201):
+    return call(inspector, "POST", "/releases", {"machine": machine_name, "edit_number": edit_number}, status)
+
+
+def fill_memory(engineer, inspector):
+    """Has mill-2 cut parts of 20 KB each until there's no room for another."""
+    mill, filler = account("mill-2", "machine"), program("filler", "10", "A")
+    change(engineer, filler, 0)
+    for serial in range(3000):
+        if serial % 500 == 0:
+            check_in(mill, [filler], [f"{n:099}" for n in range(200)])
+        status, _ = send(mill, "POST", "/parts", {"part": part(filler, serial), "revision": "A"})
+        if status == 507:
+            return
+        assert status == 201, status
+        if serial == 0:
+            call(inspector, "POST", "/verdicts", {"part": part(filler, 0), "outcome": "accepted"}, 201)
+    raise AssertionError("the service never filled up")

@@ -1,0 +1,53 @@
+#!/usr/bin/env python3
+"""Reports an edit that puts 900 parts in doubt, while the built server's memory is full."""
+import os
+import sys
+from concurrent.futures import ThreadPoolExecutor
+
+sys.path.insert(0, os.path.join(os.path.dirname(os.path.abspath(__file__)), "lib"))
+from shop import account, change, check_in, cut, cut_batch, fill_memory, list_all, program, release, server
+
+APPROVED = program("BRKT-7", "10", "A")
+EDITED = program("BRKT-7", "10", "A", "faster")
+OTHER_EDITED = program("BRKT-7", "20", "A", "faster")
+FLAGGED = [(serial, ["unapproved_edit"], 1) for serial in range(2, 902)]
+
+
+def doubtful(inspector):
+    parts = list_all(inspector, "/doubtful-parts")
+    return sorted((each["part"]["serial"], each["doubts"], each["edit_number"]) for each in parts)
+
+
+def is_stopped(reply):
+    return (reply["action"], reply["reason"]) == ("stop", "unapproved_edit")
+
+
+def play(folder, edited, is_refused):
+    with server(DATA=folder, STET_MEMORY="64M"), ThreadPoolExecutor(4) as pool:
+        eve, ida, mill = account("eve", "engineer"), account("ida", "inspector"), account("mill-1", "machine")
+        change(eve, APPROVED, 1)
+        for serials in [[1], range(2, 902)]:
+            check_in(mill, [APPROVED])
+            cut_batch(pool, mill, ida, APPROVED, serials)
+        fill_memory(eve, ida)
+
+        if is_refused:
+            check_in(mill, [edited], next_part=5, status=400)
+        else:
+            assert is_stopped(check_in(mill, [edited]))
+        assert is_stopped(check_in(mill, [APPROVED]))
+        assert [each["programs"] for each in list_all(ida, "/edits")] == [[edited]]
+
+        if doubtful(ida) != FLAGGED:
+            assert release(ida, "mill-1", 1, 409)["error"] == "flags_pending"
+        assert cut(mill, APPROVED, 902, 409)["error"] == "unapproved_edit"
+
+    with server(DATA=folder, STET_MEMORY="2G"):
+        assert doubtful(ida) == FLAGGED
+        release(ida, "mill-1", 1)
+        assert cut(mill, APPROVED, 902)["is_trial"]
+
+
+play("plain", EDITED, is_refused=False)
+play("refused", EDITED, is_refused=True)
+play("other-operation", OTHER_EDITED, is_refused=False)
