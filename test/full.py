@@ -5,7 +5,7 @@ import sys
 from concurrent.futures import ThreadPoolExecutor
 
 sys.path.insert(0, os.path.join(os.path.dirname(os.path.abspath(__file__)), "lib"))
-from shop import account, change, check_in, cut, cut_batch, fill_memory, list_all, program, release, server
+from shop import Filler, account, change, check_in, cut, cut_batch, list_all, program, release, server
 
 APPROVED = program("BRKT-7", "10", "A")
 EDITED = program("BRKT-7", "10", "A", "faster")
@@ -29,7 +29,7 @@ def play(folder, edited, is_refused):
         for serials in [[1], range(2, 902)]:
             check_in(mill, [APPROVED])
             cut_batch(pool, mill, ida, APPROVED, serials)
-        fill_memory(eve, ida)
+        Filler(eve, ida).fill_memory()
 
         if is_refused:
             check_in(mill, [edited], next_part=5, status=400)

@@ -96,17 +96,31 @@ def release(inspector, machine_name, edit_number, status=201):
     return call(inspector, "POST", "/releases", {"machine": machine_name, "edit_number": edit_number}, status)
 
 
-def fill_memory(engineer, inspector):
-    """Has mill-2 cut parts of 20 KB each until there's no room for another."""
-    mill, filler = account("mill-2", "machine"), program("filler", "10", "A")
-    change(engineer, filler, 0)
-    for serial in range(3000):
-        if serial % 500 == 0:
-            check_in(mill, [filler], [f"{n:099}" for n in range(200)])
-        status, _ = send(mill, "POST", "/parts", {"part": part(filler, serial), "revision": "A"})
-        if status == 507:
-            return
-        assert status == 201, status
-        if serial == 0:
-            call(inspector, "POST", "/verdicts", {"part": part(filler, 0), "outcome": "accepted"}, 201)
-    raise AssertionError("the service never filled up")
+class Filler:
+    """mill-2, whose parts take 20 KB each."""
+
+    def __init__(self, engineer, inspector):
+        self.key, self.program = account("mill-2", "machine"), program("filler", "10", "A")
+        change(engineer, self.program, 0)
+        self.report()
+        cut(self.key, self.program, 0)
+        call(inspector, "POST", "/verdicts", {"part": part(self.program, 0), "outcome": "accepted"}, 201)
+        self.serial = 1
+
+    def report(self):
+        check_in(self.key, [self.program], [f"{n:099}" for n in range(200)])
+
+    def fill_memory(self):
+        """Cuts until there's no room. A little may come free after a refusal, so it takes several."""
+        refusals = 0
+        while refusals < 5:
+            assert self.serial < 3000, "the service never filled up"
+            body = {"part": part(self.program, self.serial), "revision": "A"}
+            status, reply = send(self.key, "POST", "/parts", body)
+            if status == 201:
+                self.serial, refusals = self.serial + 1, 0
+            elif reply["error"] == "check_in_due":
+                self.report()
+            else:
+                assert status == 507, reply
+                refusals += 1
