@@ -7,9 +7,6 @@ Each has the answer that the program gives today, and the number that tickets kn
 - **8. Can a flag be cleared?** No. Releasing a machine doesn't vouch for its parts, and what becomes
   of them is decided outside this service.
 - **11. May a doubtful or rejected part go on to its next operation?** Yes, even as a trial part.
-- **12. What if a report of an edit can't be saved, as when memory is full?** It's answered with an
-  error, and nothing is held or flagged. If the machine doesn't send it again, its next matching
-  report vouches for those parts.
 
 ## Rules that must always hold
 1. Each serial number and operation has at most one applicable revision.
@@ -29,6 +26,9 @@ Each has the answer that the program gives today, and the number that tickets kn
 11. A refused check-in vouches for no part, but an edit or a fixture change in it still counts.
 12. A retry is only told to cut a part that the machine may still cut, and that an edit would flag.
 13. No change takes away a revision that's planned for a higher serial unless the engineer said so.
+14. Once a machine is stopped for an edit, every part that the edit puts in doubt is flagged before
+    that machine can be released, even across a restart.
+15. However many parts an edit puts in doubt, the machine is stopped and the edit is listed.
 
 ## Other rules
 - A machine asks before it cuts each part, and the part counts as made from the moment that it's
@@ -63,6 +63,10 @@ Each has the answer that the program gives today, and the number that tickets kn
   an unapproved edit, even if the next part doesn't use it. A superseded revision isn't one.
 - After an edit, a machine can only be released once it has reported approved programs again, and it
   then starts with a trial part.
+- An edit's flags are saved just after its stop, and before the reply if there's room. Otherwise
+  they're tried again at each of that machine's check-ins, every 10 s, and at the start. No later
+  report spares those parts, and each gets the number of the first edit that put it in doubt.
+- While a machine has flags to come, its release gets `flags_pending`, ahead of any other 409.
 - Accepting a flagged trial part doesn't clear its flag, or release the machine from the edit.
 - If a refused check-in shows an edit, the machine is listed with just its unapproved programs, up to
   200. If it shows other fixtures, the machine is listed with no programs, and has to check in again

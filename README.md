@@ -71,7 +71,11 @@ A check-in that's refused with a 4xx vouches for nothing, but an edit or a fixtu
 counts, as long as it's JSON and within 512 KiB. One that gets a 5xx or no answer may be lost with its
 edit, so send it again before any other.
 
-A part can be refused for those four reasons, or as `wrong_revision`, `not_loaded` or `check_in_due`,
+An edit's stop is saved first, and its flags follow before the reply. If there's no room for them,
+they follow once there is, at the latest when the service starts with enough memory (`STET_MEMORY`).
+Until then `GET /doubtful-parts` lacks them, and a release gets 409 `flags_pending`.
+
+A part can be refused for the four reasons to stop, or as `wrong_revision`, `not_loaded` or `check_in_due`,
 which all mean "check in again". A part's `doubts` are any of `unapproved_edit`, `rejected_trial` and
 `superseded_revision`.
 
@@ -85,8 +89,7 @@ Serials are whole numbers of up to 15 digits, labels have up to 100 bytes, and c
 lower-case hex. A check-in lists up to 200 programs and 200 fixtures, and is due every 1,000 parts.
 An operation has up to 1,000 changes, and one change covers up to 10,000 parts that are already made.
 Records are kept for good and in memory, where 200,000 parts took about 140 MB. An edit's flags are
-saved in one change, which took about 2 s for 600,000 parts. One that needed over 20 s, or wrote
-over 64 MiB, would be refused.
+saved about 1,000 at a time, which took about 3 s for 600,000 parts.
 
 ## What's proved
 For every route:
@@ -100,19 +103,22 @@ For every route:
   that still counts. A trial stops counting once the fixtures change, its program is unloaded, or
   another revision of the job is tried.
 - Each part is *unconfirmed* from when it's cut until a matching report from its machine lists its
-  own revision.
+  own revision, or an edit catches it.
+- A part that an edit has *caught* is flagged, or is in its machine's backlog of parts to flag. It
+  stays caught, and no machine is released while it has a backlog.
 - No part, verdict, edit, release or change is altered or removed, and no doubt comes off a part.
 
 For the functions that make the decisions:
 - **Revisions.** The one for a serial and operation is that of the latest change that covers it. The
   ranges that are worked out for a schedule never overlap, and each names the revision that applies.
-- **Check-ins.** An unapproved program holds the machine. It flags every part since that machine's
+- **Check-ins.** An unapproved program holds the machine. It catches every part since that machine's
   last matching report, and its unconfirmed parts at the edited operation. Every other part is spared.
-  A matching report flags none, and confirms just the machine's parts of the revisions that it lists.
+  A matching report catches none, and confirms just the machine's parts of the revisions that it
+  lists, unless their operation is in the backlog. Working off a backlog flags only the parts in it.
   A check-in ends a trial's standing just when the program is gone, the fixtures differ or there's
   an edit.
 - **Refused check-ins.** One vouches for no part. An unapproved program in it holds the machine and
-  flags every part since the last matching report, and other fixtures end every trial's standing.
+  catches every part that it would in any check-in, and other fixtures end every trial's standing.
   Finding those in its body is only tested.
 - **Instructions.** A machine is told the program that applies. It's told to stop just when there's
   a true reason, and otherwise to load just when it lacks that program. If nothing happens in
@@ -141,9 +147,11 @@ only for itself, and that a part goes through an operation once.
 - That a change finds all the made parts that it covers, and is refused past 10,000 of them.
 - That a schedule's ranges leave out no serial.
 - That each edit is recorded and numbered, and that a restored machine can be released.
+- That a stop is saved when memory is full, that a backlog is worked off, and the edit's number on
+  each flag.
 - Signing in, revoking a key, and who may read what.
 - That what was acknowledged survives crashes and disk faults.
 - Upgrading one row of the first version's data. A whole folder was only tried by hand.
 
 src/model.tests compares the server with a plain model, and test/largest.py and slow/largest_edit.py
-take it to its limits.
+take it to its limits. test/full.py and test/full_drawn.py report edits with its memory full.

@@ -4,6 +4,7 @@ import json { Json }
 import server/http { Created, Reply, Request, Response }
 import server/verbs { Verbs }
 import ./access { MachineTool }
+import ./flagging
 import ./instructions { instruction }
 import ./machine { max_programs }
 import ./names { Label, PartId, Program }
@@ -15,8 +16,8 @@ import ./tracing
 pub fn add_routes(edit router: http.Router<Text>) {
   router.write("POST /parts", start_part)
 
-  // A report counts even if the machine hangs up before it's answered. One that's stopped at a
-  // limit holds no machine, so there's room for an edit that flags a great many parts.
+  // A report counts even if the machine hangs up before it's answered. The limits leave room for a
+  // matching report that confirms a great many parts.
   router.with(
     http.Options { slow: :finish, cpu: 20s, memory: 1 << 30 },
     group => group.write("POST /check-ins", take_check_in),
@@ -46,6 +47,7 @@ fn save_report(tool: MachineTool, request: Request, report: CheckIn) -> Response
     http.json_of(200, instruction(state, tx.user_id, report.next))
   })
 
+  flagging.flag_parts_of(tool.caller.id)
   if response.is_repeat { answer_again(database.state(), tool.caller.id, report) } else { response }
 }
 
@@ -66,6 +68,8 @@ fn save_warnings(tool: MachineTool, body: http.Body) {
     tx.allow_when_full()
     shop.heed_refused_check_in(edit state, tx.user_id, shown.programs, shown.fixtures, tx.now)
   })
+
+  flagging.flag_parts_of(tool.caller.id)
 }
 
 data NewPart is Json { part: PartId, revision: Label }

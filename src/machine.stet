@@ -9,7 +9,7 @@ pub type Trial = none_yet | pending(Int) | accepted | rejected
 // until an inspector releases it.
 pub type EditHold = clear | edited | restored
 
-// An edit flags all of these in one change, so there has to be a limit.
+// These are flagged in one change after an edit, so there has to be a limit.
 pub const max_parts_between_reports = 1_000
 
 pub const max_programs = 200
@@ -72,7 +72,7 @@ pub fn Machine.report_edit(edit self, unapproved: [Program]) -> Bool {
   is_new
 }
 
-pub type ReleaseRefusal = not_held | still_edited | not_the_latest_edit
+pub type ReleaseRefusal = flags_pending | not_held | still_edited | not_the_latest_edit
 
 // The inspector names the edit that they looked into, so a late release can't cover a newer one.
 pub fn Machine.release(edit self, edit_number: Int) {

@@ -10,6 +10,7 @@ import server/saved_state
 import ./access
 import ./accounts
 import ./engineering
+import ./flagging
 import ./floor
 import ./inspection
 import ./state { database }
@@ -23,6 +24,7 @@ fn add_routes(edit router: http.Router<Text>) {
   inspection.add_routes(edit router)
   tracing.add_routes(edit router)
   router.health("/healthz", () => true)
+  router.background(() => flagging.keep_trying())
 }
 
 fn main() {
@@ -38,6 +40,7 @@ fn main() {
   http_config.validate(host)
   with saved_state.Store = database.open() {
     upgrade.fill_in_revisions()
+    flagging.flag_all_parts()
     cores.each(config.core_count(port), _ => {
       http.serve(
         host,

@@ -2,7 +2,7 @@
 import tasks
 import server/access_test { Customer }
 import server/request_search
-import server/scenarios { Reply, TestClient }
+import server/scenarios { Reply, TestClient, wait }
 import ./scenes {
   admin, change, check_in, cut, judge, loaded, new_account, refusal, release, with_server,
   with_shop,
@@ -30,13 +30,14 @@ test "whatever fails, a part that was allowed is on record, and a retry doesn't 
   })
 }
 
-test "whatever fails, an edit's hold and its flags are saved together" {
+test "whatever fails, an edit that holds its machine flags its parts, with no other report" {
   with_shop(shop => {
     shop.run_batch(shop.mill, [1, 2])
     edited = [loaded("A", text: "faster")]
     reply = simulate(() => check_in(shop.mill, edited))
     is_held = shop.ida.get("/machines").text_at("items.0.edit_hold") == "edited"
     if reply.end is :status(200) { expect is_held }
+    wait(11s)
     expect shop.doubtful_serials() == if is_held { [1, 2] } else { [] }
 
     _ = check_in(shop.mill, edited)

@@ -1,5 +1,6 @@
 // The tests that `State.rules` puts to every change, whichever route makes it.
 import server/saved_state { Tx }
+import ./backlog { is_caught }
 import ./names { PartId, Program }
 import ./records { MachineKey, UnconfirmedKey }
 import ./state { admin_code, machine_in, Role, State }
@@ -82,6 +83,9 @@ pub fn edits_hold_machines(before: State, after: State) -> Bool {
     before.edits,
     ((name, _), _, _) => after.machine(name).edit_hold is :edited,
   )
+    and after.backlog.all_changes(before.backlog, (name, was, now) => {
+      was is not none or now is none or after.machine(name).edit_hold is :edited
+    })
     and after.parts.all_changes(
       before.parts,
       ((name, _), _, _) => before.machine(name).edit_hold is :clear,
@@ -91,7 +95,7 @@ pub fn edits_hold_machines(before: State, after: State) -> Bool {
       is_freed = was.edit_hold is not :clear and now.edit_hold is :clear
       is_released =
         after.releases.has((name, was.edits)) and not before.releases.has((name, was.edits))
-      not is_freed or (was.edit_hold is :restored and is_released)
+      not is_freed or (was.edit_hold is :restored and is_released and not after.backlog.has(name))
     })
 }
 
@@ -109,7 +113,7 @@ pub fn parts_are_counted(before: State, after: State) -> Bool {
 }
 
 // An edit finds the parts that a report left out in `unconfirmed`. So each part goes in there when
-// it's cut, and stays until a matching report lists its program.
+// it's cut, and stays until a matching report lists its program or an edit catches it.
 pub spec fn parts_wait_for_their_report(before: State, after: State) -> Bool {
   are_listed = every key: MachineKey {
     if before.parts.row(key) is none and after.parts.row(key) is not none { is_listed(after, key) }
@@ -119,11 +123,12 @@ pub spec fn parts_wait_for_their_report(before: State, after: State) -> Bool {
     match (before.unconfirmed.row(key), after.unconfirmed.row(key)) {
       (none, some(_)) =>
         listing_of(after, (key.0, key.4)) == some(key) and awaits_listing(before, (key.0, key.4))
-      (some(_), none) => if key.3 == unknown_revision {
-        is_listed(after, (key.0, key.4))
-      } else {
-        is_vouched_for(after, key)
-      }
+      (some(_), none) => is_caught(after, (key.0, key.4))
+        or if key.3 == unknown_revision {
+          is_listed(after, (key.0, key.4))
+        } else {
+          is_vouched_for(after, key)
+        }
       else => true
     }
   }

@@ -1,5 +1,6 @@
 // These break each rule on purpose. The routes never do, so nothing else would notice if one were
 // weakened.
+import ./backlog
 import ./flags { Flags }
 import ./machine { Machine }
 import ./records { Edit, Part, SignOff, Verdict }
@@ -124,6 +125,18 @@ test "an edit stops a machine until it's released" {
   before = state_at(:restored)
   var after = copy before
   after.parts.put(("mill", 2), part("A", false))
+  expect not edits_hold_machines(before, after)
+}
+
+test "a machine isn't freed with flags pending, and a free one is given none" {
+  rule = "an edit stops a machine until it's released"
+  expect broken_by_mill(:running, state => backlog.add_numbers(edit state, "mill", 1, 1, 1)) == rule
+
+  var before = state_at(:restored), after = copy before
+  shop.release(edit after, "mill", 1, sign_off)
+  expect edits_hold_machines(before, after)
+  backlog.add_numbers(edit before, "mill", 1, 1, 1)
+  backlog.add_numbers(edit after, "mill", 1, 1, 1)
   expect not edits_hold_machines(before, after)
 }
 

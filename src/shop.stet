@@ -1,7 +1,10 @@
 // Everything that can happen in the shop, each as one change to the State.
+import ./backlog {
+  backlog_in, is_caught, is_caught_at_job, keeps_caught, lists_job, lists_number, vouches_for_none,
+}
 import ./flags { Doubt, flag_all, has_doubt }
 import ./instructions { instruction }
-import ./machine { Machine, max_programs, Obstacle }
+import ./machine { Machine, max_programs, Obstacle, ReleaseRefusal }
 import ./names { Job, Label, PartId, Program, Serial }
 import ./records { Edit, MachineKey, Part, SignOff, UnconfirmedKey, Verdict }
 import ./schedule { cancels, Change, governs, Schedule }
@@ -173,45 +176,58 @@ pub fn check_in(
   claim machine_in(state, name).programs == programs
     and machine_in(state, name).fixtures == fixtures
 
-  // An edit stops the machine, and flags every part since its last matching report.
+  // An edit stops the machine, and catches every part since its last matching report.
   claim if not matches {
     machine_in(state, name).edit_hold is :edited
       and every number in was.matched_through + 1..was.parts_made + 1 {
-        has_doubt(state.flags, (name, number), :unapproved_edit)
+        is_caught(state, (name, number))
       }
   }
 
-  // It also flags the edited job's parts that earlier reports left out.
+  // It also catches the edited job's parts that earlier reports left out.
   claim every program in programs {
     every key: UnconfirmedKey {
       if not was_entered(old state, program) and is_unconfirmed_at(old state, name, program, key) {
-        has_doubt(state.flags, (name, key.4), :unapproved_edit)
+        is_caught_at_job(state, key)
       }
     }
   }
 
   // Every other part is spared, and a matching report casts doubt on none.
-  claim every part: MachineKey {
-    every doubt: Doubt {
-      if has_doubt(state.flags, part, doubt) != has_doubt(old state.flags, part, doubt) {
-        not matches
-          and doubt is :unapproved_edit
-          and part.0 == name
-          and (is_since_last_match(old state, name, part.1) or any program in programs {
-            not was_entered(old state, program) and any key: UnconfirmedKey {
-              key.4 == part.1 and is_unconfirmed_at(old state, name, program, key)
-            }
-          })
-      }
+  claim identical(state.flags, old state.flags)
+  claim if matches { identical(state.backlog, old state.backlog) }
+  claim state.backlog.differs_only_at(old state.backlog, name)
+  claim every number: Int {
+    if lists_number(backlog_in(state, name), number) {
+      lists_number(backlog_in(old state, name), number)
+        or is_since_last_match(old state, name, number)
+        or any program in programs {
+          not was_entered(old state, program) and any key: UnconfirmedKey {
+            key.4 == number and is_unconfirmed_at(old state, name, program, key)
+          }
+        }
     }
   }
 
-  // A matching report confirms just this machine's parts of the very revisions that it lists.
-  claim every key: UnconfirmedKey {
-    (state.unconfirmed.row(key) is none)
-      == ((old state).unconfirmed.row(key) is none
-        or (matches and was_cut_with(key, name, programs)))
+  claim every job: Job {
+    if lists_job(backlog_in(state, name), job) {
+      lists_job(backlog_in(old state, name), job)
+        or any program in programs { not was_entered(old state, program) and program.job() == job }
+    }
   }
+
+  // A matching report confirms just this machine's parts of the very revisions that it lists,
+  // unless an edit has already put them in doubt.
+  claim if matches {
+    every key: UnconfirmedKey {
+      (state.unconfirmed.row(key) is none)
+        == ((old state).unconfirmed.row(key) is none
+          or (was_cut_with(key, name, programs)
+            and not lists_job(backlog_in(old state, name), (key.1, key.2))))
+    }
+  }
+
+  claim if not matches { vouches_for_none(old state, state) }
 
   // Only a matching report moves the mark that an edit flags from.
   claim machine_in(state, name).matched_through
@@ -229,15 +245,14 @@ pub fn check_in(
     machine.report_match()
     for program in programs {
       Program { part_number, operation, revision, .. } = program
+
+      // It's too late to vouch for the parts that an edit has put in doubt.
+      if backlog.has_job(state, name, program.job()) { continue }
       _ = state.unconfirmed.remove_range(:under((name, part_number, operation, revision)))
     }
   } else {
-    if machine.report_edit(unapproved) {
-      state.edits.insert((name, machine.edits), Edit { programs: unapproved, reported_at: now })
-    }
-
-    in_doubt = parts_in_doubt(state, name, unapproved)
-    flag_all(edit state.flags, in_doubt, :unapproved_edit, machine.edits)
+    record_edit(edit state, edit machine, name, unapproved, now)
+    put_in_doubt(edit state, machine, name, unapproved)
   }
 
   machine.set_up(programs, fixtures)
@@ -254,17 +269,28 @@ pub fn heed_refused_check_in(
 ) {
   spec was = machine_in(old state, name)
 
-  // An edit stops the machine, and flags every part since its last matching report.
+  // An edit stops the machine, and catches every part since its last matching report.
   claim if not all_match(old state, programs) {
     machine_in(state, name).edit_hold is :edited
       and every number in was.matched_through + 1..was.parts_made + 1 {
-        has_doubt(state.flags, (name, number), :unapproved_edit)
+        is_caught(state, (name, number))
       }
   }
 
-  // Without one, no part is flagged, and no hold begins or ends.
+  // It also catches the left-out parts of every edited job, even one that isn't listed.
+  claim every program in programs {
+    every key: UnconfirmedKey {
+      if not was_entered(old state, program) and is_unconfirmed_at(old state, name, program, key) {
+        is_caught_at_job(state, key)
+      }
+    }
+  }
+
+  // Without one, no part is put in doubt, and no hold begins or ends.
+  claim identical(state.flags, old state.flags)
   claim if all_match(old state, programs) {
-    identical(state.flags, old state.flags) and machine_in(state, name).edit_hold == was.edit_hold
+    identical(state.backlog, old state.backlog)
+      and machine_in(state, name).edit_hold == was.edit_hold
   }
 
   // No trial outlasts a sign of other fixtures.
@@ -274,14 +300,16 @@ pub fn heed_refused_check_in(
 
   // It vouches for no part.
   claim machine_in(state, name).matched_through == was.matched_through
-  claim every key: UnconfirmedKey {
-    (state.unconfirmed.row(key) is none) == ((old state).unconfirmed.row(key) is none)
-  }
+  claim vouches_for_none(old state, state)
 
   var machine = state.machine(name)
   unapproved = programs.filter(program => not state.is_approved(program))
   if not unapproved.is_empty() {
-    check_in(edit state, name, unapproved.first_items(max_programs), machine.fixtures, now)
+    listed = unapproved.first_items(max_programs)
+    record_edit(edit state, edit machine, name, listed, now)
+    put_in_doubt(edit state, machine, name, unapproved)
+    machine.set_up(listed, machine.fixtures)
+    state.machines.put(name, machine)
   } else if fixtures is some(shown) and shown != machine.fixtures {
     // With nothing loaded, it can't cut until a check-in has said how it's set up.
     machine.set_up([], machine.fixtures)
@@ -289,76 +317,94 @@ pub fn heed_refused_check_in(
   }
 }
 
-// The parts that an edit to these programs puts in doubt.
-fn parts_in_doubt(state: State, name: Str, edited: [Program]) -> List<MachineKey> {
-  claim every part in result {
-    part.0 == name
-      and (is_since_last_match(state, name, part.1) or any program in edited {
-        any key: UnconfirmedKey {
-          key.4 == part.1 and is_unconfirmed_at(state, name, program, key)
-        }
-      })
+fn record_edit(
+  edit state: State,
+  edit machine: Machine,
+  name: Str,
+  programs: [Program],
+  now: Moment,
+) {
+  if machine.report_edit(programs) {
+    state.edits.insert((name, machine.edits), Edit { programs, reported_at: now })
+  }
+}
+
+// Adds to the backlog the parts that an edit to these programs may have spoiled.
+fn put_in_doubt(edit state: State, machine: Machine, name: Str, edited: [Program]) {
+  claim identical(state, State {
+    ..old state,
+    backlog: state.backlog,
+    unconfirmed: state.unconfirmed,
+  })
+
+  claim state.backlog.differs_only_at(old state.backlog, name)
+  claim vouches_for_none(old state, state) and keeps_caught(old state, state)
+  claim every number in machine.matched_through + 1..machine.parts_made + 1 {
+    is_caught(state, (name, number))
   }
 
   claim every program in edited {
     every key: UnconfirmedKey {
-      if is_unconfirmed_at(state, name, program, key) { result.has((name, key.4)) }
+      if is_unconfirmed_at(old state, name, program, key) { is_caught_at_job(state, key) }
     }
   }
 
-  claim every number in machine_in(state, name).matched_through + 1
-      ..machine_in(state, name).parts_made + 1 {
-    result.has((name, number))
+  claim every number: Int {
+    if lists_number(backlog_in(state, name), number) {
+      lists_number(backlog_in(old state, name), number)
+        or machine.matched_through < number <= machine.parts_made
+        or any program in edited {
+          any key: UnconfirmedKey {
+            key.4 == number and is_unconfirmed_at(old state, name, program, key)
+          }
+        }
+    }
   }
 
-  machine = state.machine(name)
-  var keys = List<MachineKey>()
-  for earlier in machine.matched_through..machine.parts_made { keys.push((name, earlier + 1)) }
+  claim every job: Job {
+    if lists_job(backlog_in(state, name), job) {
+      lists_job(backlog_in(old state, name), job) or any program in edited { program.job() == job }
+    }
+  }
 
   // A report that left a program out said nothing about its parts, even if it matched.
-  keys.append(unconfirmed_at(state, name, edited).map(number => (Text(name), number)))
-  keys
-}
+  for done, next in edited {
+    invariant identical(state, State {
+      ..old state,
+      backlog: state.backlog,
+      unconfirmed: state.unconfirmed,
+    })
 
-// Returns the parts' numbers. An edited program may have been renamed, so this takes every revision
-// of these programs' jobs.
-fn unconfirmed_at(state: State, name: Str, programs: [Program]) -> List<Int> {
-  claim every number in result {
-    any program in programs {
-      any key: UnconfirmedKey {
-        key.4 == number and is_unconfirmed_at(state, name, program, key)
+    invariant state.backlog.differs_only_at(old state.backlog, name)
+    invariant vouches_for_none(old state, state) and keeps_caught(old state, state)
+    invariant every program in edited[..done] {
+      every key: UnconfirmedKey {
+        if is_unconfirmed_at(old state, name, program, key) { is_caught_at_job(state, key) }
       }
     }
-  }
 
-  claim every program in programs {
-    every key: UnconfirmedKey {
-      if is_unconfirmed_at(state, name, program, key) { result.has(key.4) }
-    }
-  }
-
-  var numbers = List<Int>()
-  for at, next in programs {
-    invariant every number in numbers {
-      any program in programs {
-        any key: UnconfirmedKey {
-          key.4 == number and is_unconfirmed_at(state, name, program, key)
+    invariant every number: Int {
+      if lists_number(backlog_in(state, name), number) {
+        lists_number(backlog_in(old state, name), number) or any program in edited {
+          any key: UnconfirmedKey {
+            key.4 == number and is_unconfirmed_at(old state, name, program, key)
+          }
         }
       }
     }
 
-    invariant every program in programs[..at] {
-      every key: UnconfirmedKey {
-        if is_unconfirmed_at(state, name, program, key) { numbers.has(key.4) }
+    invariant every job: Job {
+      if lists_job(backlog_in(state, name), job) {
+        lists_job(backlog_in(old state, name), job)
+          or any program in edited { program.job() == job }
       }
     }
 
-    if programs[..at].any(earlier => earlier.job() == next.job()) { continue }
-    keys = state.unconfirmed.keys_in(:under((name, next.part_number, next.operation)))
-    numbers.append(keys.map(key => key.4))
+    backlog.add_job(edit state, name, machine.edits, next.job())
   }
 
-  numbers
+  (first, last) = (machine.matched_through + 1, machine.parts_made)
+  backlog.add_numbers(edit state, name, machine.edits, first, last)
 }
 
 // What stops this machine from cutting this part, if anything does.
@@ -478,6 +524,9 @@ pub fn judge_trial(edit state: State, key: MachineKey, verdict: Verdict) {
 }
 
 pub fn release(edit state: State, name: Str, edit_number: Int, sign_off: SignOff) {
+  claim if (old state).backlog.row(name) is not none { fails ReleaseRefusal.flags_pending }
+
+  if state.backlog.has(name) { fail ReleaseRefusal.flags_pending }
   var machine = state.machine(name)
   machine.release(edit_number)
   state.machines.put(name, machine)

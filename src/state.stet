@@ -2,6 +2,7 @@
 import error
 import server/saved_state { Tx }
 import server/store
+import ./backlog
 import ./flags { Flags, FlagTable }
 import ./machine { Machine }
 import ./names { Job, PartId, Program }
@@ -46,8 +47,12 @@ pub type State {
   pub edits: store.Table<MachineKey, Edit> = store.Table(),
   pub releases: store.Table<MachineKey, SignOff> = store.Table(),  // by the edit's key
 
-  // The parts that no matching report with their own program has followed yet.
+  // The parts that no matching report with their own program has followed yet. One that an edit
+  // has put in doubt is taken out.
   pub unconfirmed: store.Table<UnconfirmedKey, ()> = store.Table(),
+
+  // What's still to be flagged, by machine. A machine with nothing has no row.
+  pub backlog: store.Table<Text, List<backlog.Entry>> = store.Table(),
 }
 
 pub State is store.Tables {
@@ -112,6 +117,7 @@ pub State is saved_state.Stored {
       edits: _,
       releases: _,
       unconfirmed: _,
+      backlog: _,
     } = after
 
     tx.guard_rule("each role does only its own work", rules.roles_are_kept(before, after, tx))
@@ -153,6 +159,7 @@ pub State is saved_state.Stored {
     // What follows is proved and never run, as it would slow the largest changes down.
     if not tx.skips_proof {
       proved require rules.parts_wait_for_their_report(before, after)
+      proved require backlog.keeps_caught(before, after)
       proved require rules.only_reports_change_setups(before, after)
       proved require rules.trials_cover_one_setup(before, after)
     }

@@ -1,4 +1,5 @@
 // Helpers for the tests that work on a State, with no server.
+import ./backlog
 import ./names { PartId }
 import ./records { SignOff, Verdict }
 import ./scenes { checksum, loaded }
@@ -18,6 +19,7 @@ pub fn add_change(edit state: State) {
 
 pub fn report(edit state: State, revision: Str) {
   shop.check_in(edit state, "mill", [loaded(revision)], Set(), epoch)
+  while state.backlog.has("mill") { backlog.flag_batch(edit state, "mill") }
 }
 
 pub fn accept(edit state: State) {

@@ -25,6 +25,7 @@ pub fn fill_in_revisions() {
 fn fill_in_revision(edit state: State, key: UnconfirmedKey) {
   (name, _, _, revision, number) = key
   if revision != unknown_revision or not state.unconfirmed.has(key) { return }
+  if state.backlog.has(name) { panic("the upgrade ends before any report is taken") }
   state.unconfirmed.remove(key)
   state.unconfirmed.put(state.part((name, number)).unconfirmed_key(name, number), ())
 }

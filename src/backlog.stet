@@ -1,0 +1,223 @@
+// The parts that edits have put in doubt, and that aren't flagged yet. There may be any number of
+// them, so an edit only saves a short description, and they're flagged a batch at a time.
+import ./flags { Doubt, flag_all, has_doubt }
+import ./names { Job, Program }
+import ./records { MachineKey, UnconfirmedKey }
+import ./state { State }
+
+// Other writers wait for a batch, and a service that's full has little memory to work one out in.
+const batch_size = 1_000
+
+// A machine's parts from `first` through `last`, and all its unconfirmed parts of `job`.
+pub data Entry { edit_number: Int, first: Int, last: Int, job: Job? }
+
+pub spec fn backlog_in(state: State, name: Text) -> [Entry] {
+  if state.backlog.row(name) is some(entries) { entries } else { [] }
+}
+
+pub spec fn lists_number(entries: [Entry], number: Int) -> Bool {
+  any entry in entries { entry.first <= number <= entry.last }
+}
+
+pub spec fn lists_job(entries: [Entry], job: Job) -> Bool {
+  any entry in entries { entry.job == some(job) }
+}
+
+// Whether the part is flagged for an edit, or is in the backlog by its number.
+pub spec fn is_caught(state: State, part: MachineKey) -> Bool {
+  has_doubt(state.flags, part, :unapproved_edit) or lists_number(backlog_in(state, part.0), part.1)
+}
+
+// The same for an unconfirmed part, which may be in the backlog by its job.
+pub spec fn is_caught_at_job(state: State, key: UnconfirmedKey) -> Bool {
+  is_caught(state, (key.0, key.4))
+    or (state.unconfirmed.row(key) is not none
+      and lists_job(backlog_in(state, key.0), (key.1, key.2)))
+}
+
+// Whether every part that was caught still is.
+pub spec fn keeps_caught(before: State, after: State) -> Bool {
+  by_number = every part: MachineKey {
+    if is_caught(before, part) { is_caught(after, part) }
+  }
+
+  by_number and every key: UnconfirmedKey {
+    if is_caught_at_job(before, key) { is_caught_at_job(after, key) }
+  }
+}
+
+// Whether the same parts are unconfirmed, but for some that an edit has caught.
+pub spec fn vouches_for_none(before: State, after: State) -> Bool {
+  every key: UnconfirmedKey {
+    if after.unconfirmed.row(key) is none {
+      before.unconfirmed.row(key) is none or is_caught(after, (key.0, key.4))
+    } else {
+      before.unconfirmed.row(key) is not none
+    }
+  }
+}
+
+spec fn is_under(state: State, name: Text, job: Job, key: UnconfirmedKey) -> Bool {
+  state.unconfirmed.row(key) is not none and key.0 == name and key.1 == job.0 and key.2 == job.1
+}
+
+pub fn has_job(state: State, name: Str, job: Job) -> Bool {
+  claim result == lists_job(backlog_in(state, name), job)
+
+  state.backlog.read(name, entries => entries.any(entry => entry.job == some(job))) == true
+}
+
+// The order of entries is that of their edits, so a part is flagged by the first that reaches it.
+fn add(edit state: State, name: Str, entry: Entry) {
+  claim identical(state, State { ..old state, backlog: state.backlog })
+  claim state.backlog.differs_only_at(old state.backlog, name)
+  claim every number: Int {
+    lists_number(backlog_in(state, name), number)
+      == (lists_number(backlog_in(old state, name), number) or entry.first <= number <= entry.last)
+  }
+
+  claim every job: Job {
+    lists_job(backlog_in(state, name), job)
+      == (lists_job(backlog_in(old state, name), job) or entry.job == some(job))
+  }
+
+  var entries = state.backlog.get(name) else []
+  entries.push(entry)
+  state.backlog.put(name, entries)
+}
+
+pub fn add_numbers(edit state: State, name: Str, edit_number: Int, first: Int, last: Int) {
+  is_listed = state.backlog.read(name, entries => {
+    entries.any(entry => entry.first <= first and last <= entry.last)
+  })
+
+  if first > last or is_listed == true { return }
+  add(edit state, name, Entry { edit_number, first, last, job: none })
+}
+
+// A full store only takes a change that adds about 1 KB, however many jobs were edited. So each
+// job's entry takes over the row of one of its parts, which frees more than the entry needs.
+pub fn add_job(edit state: State, name: Str, edit_number: Int, job: Job) {
+  if has_job(state, name, job) { return }
+  [key] = unconfirmed_at(state, name, job, 1) else return
+  state.unconfirmed.remove(key)
+  add(edit state, name, Entry { edit_number, first: key.4, last: key.4, job })
+}
+
+// The first of the machine's unconfirmed parts of this job. An edited program may have been
+// renamed, so they're of every revision.
+fn unconfirmed_at(state: State, name: Str, job: Job, limit: Int) -> List<UnconfirmedKey> {
+  require limit > 0
+  claim result.size <= limit and every key in result { is_under(state, name, job, key) }
+  claim if result.is_empty() {
+    every key: UnconfirmedKey { not is_under(state, name, job, key) }
+  }
+
+  state.unconfirmed.all().under((name, job.0, job.1)).limit(limit).keys()
+}
+
+// Flags some of the parts in the machine's first entry, and drops that once it has no more.
+pub fn flag_batch(edit state: State, name: Str, limit: Int = batch_size) {
+  spec listed = backlog_in(old state, name)
+
+  require limit > 0
+  claim identical(state, State {
+    ..old state,
+    backlog: state.backlog,
+    flags: state.flags,
+    unconfirmed: state.unconfirmed,
+  })
+
+  // No part leaves the backlog, or `unconfirmed`, without its flag.
+  claim keeps_caught(old state, state) and vouches_for_none(old state, state)
+
+  // It only flags parts that are in the backlog, and adds none to it.
+  claim every part: MachineKey {
+    every doubt: Doubt {
+      if has_doubt(state.flags, part, doubt) != has_doubt(old state.flags, part, doubt) {
+        has_doubt(state.flags, part, doubt)
+          and doubt is :unapproved_edit
+          and part.0 == name
+          and (lists_number(listed, part.1) or any key: UnconfirmedKey {
+            key.4 == part.1
+              and is_under(old state, name, (key.1, key.2), key)
+              and lists_job(listed, (key.1, key.2))
+          })
+      }
+    }
+  }
+
+  claim state.backlog.differs_only_at(old state.backlog, name)
+  claim every entry in backlog_in(state, name) { listed.has(entry) }
+
+  entries = state.backlog.get(name) else return
+  Entry { edit_number, first, last, job } = entries[0]
+  flag_all(edit state.flags, parts_numbered(name, first, last), :unapproved_edit, edit_number)
+  if job is some(edited) {
+    flag_unconfirmed(edit state, name, edited, edit_number, limit)
+    if not unconfirmed_at(state, name, edited, 1).is_empty() { return }
+  }
+
+  drop_first(edit state, name)
+}
+
+// An entry has at most `max_parts_between_reports` of these.
+fn parts_numbered(name: Str, first: Int, last: Int) -> List<MachineKey> {
+  claim every part: MachineKey {
+    result.has(part) == (part.0 == name and first <= part.1 <= last)
+  }
+
+  var parts = List<MachineKey>()
+  for number in first..last + 1 {
+    invariant every part: MachineKey {
+      parts.has(part) == (part.0 == name and first <= part.1 < number)
+    }
+
+    parts.push((name, number))
+  }
+
+  parts
+}
+
+// No later edit has to find a part that's flagged, so its row makes room for its flag.
+fn flag_unconfirmed(edit state: State, name: Str, job: Job, edit_number: Int, limit: Int) {
+  require limit > 0
+  claim identical(state, State { ..old state, flags: state.flags, unconfirmed: state.unconfirmed })
+  claim every key: UnconfirmedKey {
+    if state.unconfirmed.row(key) is none {
+      (old state).unconfirmed.row(key) is none
+        or has_doubt(state.flags, (key.0, key.4), :unapproved_edit)
+    } else {
+      (old state).unconfirmed.row(key) is not none
+    }
+  }
+
+  claim every part: MachineKey {
+    every doubt: Doubt {
+      if has_doubt(state.flags, part, doubt) != has_doubt(old state.flags, part, doubt) {
+        has_doubt(state.flags, part, doubt)
+          and doubt is :unapproved_edit
+          and part.0 == name
+          and any key: UnconfirmedKey { key.4 == part.1 and is_under(old state, name, job, key) }
+      }
+    }
+  }
+
+  keys = unconfirmed_at(state, name, job, limit)
+  flag_all(edit state.flags, keys.map(key => (key.0, key.4)), :unapproved_edit, edit_number)
+  for key in keys { state.unconfirmed.remove(key) }
+}
+
+fn drop_first(edit state: State, name: Str) {
+  spec listed = backlog_in(old state, name)
+
+  claim identical(state, State { ..old state, backlog: state.backlog })
+  claim state.backlog.differs_only_at(old state.backlog, name)
+  claim (old state).backlog.row(name) is not none
+  claim every entry in backlog_in(state, name) { listed.has(entry) }
+  claim every entry in listed { entry == listed[0] or backlog_in(state, name).has(entry) }
+
+  var entries = state.backlog.get(name) else panic("the machine has an entry")
+  _ = entries.remove(0)
+  if entries.is_empty() { state.backlog.remove(name) } else { state.backlog.put(name, entries) }
+}

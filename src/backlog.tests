@@ -1,0 +1,78 @@
+import ./records { Verdict }
+import ./scenes { checksum, loaded }
+import ./schedule { Change }
+import ./shop
+import ./states { epoch, sign_off }
+import ./names { PartId }
+
+table Operation | label: Str {
+  first         | "1"
+  second        | "10"
+  third         | "2"
+}
+
+type Count = Int where 1 <= it <= 5
+type Operations = List<Operation> where it.size <= 3
+
+type Step =
+  | cut_parts(Operation, Count)
+  | report(Operations)
+  | report_edit(Operations, is_refused: Bool)
+  | release
+  | flag(Count)
+
+fn take_step(edit state: State, step: Step) {
+  match step {
+    :cut_parts(operation, count) => if state.machine("mill").hold() is none {
+      take_step(edit state, :report([operation]))
+      for _ in 0..count {
+        serial = state.machine("mill").parts_made
+        id = PartId { part_number: "bracket", operation: operation.label, serial }
+        key = shop.start_part(edit state, "mill", id, "A", epoch)
+        shop.judge_trial(edit state, key, Verdict { outcome: :accepted, sign_off }) catch _ {}
+      }
+    }
+    :report(kept) =>
+      shop.check_in(edit state, "mill", kept.map(it => loaded("A", it.label)), Set(), epoch)
+    :report_edit(edited, is_refused) => {
+      programs = edited.map(it => loaded("A", it.label, "faster"))
+      if is_refused {
+        shop.heed_refused_check_in(edit state, "mill", programs, none, epoch)
+      } else {
+        shop.check_in(edit state, "mill", programs, Set(), epoch)
+      }
+    }
+    :release => shop.release(edit state, "mill", state.machine("mill").edits, sign_off) catch _ {}
+    :flag(limit) => flag_batch(edit state, "mill", limit)
+  }
+}
+
+fn flag_the_rest(edit state: State) {
+  while state.backlog.has("mill") { flag_batch(edit state, "mill") }
+}
+
+type Steps = List<Step> where 30 <= it.size <= 80
+
+// src/model.tests says which flags are right when they're saved at once.
+test "flags that come late, and in small batches, are those that would have come at once" (
+  steps: Steps,
+) {
+  var late = State {}
+  for operation in Operation.all {
+    change = Change { from_serial: 0, revision: "A", sha256: checksum("A"), by: "eve", at: epoch }
+    shop.change_program(edit late, ("bracket", operation.label), change, shop.Consent {})
+  }
+
+  var prompt = copy late
+  for step in steps {
+    is_pending = late.backlog.has("mill")
+    take_step(edit late, step)
+    if not (step is :release and is_pending) { take_step(edit prompt, step) }
+    flag_the_rest(edit prompt)
+
+    var caught_up = copy late
+    flag_the_rest(edit caught_up)
+    expect caught_up.flags.all().to_list() == prompt.flags.all().to_list()
+    expect late.machine("mill").edit_hold == prompt.machine("mill").edit_hold
+  }
+}

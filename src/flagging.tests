@@ -1,0 +1,65 @@
+import json
+import runtime
+import tasks
+import server/scenarios { kill, start, wait }
+import ./names { Program }
+import ./scenes { Shop, check_in, cut, judge, loaded, refusal, release, told, with_shop }
+
+with scenarios
+
+// A scene's shortage is too deep for the store's reserve, so the mill makes room for its stop by
+// no longer listing ten long fixtures. There's none for its flags.
+fn Shop.report_edit_while_full(self) {
+  programs: List<Program> = [loaded("A")]
+  fixtures = List.filled_by(10, n => n.zero_pad(100))
+  _ = @mill.post(
+    "/check-ins",
+    json.object().put("programs", programs).put("fixtures", fixtures).finish(),
+  )
+  expect cut(@mill, 1).status() == 201 and judge(@ida, 1, "accepted").status() == 201
+  for serial in 2..=60 { expect cut(@mill, serial).status() == 201 }
+
+  runtime.simulate_memory_shortage(true)
+  expect told(check_in(@mill, [loaded("A", "20", "faster")])) == "stop unapproved_edit"
+  expect told(check_in(@mill, [loaded("A")])) == "stop unapproved_edit"
+  expect @doubtful_serials().is_empty()
+}
+
+test "flags that there's no room for hold up the release, and follow by themselves" {
+  with_shop(shop => {
+    shop.report_edit_while_full()
+    expect refusal(release(shop.ida, "mill", 1)) == "409 flags_pending"
+    if each(true, false) {
+      kill()
+      runtime.simulate_memory_shortage(false)
+      start([])
+    } else {
+      runtime.simulate_memory_shortage(false)
+      wait(11s)
+    }
+
+    expect shop.doubtful_serials().size == 60
+    expect shop.ida.get("/doubtful-parts").int_at("items.59.edit_number") == 1
+    expect release(shop.ida, "mill", 1).status() == 201
+  })
+}
+
+test "a release that races with the flags only gets through after them" {
+  with_shop(shop => {
+    shop.report_edit_while_full()
+    runtime.simulate_memory_shortage(false)
+    _ = simulate(only: [], () => tasks.map_index(3, i => {
+      if i < 2 { return check_in(shop.mill, [loaded("A")]) }
+      reply = release(shop.ida, "mill", 1)
+      if reply.status() == 201 {
+        expect shop.doubtful_serials().size == 60
+      } else {
+        expect refusal(reply) == "409 flags_pending"
+      }
+
+      reply
+    }))
+
+    expect shop.doubtful_serials().size == 60
+  })
+}
