@@ -28,7 +28,8 @@ Each has the answer that the program gives today, and the number that tickets kn
 13. No change takes away a revision that's planned for a higher serial unless the engineer said so.
 14. Once a machine is stopped for an edit, every part that the edit puts in doubt is flagged before
     that machine can be released, even across a restart.
-15. However many parts an edit puts in doubt, the machine is stopped and the edit is listed.
+15. However many parts an edit puts in doubt, the machine is stopped and the edit is listed. It's
+    only lost if not even the stop can be saved, or the body has no list of programs to read.
 
 ## Other rules
 - A machine asks before it cuts each part, and the part counts as made from the moment that it's
@@ -66,6 +67,10 @@ Each has the answer that the program gives today, and the number that tickets kn
 - An edit's flags are saved just after its stop, and before the reply if there's room. Otherwise
   they're tried again at each of that machine's check-ins, every 10 s, and at the start. No later
   report spares those parts, and each gets the number of the first edit that put it in doubt.
+- If there's no room to save a check-in that shows an edit, it's heeded as a refused one is, but
+  answered with `stop`. If there's none for its unapproved programs either, the edit and the machine
+  are listed with just the first, though the parts of all of them are flagged. The same report may
+  then be listed as a new edit once there's room.
 - While a machine has flags to come, its release gets `flags_pending`, ahead of any other 409.
 - Accepting a flagged trial part doesn't clear its flag, or release the machine from the edit.
 - If a refused check-in shows an edit, the machine is listed with just its unapproved programs, up to

@@ -67,13 +67,21 @@ the next part. The `action` is one of:
 - `stop`: the `reason` is `unapproved_edit`, `trial_pending`, `no_revision` or `already_made`.
 - `idle`: no next part was named.
 
-A check-in that's refused with a 4xx vouches for nothing, but an edit or a fixture change in it still
-counts, as long as it's JSON and within 512 KiB. One that gets a 5xx or no answer may be lost with its
-edit, so send it again before any other.
+A check-in that's refused, or can't be saved whole, vouches for nothing, but an edit or a fixture
+change in it still counts. An edit is only lost in these cases:
+- The body has no list of programs to read. It isn't JSON, it's over 512 KiB, or its `programs` is
+  missing or isn't a list, as when one program is sent as an object.
+- Not even the stop can be saved, which takes up to 1 KB. The disk is full or failing, or memory's
+  reserve is spent. Other writes get 507 once three quarters of `STET_MEMORY` is in use, and with 64M
+  the reserve then took about 3,000 more edits. A full service may also lack the memory to read a
+  long body: with 64M, one of 110 KB was read, and one of 400 KB wasn't.
+
+A check-in that gets a 5xx or no answer may be such a case, so send it again before any other.
 
 An edit's stop is saved first, and its flags follow before the reply. If there's no room for them,
 they follow once there is, at the latest when the service starts with enough memory (`STET_MEMORY`).
-Until then `GET /doubtful-parts` lacks them, and a release gets 409 `flags_pending`.
+Until then `GET /doubtful-parts` lacks them, and a release gets 409 `flags_pending`. A full service
+may answer a long page with 503, so ask it for a short one.
 
 A part can be refused for the four reasons to stop, or as `wrong_revision`, `not_loaded` or `check_in_due`,
 which all mean "check in again". A part's `doubts` are any of `unapproved_edit`, `rejected_trial` and

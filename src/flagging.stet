@@ -3,18 +3,16 @@
 import tasks
 import server/rules
 import ./backlog
+import ./room
 import ./state { database }
 
 // If there's no room, the rest stay in the backlog.
 pub fn flag_parts_of(name: Str) {
   while database.state().backlog.has(name) {
-    // Running out of memory mustn't end the request, or the start, that this is part of.
-    tasks.isolated(count_frozen: false, () => {
-      database.change(rules.no_caller(), (state, tx) => {
-        tx.allow_when_full()
-        backlog.flag_batch(edit state, name)
-      })
-    }) catch failure {
+    room.attempt(() => database.change(rules.no_caller(), (state, tx) => {
+      tx.allow_when_full()
+      backlog.flag_batch(edit state, name)
+    })) catch failure {
       Log.line("the parts that {name} put in doubt aren't all flagged yet: {failure}")
       return
     }

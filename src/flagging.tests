@@ -63,3 +63,32 @@ test "a release that races with the flags only gets through after them" {
     expect shop.doubtful_serials().size == 60
   })
 }
+
+test "an edit with no room for its programs is listed with the first, and flags for them all" {
+  with_shop(shop => {
+    shop.run_batch(shop.mill, [1, 2])
+
+    // This leaves those parts out. It's also long enough for the stop to make room by replacing it.
+    _ = check_in(shop.mill, List.filled(10, loaded("A", "20")))
+    runtime.simulate_memory_shortage(true)
+    edited = List.filled_by(30, n => loaded("A", "{39 - n}", "faster"))
+    expect told(check_in(shop.mill, edited)) == "stop unapproved_edit"
+
+    runtime.simulate_memory_shortage(false)
+    wait(11s)
+    expect shop.doubtful_serials() == [1, 2]
+    listed = shop.ida.get("/edits")
+    expect listed.int_at("items.size") == 1 and listed.int_at("items.0.programs.size") == 1
+    expect listed.text_at("items.0.programs.0.operation") == "39"
+  })
+}
+
+test "a fixture change takes a trial, even if there's no room for its check-in" {
+  with_shop(shop => {
+    shop.run_batch(shop.mill, [1])
+    runtime.simulate_memory_shortage(true)
+    expect check_in(shop.mill, List.filled(30, loaded("A")), fixture: "chuck").status() == 507
+    runtime.simulate_memory_shortage(false)
+    expect refusal(cut(shop.mill, 2)) == "409 not_loaded"
+  })
+}

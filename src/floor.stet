@@ -8,7 +8,8 @@ import ./flagging
 import ./instructions { instruction }
 import ./machine { max_programs }
 import ./names { Label, PartId, Program }
-import ./salvage
+import ./room
+import ./salvage { Salvage }
 import ./shop
 import ./state { database, State }
 import ./tracing
@@ -34,9 +35,12 @@ fn take_check_in(
   body: http.Body,
   report: http.Later<CheckIn>,
 ) -> Response {
-  save_report(tool, request, report.read()) catch refusal {
-    if refusal.status < 500 { save_warnings(tool, body) }
-    fail refusal
+  room.attempt(() => save_report(tool, request, report.read())) catch failure {
+    shows_edit = save_warnings(tool, body)
+
+    // Nothing was wrong with the check-in, and its stop has now been saved.
+    if failure.status < 500 or not shows_edit { fail failure }
+    http.json_of(200, instruction(database.state(), tool.caller.id, report.read().next))
   }
 }
 
@@ -61,15 +65,26 @@ fn answer_again(state: State, name: Str, report: CheckIn) -> Response {
   http.json_of(200, instruction(state, name, report.next))
 }
 
-// An edit or a fixture change mustn't be lost because something else was wrong with its check-in.
-fn save_warnings(tool: MachineTool, body: http.Body) {
-  shown = salvage.read_check_in(body.bytes) else return
-  database.change(tool.caller, (state, tx) => {
-    tx.allow_when_full()
-    shop.heed_refused_check_in(edit state, tx.user_id, shown.programs, shown.fixtures, tx.now)
-  })
+// An edit or a fixture change mustn't be lost because its check-in was refused, or couldn't be
+// saved. Returns whether there's an edit.
+fn save_warnings(tool: MachineTool, body: http.Body) -> Bool {
+  shown = salvage.read_check_in(body.bytes) else return false
+  shows_edit = heed(tool, shown, max_programs) catch failure {
+    if failure.status < 500 { fail failure }
+    heed(tool, shown, max_listed: 1)  // A full store may have room for no more.
+  }
 
   flagging.flag_parts_of(tool.caller.id)
+  shows_edit
+}
+
+fn heed(tool: MachineTool, shown: Salvage, max_listed: Size) -> Bool {
+  room.attempt(() => database.change(tool.caller, (state, tx) => {
+    tx.allow_when_full()
+    Salvage { programs, fixtures } = shown
+    shop.heed_refused_check_in(edit state, tx.user_id, programs, fixtures, tx.now, max_listed)
+    programs.any(program => not state.is_approved(program))
+  }))
 }
 
 data NewPart is Json { part: PartId, revision: Label }

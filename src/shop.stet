@@ -259,13 +259,15 @@ pub fn check_in(
   state.machines.put(name, machine)
 }
 
-// What a refused check-in shows can count against the machine, but never in its favor.
+// What a refused check-in shows can count against the machine, but never in its favor. An edit
+// is recorded with the first `max_listed` of its programs.
 pub fn heed_refused_check_in(
   edit state: State,
   name: Str,
   programs: [Program],
   fixtures: Set<Label>?,
   now: Moment,
+  max_listed: Size = max_programs,
 ) {
   spec was = machine_in(old state, name)
 
@@ -305,7 +307,7 @@ pub fn heed_refused_check_in(
   var machine = state.machine(name)
   unapproved = programs.filter(program => not state.is_approved(program))
   if not unapproved.is_empty() {
-    listed = unapproved.first_items(max_programs)
+    listed = unapproved.first_items(max_listed)
     record_edit(edit state, edit machine, name, listed, now)
     put_in_doubt(edit state, machine, name, unapproved)
     machine.set_up(listed, machine.fixtures)
@@ -367,6 +369,9 @@ fn put_in_doubt(edit state: State, machine: Machine, name: Str, edited: [Program
     }
   }
 
+  (first, last) = (machine.matched_through + 1, machine.parts_made)
+  backlog.add_numbers(edit state, name, machine.edits, first, last)
+
   // A report that left a program out said nothing about its parts, even if it matched.
   for done, next in edited {
     invariant identical(state, State {
@@ -377,6 +382,7 @@ fn put_in_doubt(edit state: State, machine: Machine, name: Str, edited: [Program
 
     invariant state.backlog.differs_only_at(old state.backlog, name)
     invariant vouches_for_none(old state, state) and keeps_caught(old state, state)
+    invariant every number in first..last + 1 { is_caught(state, (name, number)) }
     invariant every program in edited[..done] {
       every key: UnconfirmedKey {
         if is_unconfirmed_at(old state, name, program, key) { is_caught_at_job(state, key) }
@@ -385,11 +391,13 @@ fn put_in_doubt(edit state: State, machine: Machine, name: Str, edited: [Program
 
     invariant every number: Int {
       if lists_number(backlog_in(state, name), number) {
-        lists_number(backlog_in(old state, name), number) or any program in edited {
-          any key: UnconfirmedKey {
-            key.4 == number and is_unconfirmed_at(old state, name, program, key)
+        lists_number(backlog_in(old state, name), number)
+          or first <= number <= last
+          or any program in edited {
+            any key: UnconfirmedKey {
+              key.4 == number and is_unconfirmed_at(old state, name, program, key)
+            }
           }
-        }
       }
     }
 
@@ -402,9 +410,6 @@ fn put_in_doubt(edit state: State, machine: Machine, name: Str, edited: [Program
 
     backlog.add_job(edit state, name, machine.edits, next.job())
   }
-
-  (first, last) = (machine.matched_through + 1, machine.parts_made)
-  backlog.add_numbers(edit state, name, machine.edits, first, last)
 }
 
 // What stops this machine from cutting this part, if anything does.

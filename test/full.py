@@ -1,5 +1,5 @@
 #!/usr/bin/env python3
-"""Reports an edit that puts 900 parts in doubt, while the built server's memory is full."""
+"""Reports an edit that puts 900 parts in doubt, and then the longest, while the built server's memory is full."""
 import os
 import sys
 from concurrent.futures import ThreadPoolExecutor
@@ -14,7 +14,7 @@ FLAGGED = [(serial, ["unapproved_edit"], 1) for serial in range(2, 902)]
 
 
 def doubtful(inspector):
-    parts = list_all(inspector, "/doubtful-parts")
+    parts = list_all(inspector, "/doubtful-parts", limit=100)  # A full service has no room for more.
     return sorted((each["part"]["serial"], each["doubts"], each["edit_number"]) for each in parts)
 
 
@@ -48,6 +48,25 @@ def play(folder, edited, is_refused):
         assert cut(mill, APPROVED, 902)["is_trial"]
 
 
+def play_longest():
+    """An edit to 200 programs with the longest labels, each with a part that reports have left out."""
+    labels = [f"{n:0100}" for n in range(200)]
+    programs = [program(label, label, label) for label in labels]
+    with server(DATA="longest", STET_MEMORY="64M"), ThreadPoolExecutor(1) as pool:
+        eve, ida, mill = account("eve", "engineer"), account("ida", "inspector"), account("m" * 64, "machine")
+        for each in programs:
+            change(eve, each, 1)
+            check_in(mill, [each])
+            cut_batch(pool, mill, ida, each, [1])
+        check_in(mill, [])
+        Filler(eve, ida).fill_memory()
+        assert is_stopped(check_in(mill, [{**each, "sha256": "0" * 64} for each in programs], labels))
+
+    with server(DATA="longest", STET_MEMORY="2G"):
+        assert doubtful(ida) == [(1, ["unapproved_edit"], 1)] * 200
+
+
 play("plain", EDITED, is_refused=False)
 play("refused", EDITED, is_refused=True)
 play("other-operation", OTHER_EDITED, is_refused=False)
+play_longest()

@@ -75,7 +75,8 @@ class Machine:
         return draw.sample(self.programs, draw.choice([1, draw.randint(1, min(len(self.programs), 200))]))
 
     def listed_flags(self, inspector):
-        parts = list_all(inspector, "/doubtful-parts", machine=self.name)
+        # A full service has no room for a larger page.
+        parts = list_all(inspector, "/doubtful-parts", limit=100, machine=self.name)
         assert all(each["doubts"] == ["unapproved_edit"] for each in parts)
         return {each["part"]["serial"]: each["edit_number"] for each in parts}
 

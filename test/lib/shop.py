@@ -49,10 +49,10 @@ def call(key, method, path, body=None, status=200):
     return reply
 
 
-def list_all(key, path, **query):
+def list_all(key, path, limit=1000, **query):
     items, cursor = [], ""
     while cursor is not None:
-        wanted = urllib.parse.urlencode({**query, "limit": 1000, "from": cursor})
+        wanted = urllib.parse.urlencode({**query, "limit": limit, "from": cursor})
         page = call(key, "GET", f"{path}?{wanted}")
         items += page["items"]
         cursor = page["next"]

@@ -1,0 +1,11 @@
+// A service that's full stops any task that needs much memory, and skips its `catch` blocks.
+import error
+import tasks
+
+// Runs `work` so that being stopped is a 5xx, which the caller can recover from.
+pub fn attempt<R: Copy + Owned>(work: concurrent fn() -> R fails error.Error) -> R {
+  tasks.isolated(count_frozen: false, work) catch tasks.StopReport(stop) {
+    failure = error.unavailable("the work was stopped: {stop.reason}")
+    fail if stop.had_side_effect { failure.as_partly_done() } else { failure }
+  }
+}
