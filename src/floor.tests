@@ -120,6 +120,24 @@ test "an edit stops the machine and flags its parts, even if its check-in is ref
   })
 }
 
+test "an edit counts even if its body repeats a name" {
+  with_shop(shop => {
+    shop.run_batch(shop.mill, [1, 2])
+    (good, edited) = (json.encode(loaded("A")), json.encode(loaded("A", text: "faster")))
+    checksum_field = "\"sha256\":\"{checksum("A")}\""
+    members = each(
+      "\"programs\":[{edited}],\"next\":null,\"next\":null",
+      "\"programs\":[{edited}],\"programs\":[{good}]",
+      "\"programs\":[{good}],\"programs\":[{edited}]",
+      "\"programs\":[{edited.replace("}", ",{checksum_field}}")}]",
+    )
+
+    expect shop.mill.post("/check-ins", "\{{members},\"fixtures\":[\"vise\"]}").status() == 400
+    expect refusal(cut(shop.mill, 3)) == "409 unapproved_edit"
+    expect shop.doubtful_serials() == [1, 2]
+  })
+}
+
 test "a fixture change takes a trial, even if its check-in is refused" {
   with_shop(shop => {
     shop.run_batch(shop.mill, [1, 2])

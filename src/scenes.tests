@@ -99,6 +99,7 @@ pub fn check_in(
 pub type Flaw =
   | mistyped_serial
   | unknown_field
+  | repeated_names
   | not_utf8
   | upper_case_checksums
   | numbers_for_operations
@@ -110,6 +111,8 @@ pub fn flawed_check_in(by: TestClient, flaw: Flaw, programs: [Program], fixture:
   match flaw {
     :mistyped_serial => body = `{"next":{"serial":"SN-4"},` + body[1..]
     :unknown_field => body = `{"firmware":2,` + body[1..]
+    :repeated_names =>
+      body = `{"programs":[],"fixtures":[],` + body[1..body.size - 1] + `,"programs":[]}`
     :not_utf8 => {
       latin_1 = concat([`{"next":{"part_number":"`, [u8(0xd8)], `"},`, body[1..]])
       as_json = by.with_header("content-type", "application/json")
