@@ -6,11 +6,19 @@ import ./names { Label, Program, Sha256 }
 pub data Salvage { programs: List<Program>, fixtures: Set<Label>? }
 
 pub fn read_check_in(body: [u8]) -> Salvage? {
-  report = json.parse(body.utf8_lossy()) catch _ { return none }
+  lenient = json.Options { allow_duplicates: true, keep_deeper_raw: true }
+  report = json.parse_with(body.utf8_lossy(), lenient) catch _ { return none }
+  lists = values_of(report.root(), "programs").filter_map(value => value.as_list())
   Salvage {
-    programs: (report.at("programs").as_list() else json.no_items).map(program_in),
+    programs: lists.flat_map(items => items.map(program_in)),
     fixtures: report.at("fixtures").as_list().map(items => Set.of(items.map(label_in))),
   }
+}
+
+// If a name is repeated, any of its values might be the one that shows an edit.
+fn values_of(object: json.Node, name: Str) -> List<json.Node> {
+  members = (object.as_object() else json.no_members).list()
+  members.filter(member => member.name == name).map(member => member.value)
 }
 
 // These stand in for a field that can't be read. No engineer has entered a program that has one.
@@ -20,7 +28,8 @@ const unreadable_checksum: Sha256 = "0".repeat(64)
 // An approved program mustn't pass for an edit just because of how it's written, so this takes a
 // checksum in upper case, and a number for a label.
 fn program_in(entry: json.Node) -> Program {
-  checksum = (entry.at("sha256").as_text() else "").lower_ascii()
+  checksums = values_of(entry, "sha256").map(value => (value.as_text() else "").lower_ascii())
+  checksum = if Set.of(checksums).size == 1 { copy checksums[0] } else { "" }
   Program {
     part_number: label_in(entry.at("part_number")),
     operation: label_in(entry.at("operation")),
