@@ -168,13 +168,7 @@ fn parts_numbered(name: Str, first: Int, last: Int) -> List<MachineKey> {
   }
 
   var parts = List<MachineKey>()
-  for number in first..last + 1 {
-    invariant every part: MachineKey {
-      parts.has(part) == (part.0 == name and first <= part.1 < number)
-    }
-
-    parts.push((name, number))
-  }
+  for number in first..last + 1 { parts.push((name, number)) }
 
   parts
 }

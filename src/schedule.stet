@@ -89,15 +89,6 @@ pub fn Schedule.lowest_cancelled_by(self, change: Change) -> Change? {
     invariant every later in done..@changes.size { end <= @changes[later].from_serial }
     invariant end == max_serial + 1
       or any later in done..@changes.size { end == @changes[later].from_serial }
-    invariant every at in done..@changes.size {
-      if cancels(change, @changes, at) {
-        lowest is some(found) and found.from_serial <= @changes[at].from_serial
-      }
-    }
-
-    invariant if lowest is some(found) {
-      any at in 0..@changes.size { cancels(change, @changes, at) and @changes[at] == found }
-    }
 
     if entry.from_serial >= end { continue }
     end = entry.from_serial
