@@ -13,7 +13,7 @@ Build it with `stet build`, and then:
 
 It listens on `HOST` and `PORT` (127.0.0.1:8080), and saves to the folder `DATA` (data/). Once it's
 on a network, set `HOSTS` to its names and put TLS in front of it. Data from the first version is
-upgraded at the start, and that version can't read it afterward, so take a backup first.
+upgraded at the start. No earlier version can read what this one has saved, so take a backup first.
 
     post() { curl -s "127.0.0.1:8080$2" -H "Authorization: Bearer $1" --json "$3"; echo; }
     account() { post $ADMIN_TOKEN /accounts '{"name":"'$1'","role":"'$2'"}' | grep -oP '"key":"\K[^"]+'; }
@@ -67,14 +67,14 @@ the next part. The `action` is one of:
 - `stop`: the `reason` is `unapproved_edit`, `trial_pending`, `no_revision` or `already_made`.
 - `idle`: no next part was named.
 
-A check-in that's refused, or can't be saved whole, vouches for nothing, but an edit or a fixture
+A check-in that's refused, or that there's no room for, vouches for nothing, but an edit or a fixture
 change in it still counts. An edit is only lost in these cases:
 - The body has no list of programs to read. It isn't JSON, it's over 512 KiB, or its `programs` is
   missing or isn't a list, as when one program is sent as an object.
 - Not even the stop can be saved, which takes up to 1 KB. The disk is full or failing, or memory's
   reserve is spent. Other writes get 507 once three quarters of `STET_MEMORY` is in use, and with 64M
   the reserve then took about 3,000 more edits. A full service may also lack the memory to read a
-  long body: with 64M, one of 110 KB was read, and one of 400 KB wasn't.
+  long body: with 64M, one of 100 KB was read, and one of 400 KB wasn't.
 
 A check-in that gets a 5xx or no answer may be such a case, so send it again before any other.
 
@@ -83,9 +83,9 @@ they follow once there is, at the latest when the service starts with enough mem
 Until then `GET /doubtful-parts` lacks them, and a release gets 409 `flags_pending`. A full service
 may answer a long page with 503, so ask it for a short one.
 
-A part can be refused for the four reasons to stop, or as `wrong_revision`, `not_loaded` or `check_in_due`,
-which all mean "check in again". A part's `doubts` are any of `unapproved_edit`, `rejected_trial` and
-`superseded_revision`.
+A part can be refused for the four reasons to stop, or as `wrong_revision`, `not_loaded` or
+`check_in_due`, which all mean "check in again". A part's `doubts` are any of `unapproved_edit`,
+`rejected_trial` and `superseded_revision`.
 
 Errors are `{error, message}`. Lists are `{items, next}`, and take `limit` (up to 1,000) and `from`,
 which is the last page's `next`. Send a fresh `Idempotency-Key` with a write to make its retry safe.

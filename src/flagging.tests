@@ -48,8 +48,10 @@ test "a release that races with the flags only gets through after them" {
   with_shop(shop => {
     shop.report_edit_while_full()
     runtime.simulate_memory_shortage(false)
+    delay = each(0s, 1s)
     _ = simulate(only: [], () => tasks.map_index(3, i => {
       if i < 2 { return check_in(shop.mill, [loaded("A")]) }
+      wait(delay)
       reply = release(shop.ida, "mill", 1)
       if reply.status() == 201 {
         expect shop.doubtful_serials().size == 60
