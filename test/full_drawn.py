@@ -94,12 +94,14 @@ with server(STET_MEMORY="64M"), ThreadPoolExecutor(4) as pool:
     machines = [Machine(eve, index, *shape) for index, shape in enumerate(shapes)]
     for machine in machines:
         for each in machine.programs:
-            sizes = [1, 5, 60, 400, 1000] if len(machine.programs) <= 3 else [1, 2]
+            sizes = [1, 5, 60, 400, 1000] if len(machine.programs) <= 3 else [1, 1, 2, 8, 9]
             machine.cut_parts(pool, ida, each, draw.choice(sizes))
         if draw.random() < 0.3:
             machine.report_match([])
 
     filler = Filler(eve, ida)
+    filler.fill_memory()
+    filler.spend_some_reserve()
     for index, machine in enumerate(machines):
         filler.fill_memory()
         first_edit = machine.programs if index < 4 else machine.some_programs()

@@ -101,6 +101,7 @@ class Filler:
 
     def __init__(self, engineer, inspector):
         self.key, self.program = account("mill-2", "machine"), program("filler", "10", "A")
+        self.lathe = account("lathe", "machine")
         change(engineer, self.program, 0)
         self.report()
         cut(self.key, self.program, 0)
@@ -124,3 +125,8 @@ class Filler:
             else:
                 assert status == 507, reply
                 refusals += 1
+
+    def spend_some_reserve(self):
+        """Leaves no doubt that the service is full, by reporting edits until 200 KB more is used."""
+        for n in range(600):
+            check_in(self.lathe, [program(f"{n:099}", "1" * 50, "A")])
