@@ -8,15 +8,23 @@ import ./state { State }
 // Other writers wait for a batch, and a service that's full has little memory to work one out in.
 const batch_size = 1_000
 
-// A machine's parts from `first` through `last`, and all its unconfirmed parts of `job`.
-pub data Entry { edit_number: Int, first: Int, last: Int, job: Job? }
+// Taking this many rows out of `unconfirmed` frees more memory than an entry for their job needs.
+const rows_per_entry = 8
+
+// A machine's parts from `first` through `last`, those in `others`, and its unconfirmed ones of
+// `job`.
+pub data Entry { edit_number: Int, first: Int, last: Int, others: List<Int>, job: Job? }
+
+spec fn has_number(entry: Entry, number: Int) -> Bool {
+  entry.first <= number <= entry.last or entry.others.has(number)
+}
 
 pub spec fn backlog_in(state: State, name: Text) -> [Entry] {
   if state.backlog.row(name) is some(entries) { entries } else { [] }
 }
 
 pub spec fn lists_number(entries: [Entry], number: Int) -> Bool {
-  any entry in entries { entry.first <= number <= entry.last }
+  any entry in entries { has_number(entry, number) }
 }
 
 pub spec fn lists_job(entries: [Entry], job: Job) -> Bool {
@@ -73,7 +81,7 @@ fn add(edit state: State, name: Str, entry: Entry) {
   claim state.backlog.differs_only_at(old state.backlog, name)
   claim every number: Int {
     lists_number(backlog_in(state, name), number)
-      == (lists_number(backlog_in(old state, name), number) or entry.first <= number <= entry.last)
+      == (lists_number(backlog_in(old state, name), number) or has_number(entry, number))
   }
 
   claim every job: Job {
@@ -82,7 +90,13 @@ fn add(edit state: State, name: Str, entry: Entry) {
   }
 
   var entries = state.backlog.get(name) else []
-  entries.push(entry)
+  is_just_others = entry.first > entry.last and entry.job is none
+  if is_just_others and entries.last()?.edit_number == entry.edit_number {
+    entries[entries.size - 1].others.extend(entry.others)
+  } else {
+    entries.push(entry)
+  }
+
   state.backlog.put(name, entries)
 }
 
@@ -92,16 +106,48 @@ pub fn add_numbers(edit state: State, name: Str, edit_number: Int, first: Int, l
   })
 
   if first > last or is_listed == true { return }
-  add(edit state, name, Entry { edit_number, first, last, job: none })
+  add(edit state, name, Entry { edit_number, first, last, others: [], job: none })
 }
 
-// A full store only takes a change that adds about 1 KB, however many jobs were edited. So each
-// job's entry takes over the row of one of its parts, which frees more than the entry needs.
+// A full store only takes a change that adds about 1 KB, however many jobs were edited. So a job's
+// first few parts move here from `unconfirmed`, and it only gets an entry of its own if it has
+// more.
 pub fn add_job(edit state: State, name: Str, edit_number: Int, job: Job) {
+  claim identical(state, State {
+    ..old state,
+    backlog: state.backlog,
+    unconfirmed: state.unconfirmed,
+  })
+
+  claim state.backlog.differs_only_at(old state.backlog, name)
+  claim keeps_caught(old state, state) and vouches_for_none(old state, state)
+
+  // It catches all of the job's unconfirmed parts, and no other.
+  claim every key: UnconfirmedKey {
+    if is_under(old state, name, job, key) { is_caught_at_job(state, key) }
+  }
+
+  claim every number: Int {
+    if lists_number(backlog_in(state, name), number) {
+      lists_number(backlog_in(old state, name), number)
+        or any key: UnconfirmedKey { key.4 == number and is_under(old state, name, job, key) }
+    }
+  }
+
+  claim every other: Job {
+    if lists_job(backlog_in(state, name), other) {
+      other == job or lists_job(backlog_in(old state, name), other)
+    }
+  }
+
   if has_job(state, name, job) { return }
-  [key] = unconfirmed_at(state, name, job, 1) else return
-  state.unconfirmed.remove(key)
-  add(edit state, name, Entry { edit_number, first: key.4, last: key.4, job })
+  keys = unconfirmed_at(state, name, job, rows_per_entry)
+  if keys.is_empty() { return }
+  for key in keys { state.unconfirmed.remove(key) }
+
+  rest: Job? = if unconfirmed_at(state, name, job, 1).is_empty() { none } else { job }
+  others = keys.map(key => key.4)
+  add(edit state, name, Entry { edit_number, first: 1, last: 0, others, job: rest })
 }
 
 // The first of the machine's unconfirmed parts of this job. An edited program may have been
@@ -151,8 +197,8 @@ pub fn flag_batch(edit state: State, name: Str, limit: Int = batch_size) {
   claim every entry in backlog_in(state, name) { listed.has(entry) }
 
   entries = state.backlog.get(name) else return
-  Entry { edit_number, first, last, job } = entries[0]
-  flag_all(edit state.flags, parts_numbered(name, first, last), :unapproved_edit, edit_number)
+  Entry { edit_number, job, .. } = entries[0]
+  flag_all(edit state.flags, parts_numbered(name, entries[0]), :unapproved_edit, edit_number)
   if job is some(edited) {
     flag_unconfirmed(edit state, name, edited, edit_number, limit)
     if not unconfirmed_at(state, name, edited, 1).is_empty() { return }
@@ -161,15 +207,14 @@ pub fn flag_batch(edit state: State, name: Str, limit: Int = batch_size) {
   drop_first(edit state, name)
 }
 
-// An entry has at most `max_parts_between_reports` of these.
-fn parts_numbered(name: Str, first: Int, last: Int) -> List<MachineKey> {
+// An entry has at most `max_parts_between_reports` of these, and a few for each edited job.
+fn parts_numbered(name: Str, entry: Entry) -> List<MachineKey> {
   claim every part: MachineKey {
-    result.has(part) == (part.0 == name and first <= part.1 <= last)
+    result.has(part) == (part.0 == name and has_number(entry, part.1))
   }
 
-  var parts = List<MachineKey>()
-  for number in first..last + 1 { parts.push((name, number)) }
-
+  var parts: List<MachineKey> = entry.others.map(number => (Text(name), number))
+  for number in entry.first..entry.last + 1 { parts.push((name, number)) }
   parts
 }
 

@@ -11,7 +11,7 @@ table Operation | label: Str {
   third         | "2"
 }
 
-type Count = Int where 1 <= it <= 5
+type Count = Int where 1 <= it <= 12
 type Operations = List<Operation> where it.size <= 3
 
 type Step =
