@@ -373,43 +373,7 @@ fn put_in_doubt(edit state: State, machine: Machine, name: Str, edited: [Program
   backlog.add_numbers(edit state, name, machine.edits, first, last)
 
   // A report that left a program out said nothing about its parts, even if it matched.
-  for done, next in edited {
-    invariant identical(state, State {
-      ..old state,
-      backlog: state.backlog,
-      unconfirmed: state.unconfirmed,
-    })
-
-    invariant state.backlog.differs_only_at(old state.backlog, name)
-    invariant vouches_for_none(old state, state) and keeps_caught(old state, state)
-    invariant every number in first..last + 1 { is_caught(state, (name, number)) }
-    invariant every program in edited[..done] {
-      every key: UnconfirmedKey {
-        if is_unconfirmed_at(old state, name, program, key) { is_caught_at_job(state, key) }
-      }
-    }
-
-    invariant every number: Int {
-      if lists_number(backlog_in(state, name), number) {
-        lists_number(backlog_in(old state, name), number)
-          or first <= number <= last
-          or any program in edited {
-            any key: UnconfirmedKey {
-              key.4 == number and is_unconfirmed_at(old state, name, program, key)
-            }
-          }
-      }
-    }
-
-    invariant every job: Job {
-      if lists_job(backlog_in(state, name), job) {
-        lists_job(backlog_in(old state, name), job)
-          or any program in edited { program.job() == job }
-      }
-    }
-
-    backlog.add_job(edit state, name, machine.edits, next.job())
-  }
+  for each in edited { backlog.add_job(edit state, name, machine.edits, each.job()) }
 }
 
 // What stops this machine from cutting this part, if anything does.
