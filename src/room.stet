@@ -5,7 +5,12 @@ import tasks
 // Runs `work` so that being stopped is a 5xx, which the caller can recover from.
 pub fn attempt<R: Copy + Owned>(work: concurrent fn() -> R fails error.Error) -> R {
   tasks.isolated(count_frozen: false, work) catch tasks.StopReport(stop) {
-    failure = error.unavailable("the work was stopped: {stop.reason}")
+    failure = if stop.reason is :memory {
+      error.new(507, "{stop.reason}", code: "memory")
+    } else {
+      error.new(500, "{stop.reason}")
+    }
+
     fail if stop.had_side_effect { failure.as_partly_done() } else { failure }
   }
 }
