@@ -3,10 +3,12 @@
 ## Open questions about the spec
 Each has the answer that the program gives today, and the number that tickets know it by.
 
-- **7. May a part go through an operation twice, as for rework?** No, not even a rejected trial part.
-- **8. Can a flag be cleared?** No. Releasing a machine doesn't vouch for its parts, and what becomes
-  of them is decided outside this service.
-- **11. May a doubtful or rejected part go on to its next operation?** Yes, even as a trial part.
+- **12. Should a second edit reopen a record that an earlier edit flagged?** It doesn't, as it adds no
+  doubt and so leaves `times_flagged` alone. That matters if the first edit was to another program,
+  the part was passed for that reason, and the second is to its own.
+- **13. Should a change flag an attempt that has since been reworked?** It does, as it flags every
+  attempt. So a part that was reworked from A to C is held again by a new entry of C that covers it,
+  if another revision applied in between, until its first attempt gets `use_as_is`.
 
 ## Rules that must always hold
 1. Each serial number and operation has at most one applicable revision.
@@ -17,8 +19,8 @@ Each has the answer that the program gives today, and the number that tickets kn
    machine until an inspector releases it.
 6. The record of a part has the fixtures that its machine last reported. It's never lost or
    rewritten, and a flag never comes off.
-7. Only engineers change programs, only inspectors release machines, and a machine speaks only for
-   itself.
+7. Only engineers change programs, only inspectors release machines and decide on parts, and a
+   machine speaks only for itself.
 8. An edit spares the parts that a matching report of their own program has vouched for.
 9. A change that covers a part made with another revision flags it, or else is refused.
 10. What a machine is told at a check-in is what happens when it asks for that part, unless something
@@ -30,6 +32,10 @@ Each has the answer that the program gives today, and the number that tickets kn
     that machine can be released, even across a restart.
 15. However many parts an edit puts in doubt, the machine is stopped and the edit is listed. It's
     only lost if not even the stop can be saved, or the body has no list of programs to read.
+16. No machine is told to cut a serial that's scrapped or on hold, even by a retry, except for the
+    rework that an inspector ordered.
+17. An operation is only cut again after an inspector's order for rework, and once for each order.
+18. A decision covers only the doubts that its inspector saw, and is never lost or rewritten.
 
 ## Other rules
 - A machine asks before it cuts each part, and the part counts as made from the moment that it's
@@ -53,7 +59,7 @@ Each has the answer that the program gives today, and the number that tickets kn
   message names the lowest such entry. Every other refusal comes first.
 - A change that covers parts made with another revision is refused without `flag_made_parts`. Neither
   field stands in for the other. No change can reach back over more than 10,000 made parts, even in
-  steps.
+  steps. Each attempt counts as one.
 - A machine's first part ever is a trial part, and so is its first with a program that it has
   unloaded and loaded again.
 - Trials are kept for each part number and operation, so a machine can alternate between jobs that
@@ -77,6 +83,14 @@ Each has the answer that the program gives today, and the number that tickets kn
   200. If it shows other fixtures, the machine is listed with no programs, and has to check in again
   and make new trials. Nothing else in it counts.
 - A retry that's refused leaves its part on record as made, even if the machine never cut it.
+- A retry is about the attempt that it was first allowed, and is refused once there's a later one. If
+  it would be refused anyway, it keeps that reason ahead of `scrapped` and `part_on_hold`. A rework's
+  retry gets past the reworks that wait at other operations, but not an order to rework that very cut.
+- A decision's entries are all judged as things stood before the request, so one `scrap` may list
+  several records of a serial. Its `note` has up to 2,000 bytes, like any other.
+- Ordering a rework twice before it's cut allows one cut. Another decision on that record withdraws
+  the order, but not a cut that has already been allowed.
+- A scrapped trial part still holds its machine until it has a verdict.
 - Part numbers, operations, revisions and fixtures are compared exactly, including their case.
 - A revision's name can't be entered again for the same operation with another checksum.
 - An account keeps its name and its one role for good. The admin can read everything, but can't
