@@ -69,6 +69,29 @@ test "a change only covers parts that are already made if the engineer has them 
   })
 }
 
+test "a part is flagged once more by each change that gives it yet another revision" {
+  with_shop(shop => {
+    shop.run_batch(shop.mill, [5])
+
+    // Going back to the part's own revision doesn't flag it, but leaving that again does.
+    for (revision, from, times) in [
+      ("B", 5, 1),
+      ("B", 3, 1),
+      ("C", 3, 2),
+      ("A", 3, 2),
+      ("C", 3, 3),
+    ] {
+      expect change(shop.eve, revision, from, flags: true, cancels: true).status() == 201
+      flagged = shop.ida.get("/doubtful-parts")
+      expect flagged.int_at("items.0.times_flagged") == times
+      expect flagged.json_at("items.0.doubts") == `["superseded_revision"]`
+    }
+
+    _ = check_in(shop.mill, [loaded("A", text: "faster")])
+    expect shop.ida.get("/doubtful-parts").int_at("items.0.times_flagged") == 4
+  })
+}
+
 fn with_plan(plan: [(Str, Int)], scene: fn(TestClient)) {
   with_server(() => {
     eve = new_account("eve", "engineer")

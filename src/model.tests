@@ -147,6 +147,7 @@ fn History.parts(self) -> List<Made> {
 type Model {
   histories: List<History> = [History {}, History {}],
   doubts: List<(Made, Text)> = [],
+  flagged_again: List<Made> = [],
 
   // These are the ones that `with_shop` enters.
   changes: List<Change> = [
@@ -176,6 +177,10 @@ fn Model.parts(self, job: Job) -> List<Made> {
 
 fn Model.is_made(self, job: Job, serial: Int) -> Bool {
   @parts(job).any(part => part.serial == serial)
+}
+
+fn Model.times_flagged(self, part: Made) -> Int {
+  @doubts.count(it => it.0 == part) + @flagged_again.count(it => it == part)
 }
 
 // What the machine should be told about this part.
@@ -338,8 +343,15 @@ fn Model.enter_change(
   }
 
   expect reply.status() == 201
+  for part in superseded {
+    if not @doubts.has((part, "superseded_revision")) {
+      @doubts.push((part, "superseded_revision"))
+    } else if @revision(job, part.serial) != revision {
+      @flagged_again.push(part)
+    }
+  }
+
   @changes.push(Change { job, revision, from })
-  for part in superseded { @doubts.push_unique((part, "superseded_revision")) }
 }
 
 fn Model.take_step(edit self, shop: Shop, step: Step) {
@@ -369,7 +381,7 @@ fn Model.take_step(edit self, shop: Shop, step: Step) {
   }
 }
 
-data Doubtful { machine: Text, part: PartId, doubts: List<Text> }
+data Doubtful { machine: Text, part: PartId, doubts: List<Text>, times_flagged: Int }
 data Listing is json.Json { items: List<Doubtful> }
 
 // The server lists them by machine name, and then in the order that they were made.
@@ -384,7 +396,10 @@ fn Model.doubtful(self) -> List<Doubtful> {
         serial: made.serial,
       }
 
-      if not doubts.is_empty() { listed.push(Doubtful { machine: tool.name, part, doubts }) }
+      times_flagged = @times_flagged(made)
+      if not doubts.is_empty() {
+        listed.push(Doubtful { machine: tool.name, part, doubts, times_flagged })
+      }
 
       // However the changes fell, no part passes for good with a revision that no longer applies.
       expect @revision(made.job, made.serial) == made.revision or doubts.has("superseded_revision")

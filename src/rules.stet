@@ -33,7 +33,8 @@ pub fn history_is_kept(before: State, after: State) -> Bool {
     })
     and after.flags.all_changes(before.flags, (_, was, now) => {
       earlier = was else return true
-      earlier.doubts.all(doubt => now is some(later) and later.doubts.has(doubt))
+      later = now else return false
+      earlier.doubts.all(doubt => later.doubts.has(doubt)) and earlier.repeats <= later.repeats
     })
 }
 

@@ -64,6 +64,9 @@ test "history is only added to" {
   expect broken_by_mill(:edited, state => state.flags.remove(("mill", 1))) == rule
   expect broken_by_mill(:edited, state => state.flags.put(("mill", 1), Flags {})) == rule
   expect broken(:edited, "ida", :inspector, state => state.verdicts.remove(("mill", 1))) == rule
+  var before = state_at(:edited), after = copy before
+  _ = before.flags.update(("mill", 1), flags => flags.repeats = 1)
+  expect not history_is_kept(before, after)
   job = ("bracket", "10")
   expect broken(:edited, "eve", :engineer, state => state.schedules.put(job, Schedule.new()))
     == rule

@@ -2,7 +2,7 @@
 import ./backlog {
   backlog_in, is_caught, is_caught_at_job, keeps_caught, lists_job, lists_number, vouches_for_none,
 }
-import ./flags { Doubt, flag_all, has_doubt }
+import ./flags { count_repeats, Doubt, flag_all, has_doubt }
 import ./instructions { instruction }
 import ./machine { Machine, max_programs, Obstacle, ReleaseRefusal }
 import ./names { Job, Label, PartId, Program, Serial }
@@ -89,8 +89,9 @@ pub fn change_program(edit state: State, job: Job, change: Change, consent: Cons
 
   claim state.schedules.differs_only_at(old state.schedules, job)
 
-  var schedule = state.schedules.get(job) else Schedule.new()
-  cancelled = schedule.lowest_cancelled_by(change)
+  previous = state.schedules.get(job) else Schedule.new()
+  cancelled = previous.lowest_cancelled_by(change)
+  var schedule = copy previous
   schedule.add(change)
 
   covered =
@@ -112,6 +113,12 @@ pub fn change_program(edit state: State, job: Job, change: Change, consent: Cons
     fail CancelsLaterChange { revision: planned.revision, from_serial: planned.from_serial }
   }
 
+  altered = superseded.filter(key => {
+    state.parts.read(key, part => previous.applicable(part.id.serial)?.revision != change.revision)
+      == true
+  })
+
+  count_repeats(edit state.flags, altered)
   flag_all(edit state.flags, superseded, :superseded_revision)
   state.schedules.put(job, schedule)
 }

@@ -3,7 +3,7 @@ import json { Json }
 import server/http { Request }
 import server/verbs { Verbs }
 import ./access { Person }
-import ./flags { Doubt, Flags }
+import ./flags { Doubt }
 import ./names { Label, PartId, Program, Serial }
 import ./pages { Page, PageSize }
 import ./records { Edit, MachineKey, Part, SignOff, Verdict }
@@ -27,6 +27,7 @@ pub data PartReply {
   verdict: Verdict?,
   doubts: List<Doubt>,
   edit_number: Int?,
+  times_flagged: Int,
 }
 
 pub PartReply is Json { writes_null = true }
@@ -35,7 +36,7 @@ pub fn part_reply(state: State, key: MachineKey) -> PartReply {
   (machine, number) = key
   Part { id, revision, sha256, fixtures, is_trial, started_at } = state.part(key)
   verdict = state.verdicts.get(key)
-  Flags { doubts, edit_number } = state.flags_of(key)
+  flags = state.flags_of(key)
   PartReply {
     part: id,
     machine,
@@ -46,8 +47,9 @@ pub fn part_reply(state: State, key: MachineKey) -> PartReply {
     started_at,
     is_trial,
     verdict,
-    doubts,
-    edit_number,
+    doubts: flags.doubts,
+    edit_number: flags.edit_number,
+    times_flagged: flags.times_flagged(),
   }
 }
 
