@@ -6,9 +6,6 @@ Each has the answer that the program gives today, and the number that tickets kn
 - **12. Should a second edit reopen a record that an earlier edit flagged?** It doesn't, as it adds no
   doubt and so leaves `times_flagged` alone. That matters if the first edit was to another program,
   the part was passed for that reason, and the second is to its own.
-- **13. Should a change flag an attempt that has since been reworked?** It does, as it flags every
-  attempt. So a part that was reworked from A to C is held again by a new entry of C that covers it,
-  if another revision applied in between, until its first attempt gets `use_as_is`.
 
 ## Rules that must always hold
 1. Each serial number and operation has at most one applicable revision.
@@ -59,7 +56,7 @@ Each has the answer that the program gives today, and the number that tickets kn
   message names the lowest such entry. Every other refusal comes first.
 - A change that covers parts made with another revision is refused without `flag_made_parts`. Neither
   field stands in for the other. No change can reach back over more than 10,000 made parts, even in
-  steps. Each attempt counts as one.
+  steps. Each attempt counts as one, even after it has been reworked.
 - A machine's first part ever is a trial part, and so is its first with a program that it has
   unloaded and loaded again.
 - Trials are kept for each part number and operation, so a machine can alternate between jobs that

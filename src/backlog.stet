@@ -75,6 +75,20 @@ pub fn has_job(state: State, name: Str, job: Job) -> Bool {
   state.backlog.read(name, entries => entries.any(entry => entry.job == some(job))) == true
 }
 
+// Whether the part is in the backlog, and no edit has flagged it yet.
+pub fn has_flag_to_come(state: State, key: MachineKey) -> Bool {
+  (name, number) = key
+  is_listed = state.backlog.read(name, entries => {
+    entries.any(entry => entry.first <= number <= entry.last or entry.others.has(number))
+      or state.parts.read(key, part => {
+        entries.any(entry => entry.job == some(part.id.job()))
+          and state.unconfirmed.has(part.unconfirmed_key(name, number))
+      }) == true
+  })
+
+  is_listed == true and not state.flags_of(key).doubts.has(:unapproved_edit)
+}
+
 // The order of entries is that of their edits, so a part is flagged by the first that reaches it.
 fn add(edit state: State, name: Str, entry: Entry) {
   claim identical(state, State { ..old state, backlog: state.backlog })

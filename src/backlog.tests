@@ -73,6 +73,10 @@ test "flags that come late, and in small batches, are those that would have come
     var caught_up = copy late
     flag_the_rest(edit caught_up)
     expect caught_up.flags.all().to_list() == prompt.flags.all().to_list()
+    for key in late.parts.keys_in(:all) {
+      expect has_flag_to_come(late, key) == (late.flags_of(key) != prompt.flags_of(key))
+    }
+
     expect late.machine("mill").edit_hold == prompt.machine("mill").edit_hold
   }
 }

@@ -44,6 +44,16 @@ test "flags that there's no room for hold up the release, and follow by themselv
   })
 }
 
+test "a part is on hold while its flag is still to come" {
+  with_shop(shop => {
+    shop.report_edit_while_full()
+    expect refusal(cut(shop.lathe, 60, operation: "20")) == "409 part_on_hold"
+    traced = shop.records_of(60)
+    expect traced.json_at("items.0.is_open") == "false"
+    expect traced.text_at("items.0.standing") == "on_hold"
+  })
+}
+
 test "a release that races with the flags only gets through after them" {
   with_shop(shop => {
     shop.report_edit_while_full()

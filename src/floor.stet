@@ -105,7 +105,7 @@ fn start_part(tool: MachineTool, request: Request, new: NewPart) -> Response {
 // A retry gets the stored 201, which tells the machine to cut the part now.
 fn refuse_if_out_of_date(state: State, id: PartId) {
   (key, _) = state.find_part(id) else panic("a part that was allowed is on record")
-  if shop.may_still_cut(state, key) { return }
-  obstacle = state.machine(key.0).hold() else :already_made
-  fail error.conflict(code: "{obstacle}")
+  if shop.obstacle_to_retry(state, key) is some(obstacle) {
+    fail error.conflict(code: "{obstacle}")
+  }
 }

@@ -3,6 +3,7 @@ import json { Json }
 import ./machine { Obstacle }
 import ./names { PartId, Program }
 import ./records { MachineKey }
+import ./serials
 import ./shop
 import ./state { machine_in, State }
 
@@ -24,6 +25,7 @@ spec fn reason_to_stop(state: State, name: Text, next: PartId?) -> Obstacle? {
   part = try next
   if state.applicable(part) is none { return :no_revision }
   if is_made(state, part) { return :already_made }
+  if serials.obstacle(state, part) is some(obstacle) { return obstacle }
   if machine.parts_made >= machine.matched_through + 1_000 { :check_in_due } else { none }
 }
 

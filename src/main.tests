@@ -46,7 +46,7 @@ test "whatever fails, an edit that holds its machine flags its parts, with no ot
   })
 }
 
-// A server has one shop, so each "customer" is a crew in it, with an operation of its own. This
+// A server has one shop, so each "customer" is a crew in it, with a part number of its own. This
 // goes through every route that writes, so that the next two tests have requests to start from.
 fn set_up_crew(name: Str) -> Customer {
   (engineer, inspector) =
@@ -56,23 +56,26 @@ fn set_up_crew(name: Str) -> Customer {
   _ = admin().post("/accounts/{name}-new/key", "")
   _ = admin().delete("/accounts/{name}-new/key")
 
-  _ = change(engineer, "A", from: 1, operation: name)
-  _ = check_in(machine, [loaded("A", name)])
-  _ = cut(machine, 1, operation: name)
-  _ = judge(inspector, 1, "accepted", name)
-  _ = cut(machine, 2, operation: name)
-  for text in ["faster", ""] { _ = check_in(machine, [loaded("A", name, text)], next: 3) }
+  _ = change(engineer, "A", from: 1, part_number: name)
+  _ = check_in(machine, [loaded("A", part_number: name)])
+  _ = cut(machine, 1, part_number: name)
+  _ = judge(inspector, 1, "accepted", part_number: name)
+  _ = cut(machine, 2, part_number: name)
+  for text in ["faster", ""] {
+    _ = check_in(machine, [loaded("A", "10", text, name)], next: 3)
+  }
+
   expect release(inspector, name, 1).status() == 201
-  _ = cut(machine, 3, operation: name)  // This trial is left waiting for a verdict.
+  _ = cut(machine, 3, part_number: name)  // This trial is left waiting for a verdict.
 
   // A second machine is left free to cut.
   spare = new_account("{name}-spare", "machine")
-  _ = check_in(spare, [loaded("A", name)])
-  _ = cut(spare, 4, operation: name)
-  _ = judge(inspector, 4, "accepted", name)
-  _ = cut(spare, 5, operation: name)
-  _ = inspector.get("/parts?part_number=bracket")
-  _ = machine.get("/program?part_number=bracket&operation={name}&serial=1")
+  _ = check_in(spare, [loaded("A", part_number: name)])
+  _ = cut(spare, 4, part_number: name)
+  _ = judge(inspector, 4, "accepted", part_number: name)
+  _ = cut(spare, 5, part_number: name)
+  _ = inspector.get("/parts?part_number={name}")
+  _ = machine.get("/program?part_number={name}&operation=10&serial=1")
 
   Customer {
     people: [admin(), inspector, engineer, machine, spare],

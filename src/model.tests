@@ -144,6 +144,8 @@ fn History.parts(self) -> List<Made> {
   @events.filter_map(event => if event is :made(part) { some(part) } else { none })
 }
 
+type Hold = open | no_verdict(Made)
+
 type Model {
   histories: List<History> = [History {}, History {}],
   doubts: List<(Made, Text)> = [],
@@ -183,6 +185,29 @@ fn Model.times_flagged(self, part: Made) -> Int {
   @doubts.count(it => it.0 == part) + @flagged_again.count(it => it == part)
 }
 
+fn Model.records_of(self, job: Job, serial: Int) -> List<Made> {
+  @histories.flat_map(history => history.parts()).filter(part => {
+    part.job.part_number == job.part_number and part.serial == serial
+  })
+}
+
+fn Model.is_open(self, part: Made) -> Bool { @times_flagged(part) > 0 }
+
+// Everything that holds the serial.
+fn Model.holds(self, job: Job, serial: Int) -> List<Hold> {
+  var holds = List<Hold>()
+  for part in @records_of(job, serial) {
+    if @is_open(part) { holds.push(:open) }
+    if @histories.any(it => it.waiting_trial() == part) { holds.push(:no_verdict(part)) }
+  }
+
+  holds
+}
+
+fn Model.standing(self, job: Job, serial: Int) -> Text {
+  if @holds(job, serial).is_empty() { "free" } else { "on_hold" }
+}
+
 // What the machine should be told about this part.
 fn Model.instruction(self, tool: Tool, job: Job, serial: Int) -> Text {
   history = @histories[Int(tool)]
@@ -190,6 +215,7 @@ fn Model.instruction(self, tool: Tool, job: Job, serial: Int) -> Text {
   if history.waiting_trial() is not none { return "stop trial_pending" }
   revision = @revision(job, serial) else return "stop no_revision"
   if @is_made(job, serial) { return "stop already_made" }
+  if not @holds(job, serial).is_empty() { return "stop part_on_hold" }
   if not history.has_loaded(job.program(revision)) { return "load {revision.label}" }
   if history.needs_trial(job, revision) {
     "make_trial {revision.label}"
@@ -290,10 +316,12 @@ fn Model.retry_part(self, shop: Shop, tool: Tool, back: PartsBack) {
     and not history.needs_trial(job, revision)
     and history.waiting_trial() == if is_trial { some(part) } else { none }
 
-  if is_safe {
-    expect reply.status() == 201 and reply.json_at("is_trial") == "{is_trial}"
-  } else {
+  if not is_safe {
     expect refusal(reply) == @instruction(tool, job, serial).replace("stop", "409")
+  } else if @holds(job, serial).any(hold => hold != :no_verdict(part)) {
+    expect refusal(reply) == "409 part_on_hold"
+  } else {
+    expect reply.status() == 201 and reply.json_at("is_trial") == "{is_trial}"
   }
 }
 
@@ -381,7 +409,15 @@ fn Model.take_step(edit self, shop: Shop, step: Step) {
   }
 }
 
-data Doubtful { machine: Text, part: PartId, doubts: List<Text>, times_flagged: Int }
+data Doubtful {
+  machine: Text,
+  part: PartId,
+  doubts: List<Text>,
+  times_flagged: Int,
+  is_open: Bool,
+  standing: Text,
+}
+
 data Listing is json.Json { items: List<Doubtful> }
 
 // The server lists them by machine name, and then in the order that they were made.
@@ -396,9 +432,15 @@ fn Model.doubtful(self) -> List<Doubtful> {
         serial: made.serial,
       }
 
-      times_flagged = @times_flagged(made)
       if not doubts.is_empty() {
-        listed.push(Doubtful { machine: tool.name, part, doubts, times_flagged })
+        listed.push(Doubtful {
+          machine: tool.name,
+          part,
+          doubts,
+          times_flagged: @times_flagged(made),
+          is_open: @is_open(made),
+          standing: @standing(made.job, made.serial),
+        })
       }
 
       // However the changes fell, no part passes for good with a revision that no longer applies.

@@ -178,6 +178,41 @@ pub fn Shop.run_batch(self, machine: TestClient, serials: [Int]) {
   }
 }
 
+// The mill is ready to cut operation 10, and the lathe operation 20. Each has had serial 1 accepted
+// as its trial, and has then made a matching report.
+pub fn with_line(scene: fn(Shop)) {
+  with_shop(shop => {
+    for (machine, operation) in [(shop.mill, "10"), (shop.lathe, "20")] {
+      _ = check_in(machine, [loaded("A", operation)])
+      _ = cut(machine, 1, operation: operation)
+      expect judge(shop.ida, 1, "accepted", operation).status() == 201
+      _ = check_in(machine, [loaded("A", operation)])
+    }
+
+    scene(shop)
+  })
+}
+
+// The mill cuts these serials, and then reports an edit.
+pub fn Shop.spoil(self, serials: [Int]) {
+  for serial in serials { expect cut(@mill, serial).status() == 201 }
+  expect told(check_in(@mill, [loaded("A", text: "faster")])) == "stop unapproved_edit"
+}
+
+// The lathe checks in for operation 20 of this serial and asks for it. That's "go" or the reason
+// not to, which has to be the same both times.
+pub fn Shop.send_on(self, serial: Int) -> Text {
+  instruction = told(check_in(@lathe, [loaded("A", "20")], serial, operation: "20"))
+  reply = cut(@lathe, serial, operation: "20")
+  if instruction == "run A" and reply.status() == 201 { return "go" }
+  expect refusal(reply) == instruction.replace("stop", "409")
+  reply.text_at("error")
+}
+
+pub fn Shop.records_of(self, serial: Int) -> Reply {
+  @ida.get("/parts?part_number=bracket&serial={serial}")
+}
+
 pub fn Shop.doubtful_serials(self, query: Str = "") -> List<Int> {
   listed = @ida.get("/doubtful-parts{query}")
   List.filled_by(listed.int_at("items.size"), at => listed.int_at("items.{at}.part.serial"))

@@ -8,6 +8,7 @@ import ./machine { Machine, max_programs, Obstacle, ReleaseRefusal }
 import ./names { Job, Label, PartId, Program, Serial }
 import ./records { Edit, MachineKey, Part, SignOff, UnconfirmedKey, Verdict }
 import ./schedule { cancels, Change, governs, Schedule }
+import ./serials
 import ./state { machine_in, State }
 
 // They're all looked at in one change, so there has to be a limit.
@@ -389,7 +390,7 @@ pub fn obstacle(state: State, name: Str, part: PartId) -> Obstacle? {
   if machine.hold() is some(hold) { return hold }
   program = state.applicable(part) else return :no_revision
   if state.find_part(part) is not none { return :already_made }
-  machine.obstacle(program)
+  serials.obstacle(state, part) else machine.obstacle(program)
 }
 
 // Records a part that the machine is about to cut with `revision`, or fails if it mustn't. The
@@ -447,9 +448,14 @@ pub fn start_part(
   key
 }
 
-// Whether a machine that was allowed this part, but may not have heard, can still be told to cut
-// it.
-pub fn may_still_cut(state: State, key: MachineKey) -> Bool {
+// What stops a machine that was allowed this part, but may not have heard, from being told again.
+pub fn obstacle_to_retry(state: State, key: MachineKey) -> Obstacle? {
+  if not may_still_cut(state, key) { return state.machine(key.0).hold() else :already_made }
+  serials.obstacle(state, state.part(key).id, retried: key)
+}
+
+// Whether the machine and the part's program are still as they were when it was allowed.
+fn may_still_cut(state: State, key: MachineKey) -> Bool {
   // The machine's next edit would flag the part.
   claim if result { is_since_last_match(state, key.0, key.1) }
 

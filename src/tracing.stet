@@ -7,6 +7,7 @@ import ./flags { Doubt }
 import ./names { Label, PartId, Program, Serial }
 import ./pages { Page, PageSize }
 import ./records { Edit, MachineKey, Part, SignOff, Verdict }
+import ./serials { Standing }
 import ./state { database, Name, State }
 
 pub fn add_routes(edit router: http.Router<Text>) {
@@ -28,6 +29,8 @@ pub data PartReply {
   doubts: List<Doubt>,
   edit_number: Int?,
   times_flagged: Int,
+  is_open: Bool,
+  standing: Standing,
 }
 
 pub PartReply is Json { writes_null = true }
@@ -50,6 +53,8 @@ pub fn part_reply(state: State, key: MachineKey) -> PartReply {
     doubts: flags.doubts,
     edit_number: flags.edit_number,
     times_flagged: flags.times_flagged(),
+    is_open: serials.is_open(state, key),
+    standing: serials.standing(state, id),
   }
 }
 
