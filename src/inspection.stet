@@ -1,21 +1,23 @@
-// The routes by which inspectors see machines and let them go on.
+// The routes by which inspectors see machines, let them go on, and decide on doubtful parts.
 import error
 import json { Json }
 import server/http { Created, Reply, Request, Response }
 import server/verbs { Verbs }
 import ./access { Inspector, Person }
+import ./decisions { Seen }
 import ./machine { EditHold, Machine }
 import ./names { Label, PartId, Program }
 import ./pages { Page }
-import ./records { Note, Outcome, SignOff, Verdict }
+import ./records { Disposition, Note, Outcome, SignOff, Verdict }
 import ./shop
 import ./state { database, Name, State }
-import ./tracing
+import ./tracing { PartReply }
 
 pub fn add_routes(edit router: http.Router<Text>) {
   router.read("GET /machines", list_machines)
   router.write("POST /verdicts", add_verdict)
   router.write("POST /releases", add_release)
+  router.write("POST /decisions", add_decision)
 }
 
 data MachineReply {
@@ -88,4 +90,35 @@ fn add_release(inspector: Inspector, request: Request, new: NewRelease) -> Respo
 
     Created(machine_reply(state, new.machine, state.machine(new.machine))).respond()
   })
+}
+
+type Entries = List<Seen>
+  where 1 <= it.size <= 1_000 and are_different(it), "must list 1 to 1,000 different records"
+
+fn are_different(entries: [Seen]) -> Bool {
+  Set.of(entries.map(seen => seen.part)).size == entries.size
+}
+
+type Grounds = Note where not it.is_empty(), "can't be empty"
+
+data NewDecision is Json { decision: Disposition, note: Grounds, parts: Entries }
+data Decided is Json { items: List<PartReply> }
+
+fn add_decision(inspector: Inspector, request: Request, new: NewDecision) -> Response {
+  database.write(request, inspector.caller, (state, tx) => {
+    sign_off = SignOff { by: tx.user_id, at: tx.now, note: new.note }
+    keys = decisions.add(edit state, new.parts, new.decision, sign_off) catch refusal {
+      return refuse_decision(refusal)
+    }
+
+    Created(Decided { items: keys.map(key => tracing.part_reply(state, key)) }).respond()
+  })
+}
+
+// This is a reply and not a failure, since an Error's message can't hold a part number.
+fn refuse_decision(refusal: decisions.Refusal) -> Response {
+  decisions.Refusal { seen, reason } = refusal
+  PartId { part_number, operation, serial } = seen.part
+  message = "{part_number} serial {serial}, at operation {operation}, {reason.meaning}."
+  http.json(reason.status, json.object().put("error", reason.name).put("message", message).finish())
 }

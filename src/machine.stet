@@ -98,6 +98,7 @@ pub type Obstacle =
   | check_in_due
   | no_revision
   | already_made
+  | scrapped
   | part_on_hold
   | wrong_revision
   | not_loaded

@@ -4,8 +4,8 @@ import server/access_test { Customer }
 import server/request_search
 import server/scenarios { Reply, TestClient, wait }
 import ./scenes {
-  admin, change, check_in, cut, judge, loaded, new_account, refusal, release, with_server,
-  with_shop,
+  admin, change, check_in, cut, decide, entry, judge, loaded, new_account, refusal, release,
+  with_server, with_shop,
 }
 
 with scenarios
@@ -46,6 +46,20 @@ test "whatever fails, an edit that holds its machine flags its parts, with no ot
   })
 }
 
+test "whatever fails, a decision covers all its parts or none, and a retry doesn't add another" {
+  with_shop(shop => {
+    shop.run_batch(shop.mill, [1, 2])
+    shop.spoil([])
+    retrying = shop.ida.with_header("idempotency-key", "decision")
+    reply = simulate(() => decide(retrying, "use_as_is", [entry(1), entry(2)]))
+    counts = [1, 2].map(serial => shop.records_of(serial).int_at("items.0.decisions.size"))
+    expect counts == [1, 1] or (counts == [0, 0] and reply.end is not :status(201))
+
+    expect decide(retrying, "use_as_is", [entry(1), entry(2)]).status() == 201
+    expect shop.records_of(2).int_at("items.0.decisions.size") == 1
+  })
+}
+
 // A server has one shop, so each "customer" is a crew in it, with a part number of its own. This
 // goes through every route that writes, so that the next two tests have requests to start from.
 fn set_up_crew(name: Str) -> Customer {
@@ -66,6 +80,7 @@ fn set_up_crew(name: Str) -> Customer {
   }
 
   expect release(inspector, name, 1).status() == 201
+  expect decide(inspector, "use_as_is", [entry(2, part_number: name)]).status() == 201
   _ = cut(machine, 3, part_number: name)  // This trial is left waiting for a verdict.
 
   // A second machine is left free to cut.
@@ -83,7 +98,7 @@ fn set_up_crew(name: Str) -> Customer {
       (machine, "/* except /check-ins /parts /program /healthz"),
       (machine, "GET /parts"),
       (engineer, "POST DELETE /* except /changes"),
-      (inspector, "POST DELETE /* except /verdicts /releases"),
+      (inspector, "POST DELETE /* except /verdicts /releases /decisions"),
       (admin(), "POST /* except /accounts/*"),
       (engineer, "/accounts/*"),
       (inspector, "/accounts/*"),

@@ -4,8 +4,8 @@ import json
 import server/scenarios { TestClient, kill, start }
 import ./names { PartId, Program }
 import ./scenes {
-  Flaw, Shop, change, check_in, cut, flawed_check_in, judge, loaded, refusal, release, told,
-  with_shop,
+  Flaw, Shop, change, check_in, cut, decide, entry, flawed_check_in, judge, loaded, refusal,
+  release, told, with_shop,
 }
 
 type Tool = mill | lathe
@@ -40,6 +40,12 @@ type Loadout =
 
 data Consent { flags: Bool = false, cancels: Bool = false }
 
+type Choice = use_as_is | scrap
+
+// Which record an inspector picks, counting from the newest of those that are open, or of them all.
+data Pick { back: PartsBack, is_open: Bool, miscount: Bool }
+type Picks = List<Pick> where 1 <= it.size <= 3
+
 type Step =
   | report(Tool, Loadout, Job, Serial)
   | flawed_report(Tool, Loadout, Flaw)
@@ -49,6 +55,8 @@ type Step =
   | give_verdict(Tool, Bool)
   | restore_and_release(Tool)
   | enter_change(Job, Revision, Serial, Consent)
+  | decide_on(Choice, Picks)
+  | pass_open_parts
   | crash
 
 data Change { job: Job, revision: Revision, from: Int }
@@ -144,12 +152,15 @@ fn History.parts(self) -> List<Made> {
   @events.filter_map(event => if event is :made(part) { some(part) } else { none })
 }
 
+data Decided { part: Made, choice: Choice, times_flagged: Int }
+
 type Hold = open | no_verdict(Made)
 
 type Model {
   histories: List<History> = [History {}, History {}],
   doubts: List<(Made, Text)> = [],
   flagged_again: List<Made> = [],
+  decided: List<Decided> = [],
 
   // These are the ones that `with_shop` enters.
   changes: List<Change> = [
@@ -173,9 +184,7 @@ fn Model.entry_for(self, job: Job, serial: Int) -> Change? {
 
 fn Model.revision(self, job: Job, serial: Int) -> Revision? { @entry_for(job, serial)?.revision }
 
-fn Model.parts(self, job: Job) -> List<Made> {
-  @histories.flat_map(history => history.parts()).filter(part => part.job == job)
-}
+fn Model.parts(self, job: Job) -> List<Made> { @all_parts().filter(part => part.job == job) }
 
 fn Model.is_made(self, job: Job, serial: Int) -> Bool {
   @parts(job).any(part => part.serial == serial)
@@ -186,12 +195,21 @@ fn Model.times_flagged(self, part: Made) -> Int {
 }
 
 fn Model.records_of(self, job: Job, serial: Int) -> List<Made> {
-  @histories.flat_map(history => history.parts()).filter(part => {
+  @all_parts().filter(part => {
     part.job.part_number == job.part_number and part.serial == serial
   })
 }
 
-fn Model.is_open(self, part: Made) -> Bool { @times_flagged(part) > 0 }
+fn Model.is_scrapped(self, job: Job, serial: Int) -> Bool {
+  @decided.any(it => it.choice is :scrap and @records_of(job, serial).has(it.part))
+}
+
+fn Model.is_open(self, part: Made) -> Bool {
+  times = @times_flagged(part)
+  times > 0
+    and not @decided.any(it => it.part == part and it.times_flagged == times)
+    and not @is_scrapped(part.job, part.serial)
+}
 
 // Everything that holds the serial.
 fn Model.holds(self, job: Job, serial: Int) -> List<Hold> {
@@ -205,6 +223,7 @@ fn Model.holds(self, job: Job, serial: Int) -> List<Hold> {
 }
 
 fn Model.standing(self, job: Job, serial: Int) -> Text {
+  if @is_scrapped(job, serial) { return "scrapped" }
   if @holds(job, serial).is_empty() { "free" } else { "on_hold" }
 }
 
@@ -215,6 +234,7 @@ fn Model.instruction(self, tool: Tool, job: Job, serial: Int) -> Text {
   if history.waiting_trial() is not none { return "stop trial_pending" }
   revision = @revision(job, serial) else return "stop no_revision"
   if @is_made(job, serial) { return "stop already_made" }
+  if @is_scrapped(job, serial) { return "stop scrapped" }
   if not @holds(job, serial).is_empty() { return "stop part_on_hold" }
   if not history.has_loaded(job.program(revision)) { return "load {revision.label}" }
   if history.needs_trial(job, revision) {
@@ -318,6 +338,8 @@ fn Model.retry_part(self, shop: Shop, tool: Tool, back: PartsBack) {
 
   if not is_safe {
     expect refusal(reply) == @instruction(tool, job, serial).replace("stop", "409")
+  } else if @is_scrapped(job, serial) {
+    expect refusal(reply) == "409 scrapped"
   } else if @holds(job, serial).any(hold => hold != :no_verdict(part)) {
     expect refusal(reply) == "409 part_on_hold"
   } else {
@@ -382,6 +404,39 @@ fn Model.enter_change(
   @changes.push(Change { job, revision, from })
 }
 
+fn Model.all_parts(self) -> List<Made> { @histories.flat_map(history => history.parts()) }
+
+fn Model.refusal_of(self, wanted: Decided) -> Text? {
+  Decided { part, times_flagged, .. } = wanted
+  if @is_scrapped(part.job, part.serial) { return "409 scrapped" }
+  if @times_flagged(part) == 0 { return "409 not_doubtful" }
+  if @times_flagged(part) != times_flagged { "409 flags_changed" } else { none }
+}
+
+fn Model.decide_on(edit self, shop: Shop, choice: Choice, seen: [(Made, Int)]) {
+  wanted = seen.map(((part, times_flagged)) => Decided { part, choice, times_flagged })
+  entries = wanted.map(it => {
+    entry(it.part.serial, it.times_flagged, it.part.job.operation, it.part.job.part_number)
+  })
+
+  reply = decide(shop.ida, choice.name, entries)
+  if seen.is_empty() or seen.any(one => seen.count(other => other.0 == one.0) > 1) {
+    expect reply.status() == 400
+  } else if wanted.first_where(it => @refusal_of(it) is not none) is some(bad) {
+    expect refusal(reply) == @refusal_of(bad)
+    expect reply.text_at("message").contains("{bad.part.job.part_number} serial {bad.part.serial},")
+  } else {
+    expect reply.status() == 201 and reply.int_at("items.size") == seen.size
+    @decided.extend(wanted)
+  }
+}
+
+fn Model.picked(self, pick: Pick) -> (Made, Int)? {
+  parts = @all_parts().filter(part => @is_open(part) or not pick.is_open)
+  part = try parts.get(parts.size - 1 - pick.back)
+  (part, @times_flagged(part) - if pick.miscount { 1 } else { 0 })
+}
+
 fn Model.take_step(edit self, shop: Shop, step: Step) {
   match step {
     :report(tool, loadout, job, serial) => @report(shop, tool, loadout, job, serial)
@@ -402,6 +457,11 @@ fn Model.take_step(edit self, shop: Shop, step: Step) {
       @histories[Int(tool)].events.push(:released)
     }
     :enter_change(job, revision, from, consent) => @enter_change(shop, job, revision, from, consent)
+    :decide_on(choice, picks) => @decide_on(shop, choice, picks.filter_map(pick => @picked(pick)))
+    :pass_open_parts => {
+      open = @all_parts().filter(part => @is_open(part))
+      @decide_on(shop, :use_as_is, open.map(part => (part, @times_flagged(part))))
+    }
     :crash => {
       kill()
       start([])
@@ -409,11 +469,14 @@ fn Model.take_step(edit self, shop: Shop, step: Step) {
   }
 }
 
+data ListedDecision { decision: Choice }
+
 data Doubtful {
   machine: Text,
   part: PartId,
   doubts: List<Text>,
   times_flagged: Int,
+  decisions: List<ListedDecision>,
   is_open: Bool,
   standing: Text,
 }
@@ -438,6 +501,9 @@ fn Model.doubtful(self) -> List<Doubtful> {
           part,
           doubts,
           times_flagged: @times_flagged(made),
+          decisions: @decided
+            .filter(it => it.part == made)
+            .map(it => ListedDecision { decision: it.choice }),
           is_open: @is_open(made),
           standing: @standing(made.job, made.serial),
         })

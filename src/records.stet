@@ -44,5 +44,10 @@ pub data SignOff is Json { by: Text, at: Moment, note: Note }
 pub type Outcome = accepted | rejected
 pub data Verdict is Json { outcome: Outcome, sign_off: SignOff }
 
+pub type Disposition = use_as_is | scrap
+
+// What's to become of a doubtful part. `times_flagged` is the count that the inspector saw.
+pub data Decision { disposition: Disposition, times_flagged: Int, sign_off: SignOff }
+
 // A report of programs that no engineer has approved.
 pub data Edit { programs: List<Program>, reported_at: Moment }

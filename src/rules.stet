@@ -13,6 +13,7 @@ pub fn roles_are_kept(before: State, after: State, tx: Tx) -> Bool {
     and after.schedules.all_changes(before.schedules, (_, _, _) => tx.role == Role.engineer.code)
     and after.verdicts.all_changes(before.verdicts, (_, _, _) => is_inspector)
     and after.releases.all_changes(before.releases, (_, _, _) => is_inspector)
+    and after.decisions.all_changes(before.decisions, (_, _, _) => is_inspector)
     and after.parts.all_changes(
       before.parts,
       ((name, _), _, _) => is_machine and tx.user_id == name,
@@ -30,6 +31,10 @@ pub fn history_is_kept(before: State, after: State) -> Bool {
     and after.schedules.all_changes(before.schedules, (_, was, now) => {
       earlier = was else return true
       now is some(later) and later.changes.first_items(earlier.changes.size) == earlier.changes
+    })
+    and after.decisions.all_changes(before.decisions, (_, was, now) => {
+      earlier = was else return true
+      now is some(later) and later.first_items(earlier.size) == earlier
     })
     and after.flags.all_changes(before.flags, (_, was, now) => {
       earlier = was else return true
@@ -111,6 +116,17 @@ pub fn parts_are_counted(before: State, after: State) -> Bool {
     and after.machines.all_changes(before.machines, (name, _, _) => {
       after.machine(name).parts_made >= before.machine(name).parts_made
     })
+}
+
+// A count that a record hasn't reached yet would close it as soon as it did.
+pub fn decisions_cover_what_was_seen(before: State, after: State) -> Bool {
+  after.decisions.all_changes(before.decisions, (key, was, now) => {
+    seen = before.flags_of(key).times_flagged()
+    (now else []).all(decision => {
+      (was is some(earlier) and earlier.has(decision))
+        or (seen > 0 and decision.times_flagged == seen)
+    })
+  })
 }
 
 // An edit finds the parts that a report left out in `unconfirmed`. So each part goes in there when

@@ -3,7 +3,7 @@
 import ./backlog
 import ./flags { Flags }
 import ./machine { Machine }
-import ./records { Edit, Part, SignOff, Verdict }
+import ./records { Decision, Edit, Part, SignOff, Verdict }
 import ./scenes { checksum, loaded }
 import ./schedule { Change, Schedule }
 import ./shop
@@ -34,8 +34,13 @@ fn broken_by_mill(stage: Stage, make_edit: fn(edit State)) -> Text {
   broken(stage, "mill", :machine, make_edit)
 }
 
+fn pass_part(edit state: State, times_flagged: Int) {
+  state.decisions.put(("mill", 1), [Decision { disposition: :use_as_is, times_flagged, sign_off }])
+}
+
 test "each role does only its own work" {
   rule = "each role does only its own work"
+  expect broken(:edited, "eve", :engineer, state => pass_part(edit state, 1)) == rule
   expect broken(:trial_pending, "ida", :inspector, state => accept(edit state)) == ""
   expect broken_by_mill(:trial_pending, state => accept(edit state)) == rule
   expect broken_by_mill(:restored, state => shop.release(edit state, "mill", 1, sign_off)) == rule
@@ -154,4 +159,19 @@ test "a part after a fixture change can't skip its trial" {
 test "each part is counted" {
   expect broken_by_mill(:running, state => state.parts.put(("mill", 2), part("A", false)))
     == "each part is counted"
+}
+
+test "a decision covers only the doubts that its inspector saw" {
+  rule = "a decision covers only the doubts that its inspector saw"
+  expect broken(:edited, "ida", :inspector, state => pass_part(edit state, 1)) == ""
+  expect broken(:edited, "ida", :inspector, state => pass_part(edit state, 2)) == rule
+  expect broken(:running, "ida", :inspector, state => pass_part(edit state, each(0, 1))) == rule
+}
+
+test "a decision is never lost or rewritten" {
+  var before = state_at(:edited), after = copy before
+  pass_part(edit before, 1)
+  expect not history_is_kept(before, after)
+  pass_part(edit after, 2)
+  expect not history_is_kept(before, after)
 }

@@ -209,6 +209,22 @@ pub fn Shop.send_on(self, serial: Int) -> Text {
   reply.text_at("error")
 }
 
+pub data Entry { part: PartId, times_flagged: Int }
+data NewDecision is json.Json { decision: Text, note: Text, parts: List<Entry> }
+
+pub fn entry(
+  serial: Int,
+  times_flagged: Int = 1,
+  operation: Str = "10",
+  part_number: Str = "bracket",
+) -> Entry {
+  Entry { part: PartId { part_number, operation, serial }, times_flagged }
+}
+
+pub fn decide(by: TestClient, decision: Str, parts: [Entry], note: Str = "measured") -> Reply {
+  by.post("/decisions", json.encode(NewDecision { decision, note, parts }))
+}
+
 pub fn Shop.records_of(self, serial: Int) -> Reply {
   @ida.get("/parts?part_number=bracket&serial={serial}")
 }

@@ -6,7 +6,7 @@ import ./backlog
 import ./flags { Flags, FlagTable }
 import ./machine { Machine }
 import ./names { Job, PartId, Program }
-import ./records { Edit, MachineKey, Part, PartIndexes, SignOff, UnconfirmedKey, Verdict }
+import ./records { Decision, Edit, MachineKey, Part, PartIndexes, SignOff, UnconfirmedKey, Verdict }
 import ./rules
 import ./schedule { Change, Schedule }
 import ./upgrade
@@ -53,6 +53,9 @@ pub type State {
 
   // What's still to be flagged, by machine. A machine with nothing has no row.
   pub backlog: store.Table<Text, List<backlog.Entry>> = store.Table(),
+
+  // By the doubtful part's key, and oldest first.
+  pub decisions: store.Table<MachineKey, List<Decision>> = store.Table(),
 }
 
 pub State is store.Tables {
@@ -94,6 +97,8 @@ pub fn State.part(self, key: MachineKey) -> Part {
 
 pub fn State.flags_of(self, key: MachineKey) -> Flags { @flags.get(key) else Flags {} }
 
+pub fn State.decisions_on(self, key: MachineKey) -> List<Decision> { @decisions.get(key) else [] }
+
 pub fn State.find_part(self, id: PartId) -> (MachineKey, Part)? {
   @parts.find(it => it.at_operation, (id.part_number, id.operation, id.serial))
 }
@@ -118,6 +123,7 @@ pub State is saved_state.Stored {
       releases: _,
       unconfirmed: _,
       backlog: _,
+      decisions: _,
     } = after
 
     tx.guard_rule("each role does only its own work", rules.roles_are_kept(before, after, tx))
@@ -155,6 +161,13 @@ pub State is saved_state.Stored {
 
     kept_count = tx.keeps_rule("each part is counted", rules.parts_are_counted(before, after))
     proved require kept_count
+
+    kept_decisions = tx.keeps_rule(
+      "a decision covers only the doubts that its inspector saw",
+      rules.decisions_cover_what_was_seen(before, after),
+    )
+
+    proved require kept_decisions
 
     // What follows is proved and never run, as it would slow the largest changes down.
     if not tx.skips_proof {

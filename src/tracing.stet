@@ -6,7 +6,7 @@ import ./access { Person }
 import ./flags { Doubt }
 import ./names { Label, PartId, Program, Serial }
 import ./pages { Page, PageSize }
-import ./records { Edit, MachineKey, Part, SignOff, Verdict }
+import ./records { Disposition, Edit, MachineKey, Part, SignOff, Verdict }
 import ./serials { Standing }
 import ./state { database, Name, State }
 
@@ -15,6 +15,8 @@ pub fn add_routes(edit router: http.Router<Text>) {
   router.read("GET /doubtful-parts", list_doubtful_parts)
   router.read("GET /edits", list_edits)
 }
+
+pub data DecisionReply { decision: Disposition, sign_off: SignOff }
 
 pub data PartReply {
   part: PartId,
@@ -29,6 +31,7 @@ pub data PartReply {
   doubts: List<Doubt>,
   edit_number: Int?,
   times_flagged: Int,
+  decisions: List<DecisionReply>,
   is_open: Bool,
   standing: Standing,
 }
@@ -40,6 +43,7 @@ pub fn part_reply(state: State, key: MachineKey) -> PartReply {
   Part { id, revision, sha256, fixtures, is_trial, started_at } = state.part(key)
   verdict = state.verdicts.get(key)
   flags = state.flags_of(key)
+  standing = serials.standing(state, id)
   PartReply {
     part: id,
     machine,
@@ -53,8 +57,11 @@ pub fn part_reply(state: State, key: MachineKey) -> PartReply {
     doubts: flags.doubts,
     edit_number: flags.edit_number,
     times_flagged: flags.times_flagged(),
-    is_open: serials.is_open(state, key),
-    standing: serials.standing(state, id),
+    decisions: state.decisions_on(key).map(each => {
+      DecisionReply { decision: each.disposition, sign_off: each.sign_off }
+    }),
+    is_open: serials.is_undecided(state, key) and standing is not :scrapped,
+    standing,
   }
 }
 
