@@ -6,23 +6,28 @@ import ./serials
 import ./state { State }
 
 // A record as the inspector saw it, so that a late decision can't cover a newer doubt.
-pub data Seen is Json { part: PartId, times_flagged: Int }
+pub data Seen is Json { part: PartId, attempt: Int = 1, times_flagged: Int }
 
-pub table Reason | status: u16 | meaning: Str {
-  not_found      | 404         | "has no such record"
-  scrapped       | 409         | "has been scrapped"
-  not_doubtful   | 409         | "has no flag"
-  flags_changed  | 409         | "has been flagged another number of times"
+pub table Reason   | status: u16 | meaning: Str {
+  not_found        | 404         | "has no such record"
+  scrapped         | 409         | "has been scrapped"
+  not_doubtful     | 409         | "has no flag"
+  flags_changed    | 409         | "has been flagged another number of times"
+  already_reworked | 409         | "has already been reworked"
 }
 
 pub data Refusal { seen: Seen, reason: Reason }
 
-fn record_to_decide(state: State, seen: Seen) -> MachineKey {
-  (key, _) = state.find_part(seen.part) else fail Refusal { seen, reason: :not_found }
+fn record_to_decide(state: State, seen: Seen, disposition: Disposition) -> MachineKey {
+  (key, _) = state.find_part(seen.part, seen.attempt) else fail Refusal { seen, reason: :not_found }
   if serials.is_scrapped(state, seen.part) { fail Refusal { seen, reason: :scrapped } }
   times_flagged = state.flags_of(key).times_flagged()
   if times_flagged == 0 { fail Refusal { seen, reason: :not_doubtful } }
   if times_flagged != seen.times_flagged { fail Refusal { seen, reason: :flags_changed } }
+  if disposition is :rework and serials.has_later_attempt(state, key) {
+    fail Refusal { seen, reason: :already_reworked }
+  }
+
   key
 }
 
@@ -33,7 +38,7 @@ pub fn add(
   disposition: Disposition,
   sign_off: SignOff,
 ) -> List<MachineKey> {
-  keys = entries.map(seen => record_to_decide(state, seen))
+  keys = entries.map(seen => record_to_decide(state, seen, disposition))
   for at, key in keys {
     decision = Decision { disposition, times_flagged: entries[at].times_flagged, sign_off }
     state.decisions.put(key, state.decisions_on(key) + [decision])

@@ -1,7 +1,7 @@
 import tasks
 import server/scenarios { kill, start }
 import ./scenes {
-  change, check_in, cut, decide, entry, judge, loaded, refusal, release, told, with_line,
+  Shop, change, check_in, cut, decide, entry, judge, loaded, refusal, release, told, with_line,
 }
 
 with scenarios
@@ -81,8 +81,13 @@ test "a part that's flagged again is open again, and a late decision doesn't cov
     expect shop.send_on(5) == "part_on_hold"
 
     expect refusal(decide(shop.ida, "use_as_is", [entry(5, each(1, 3))])) == "409 flags_changed"
-    decided = decide(shop.ida, "use_as_is", [entry(5, times_flagged: 2)])
-    expect decided.int_at("items.0.decisions.size") == 2 and shop.send_on(5) == "go"
+    (decision, next) = each(("use_as_is", "go"), ("rework", "part_on_hold"))
+    decided = decide(shop.ida, decision, [entry(5, times_flagged: 2)])
+    expect [0, 1].map(at => decided.text_at("items.0.decisions.{at}.decision"))
+      == ["use_as_is", decision]
+    expect shop.send_on(5) == next
+    expect told(check_in(shop.mill, [loaded("A")], next: 5))
+      == if decision == "rework" { "load C" } else { "stop already_made" }
   })
 }
 
@@ -112,5 +117,108 @@ test "a decision that races with a new flag leaves the part open" {
 
     expect statuses == [201, 201] or statuses == [409, 201]
     expect shop.send_on(2) == "part_on_hold"
+  })
+}
+
+test "a rejected trial is reworked once, and the new attempt needs its own verdict" {
+  with_line(shop => {
+    _ = check_in(shop.mill, [loaded("A")], fixture: "chuck")
+    _ = cut(shop.mill, 2)
+    _ = judge(shop.ida, 2, "rejected")
+    expect refusal(cut(shop.mill, 2)) == "409 already_made"
+    for _ in 0..each(1, 2) {
+      expect decide(shop.ida, "rework", [entry(2)]).status() == 201
+    }
+
+    expect shop.send_on(2) == "part_on_hold"
+
+    expect told(check_in(shop.mill, [loaded("A")], next: 2, fixture: "chuck")) == "make_trial A"
+    expect cut(shop.mill, 2).int_at("attempt") == 2
+    expect refusal(judge(shop.ida, 2, "accepted")) == "409 not_a_pending_trial"
+    expect judge(shop.ida, 2, "accepted", attempt: 3).status() == 404
+    expect shop.send_on(2) == "part_on_hold"
+    expect judge(shop.ida, 2, "accepted", attempt: 2).status() == 201
+    expect shop.send_on(2) == "go"
+
+    traced = shop.records_of(2)
+    expect traced.int_at("items.size") == 3
+    expect [0, 1, 2].map(at => traced.int_at("items.{at}.attempt")) == [1, 2, 1]
+    expect traced.json_at("items.0.doubts") == `["rejected_trial"]`
+    expect refusal(cut(shop.mill, 2)) == "409 already_made"
+    expect refusal(decide(shop.ida, "rework", [entry(2)])) == "409 already_reworked"
+    expect refusal(decide(shop.ida, "rework", [entry(2, attempt: 2)])) == "409 not_doubtful"
+  })
+}
+
+test "a later decision withdraws an order for rework" {
+  with_line(shop => {
+    shop.spoil([2])
+    _ = check_in(shop.mill, [loaded("A")])
+    expect release(shop.ida, "mill", 1).status() == 201
+    expect shop.send_on(2) == "part_on_hold"
+    for decision in ["rework", "use_as_is"] {
+      expect decide(shop.ida, decision, [entry(2)]).status() == 201
+    }
+
+    expect refusal(cut(shop.mill, 2)) == "409 already_made"
+    expect shop.send_on(2) == "go"
+  })
+}
+
+test "a rework gets past other waiting reworks, but not past an open record or a scrap" {
+  with_line(shop => {
+    _ = cut(shop.mill, 2)
+    _ = shop.send_on(2)
+    for operation in ["10", "20"] { _ = change(shop.eve, "B", 2, operation, flags: true) }
+    _ = decide(shop.ida, "rework", [entry(2)])
+    _ = check_in(shop.mill, [loaded("B")])
+    retrying = shop.mill.with_header("idempotency-key", "rework")
+    expect refusal(cut(retrying, 2, "B")) == "409 part_on_hold"
+
+    is_scrapped = each(true, false)
+    _ = decide(shop.ida, if is_scrapped { "scrap" } else { "rework" }, [entry(2, operation: "20")])
+    if is_scrapped {
+      expect refusal(cut(retrying, 2, "B")) == "409 scrapped"
+    } else {
+      for _ in 0..2 { expect cut(retrying, 2, "B").int_at("attempt") == 2 }
+    }
+  })
+}
+
+// Flags the mill's serial 2 by a change that's then taken back, which leaves a retry of it safe.
+fn Shop.order_rework(self, attempt: Int) {
+  for revision in ["B", "A"] {
+    _ = change(@eve, revision, from: 2, flags: true, cancels: true)
+  }
+
+  earlier = List.filled_by(attempt - 1, at => entry(2, attempt - at, attempt: at + 1))
+  if attempt > 1 { expect decide(@ida, "use_as_is", earlier).status() == 201 }
+  expect decide(@ida, "rework", [entry(2, attempt: attempt)]).status() == 201
+}
+
+test "a retry can't pass for the rework of its own cut" {
+  with_line(shop => {
+    for attempt in 1..=2 {
+      retrying = shop.mill.with_header("idempotency-key", "attempt-{attempt}")
+      for _ in 0..2 { expect cut(retrying, 2).int_at("attempt") == attempt }
+      shop.order_rework(attempt)
+      expect refusal(cut(retrying, 2)) == "409 part_on_hold"
+    }
+
+    expect cut(shop.mill, 2).int_at("attempt") == 3
+    retrying = shop.mill.with_header("idempotency-key", "attempt-{each(1, 2)}")
+    expect refusal(cut(retrying, 2)) == "409 already_made"
+  })
+}
+
+test "when two machines ask for the same rework at once, only one gets it" {
+  with_line(shop => {
+    _ = cut(shop.mill, 2)
+    shop.order_rework(1)
+    _ = check_in(shop.lathe, [loaded("A")])
+    machines = [shop.mill, shop.lathe]
+    replies = simulate(only: [], () => tasks.map_index(2, i => cut(machines[i], 2)))
+    expect replies.map(reply => reply.status()).sorted() == [201, 409]
+    expect shop.records_of(2).int_at("items.size") == 2
   })
 }

@@ -98,14 +98,17 @@ fn start_part(tool: MachineTool, request: Request, new: NewPart) -> Response {
     Created(tracing.part_reply(state, key)).respond()
   })
 
-  if response.is_repeat { refuse_if_out_of_date(database.state(), new.part) }
+  if response.is_repeat { refuse_if_out_of_date(database.state(), response) }
   response
 }
 
-// A retry gets the stored 201, which tells the machine to cut the part now.
-fn refuse_if_out_of_date(state: State, id: PartId) {
-  (key, _) = state.find_part(id) else panic("a part that was allowed is on record")
-  if shop.obstacle_to_retry(state, key) is some(obstacle) {
-    fail error.conflict(code: "{obstacle}")
-  }
+data Allowed is Json { machine: Text, number: Int }
+
+// A retry gets the stored 201, which tells the machine to cut the part now. Only that says which
+// attempt it was.
+fn refuse_if_out_of_date(state: State, stored: Response) {
+  body = stored.bytes() else panic("a 201 has a body")
+  Allowed { machine, number } = json.decode<Allowed>(body) catch _ { panic("it names its record") }
+  obstacle = shop.obstacle_to_retry(state, (machine, number)) else return
+  fail error.conflict(code: "{obstacle}")
 }

@@ -63,12 +63,12 @@ fn list_machines(_: Person, request: Request, wanted: WantedMachines) -> Page<Ma
   })
 }
 
-// A verdict names the part that was measured, so a late one can't pass a newer trial.
-data NewVerdict is Json { part: PartId, outcome: Outcome, note: Note = "" }
+// A verdict names the cut that was measured, so a late one can't pass a newer trial or a rework.
+data NewVerdict is Json { part: PartId, attempt: Int = 1, outcome: Outcome, note: Note = "" }
 
 fn add_verdict(inspector: Inspector, request: Request, new: NewVerdict) -> Response {
   database.write(request, inspector.caller, (state, tx) => {
-    (key, _) = error.found(state.find_part(new.part))
+    (key, _) = error.found(state.find_part(new.part, new.attempt))
     sign_off = SignOff { by: tx.user_id, at: tx.now, note: new.note }
     shop.judge_trial(edit state, key, Verdict { outcome: new.outcome, sign_off }) catch refusal {
       fail error.conflict(code: "{refusal}")
@@ -96,7 +96,7 @@ type Entries = List<Seen>
   where 1 <= it.size <= 1_000 and are_different(it), "must list 1 to 1,000 different records"
 
 fn are_different(entries: [Seen]) -> Bool {
-  Set.of(entries.map(seen => seen.part)).size == entries.size
+  Set.of(entries.map(seen => (seen.part, seen.attempt))).size == entries.size
 }
 
 type Grounds = Note where not it.is_empty(), "can't be empty"
@@ -119,6 +119,7 @@ fn add_decision(inspector: Inspector, request: Request, new: NewDecision) -> Res
 fn refuse_decision(refusal: decisions.Refusal) -> Response {
   decisions.Refusal { seen, reason } = refusal
   PartId { part_number, operation, serial } = seen.part
-  message = "{part_number} serial {serial}, at operation {operation}, {reason.meaning}."
+  record = "{part_number} serial {serial}, at operation {operation} and attempt {seen.attempt}"
+  message = "{record}, {reason.meaning}."
   http.json(reason.status, json.object().put("error", reason.name).put("message", message).finish())
 }

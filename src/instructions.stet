@@ -2,7 +2,6 @@
 import json { Json }
 import ./machine { Obstacle }
 import ./names { PartId, Program }
-import ./records { MachineKey }
 import ./serials
 import ./shop
 import ./state { machine_in, State }
@@ -14,18 +13,14 @@ pub type Action = run | make_trial | load | stop | idle
 pub data Instruction { action: Action, reason: Obstacle?, program: Program?, needs_trial: Bool }
 pub Instruction is Json { writes_null = true }
 
-spec fn is_made(state: State, id: PartId) -> Bool {
-  any key: MachineKey { state.parts.row(key) is some(part) and part.id == id }
-}
-
 spec fn reason_to_stop(state: State, name: Text, next: PartId?) -> Obstacle? {
   machine = machine_in(state, name)
   if machine.edit_hold is not :clear { return :unapproved_edit }
   if machine.trial is :pending(_) { return :trial_pending }
   part = try next
   if state.applicable(part) is none { return :no_revision }
-  if is_made(state, part) { return :already_made }
-  if serials.obstacle(state, part) is some(obstacle) { return obstacle }
+  attempt = serials.next_attempt(state, part) else return :already_made
+  if serials.obstacle(state, part, is_rework: attempt > 1) is some(obstacle) { return obstacle }
   if machine.parts_made >= machine.matched_through + 1_000 { :check_in_due } else { none }
 }
 

@@ -1,6 +1,7 @@
 // Compares the server with a slow model that's written from SPEC.md and NOTES.md. The model keeps
 // only what happened, and works out each answer by reading that backward.
 import json
+import sim
 import server/scenarios { TestClient, kill, start }
 import ./names { PartId, Program }
 import ./scenes {
@@ -40,11 +41,10 @@ type Loadout =
 
 data Consent { flags: Bool = false, cancels: Bool = false }
 
-type Choice = use_as_is | scrap
+type Choice = use_as_is | scrap | rework
 
 // Which record an inspector picks, counting from the newest of those that are open, or of them all.
 data Pick { back: PartsBack, is_open: Bool, miscount: Bool }
-type Picks = List<Pick> where 1 <= it.size <= 3
 
 type Step =
   | report(Tool, Loadout, Job, Serial)
@@ -55,13 +55,13 @@ type Step =
   | give_verdict(Tool, Bool)
   | restore_and_release(Tool)
   | enter_change(Job, Revision, Serial, Consent)
-  | decide_on(Choice, Picks)
+  | decide_on(Choice, Pick, Pick?)
   | pass_open_parts
   | crash
 
 data Change { job: Job, revision: Revision, from: Int }
 data Report { programs: List<Program>, fixture: Text, edited: Job? }
-data Made { job: Job, serial: Int, revision: Revision, fixture: Text, is_trial: Bool }
+data Made { job: Job, serial: Int, attempt: Int, revision: Revision, fixture: Text, is_trial: Bool }
 
 // `lost_track` is a refused check-in that showed other fixtures.
 type Event = reported(Report) | lost_track | made(Made) | judged(Bool) | released
@@ -101,6 +101,11 @@ fn History.waiting_trial(self) -> Made? {
   }
 
   none
+}
+
+fn History.hold(self) -> Text? {
+  if @has_unreleased_edit() { return "unapproved_edit" }
+  if @waiting_trial() is not none { "trial_pending" } else { none }
 }
 
 fn History.needs_trial(self, job: Job, revision: Revision) -> Bool {
@@ -154,7 +159,7 @@ fn History.parts(self) -> List<Made> {
 
 data Decided { part: Made, choice: Choice, times_flagged: Int }
 
-type Hold = open | no_verdict(Made)
+type Hold = open | no_verdict(Made) | rework(Made)
 
 type Model {
   histories: List<History> = [History {}, History {}],
@@ -186,8 +191,19 @@ fn Model.revision(self, job: Job, serial: Int) -> Revision? { @entry_for(job, se
 
 fn Model.parts(self, job: Job) -> List<Made> { @all_parts().filter(part => part.job == job) }
 
+fn Model.attempts(self, job: Job, serial: Int) -> Int {
+  @parts(job).count(part => part.serial == serial)
+}
+
+fn Model.is_latest(self, part: Made) -> Bool { part.attempt == @attempts(part.job, part.serial) }
+
+fn Model.awaits_rework(self, part: Made) -> Bool {
+  @is_latest(part) and @decided.last_where(it => it.part == part)?.choice == :rework
+}
+
 fn Model.is_made(self, job: Job, serial: Int) -> Bool {
-  @parts(job).any(part => part.serial == serial)
+  @attempts(job, serial) > 0
+    and not @parts(job).any(part => part.serial == serial and @awaits_rework(part))
 }
 
 fn Model.times_flagged(self, part: Made) -> Int {
@@ -217,6 +233,7 @@ fn Model.holds(self, job: Job, serial: Int) -> List<Hold> {
   for part in @records_of(job, serial) {
     if @is_open(part) { holds.push(:open) }
     if @histories.any(it => it.waiting_trial() == part) { holds.push(:no_verdict(part)) }
+    if @awaits_rework(part) { holds.push(:rework(part)) }
   }
 
   holds
@@ -230,12 +247,15 @@ fn Model.standing(self, job: Job, serial: Int) -> Text {
 // What the machine should be told about this part.
 fn Model.instruction(self, tool: Tool, job: Job, serial: Int) -> Text {
   history = @histories[Int(tool)]
-  if history.has_unreleased_edit() { return "stop unapproved_edit" }
-  if history.waiting_trial() is not none { return "stop trial_pending" }
+  if history.hold() is some(reason) { return "stop {reason}" }
   revision = @revision(job, serial) else return "stop no_revision"
   if @is_made(job, serial) { return "stop already_made" }
   if @is_scrapped(job, serial) { return "stop scrapped" }
-  if not @holds(job, serial).is_empty() { return "stop part_on_hold" }
+  is_rework = @attempts(job, serial) > 0
+  if @holds(job, serial).any(hold => not (is_rework and hold is :rework(_))) {
+    return "stop part_on_hold"
+  }
+
   if not history.has_loaded(job.program(revision)) { return "load {revision.label}" }
   if history.needs_trial(job, revision) {
     "make_trial {revision.label}"
@@ -317,7 +337,9 @@ fn Model.cut_part(edit self, shop: Shop, tool: Tool, job: Job, serial: Int, revi
     report = @histories[Int(tool)].last_report() else panic("the program is loaded")
     expect reply.json_at("fixtures") == "[\"{report.fixture}\"]"
     expect reply.text_at("machine") == tool.name and reply.text_at("revision") == revision.label
-    part = Made { job, serial, revision, fixture: report.fixture, is_trial }
+    attempt = @attempts(job, serial) + 1
+    expect reply.int_at("attempt") == attempt
+    part = Made { job, serial, attempt, revision, fixture: report.fixture, is_trial }
     @histories[Int(tool)].events.push(:made(part))
   }
 }
@@ -336,11 +358,17 @@ fn Model.retry_part(self, shop: Shop, tool: Tool, back: PartsBack) {
     and not history.needs_trial(job, revision)
     and history.waiting_trial() == if is_trial { some(part) } else { none }
 
-  if not is_safe {
-    expect refusal(reply) == @instruction(tool, job, serial).replace("stop", "409")
+  is_held = @holds(job, serial).any(hold => match hold {
+    :open => true
+    :no_verdict(trial) => trial != part
+    :rework(ordered) => part.attempt == 1 or ordered.job == job
+  })
+
+  if not is_safe or not @is_latest(part) {
+    expect refusal(reply) == "409 {history.hold() else "already_made"}"
   } else if @is_scrapped(job, serial) {
     expect refusal(reply) == "409 scrapped"
-  } else if @holds(job, serial).any(hold => hold != :no_verdict(part)) {
+  } else if is_held {
     expect refusal(reply) == "409 part_on_hold"
   } else {
     expect reply.status() == 201 and reply.json_at("is_trial") == "{is_trial}"
@@ -350,7 +378,8 @@ fn Model.retry_part(self, shop: Shop, tool: Tool, back: PartsBack) {
 fn Model.give_verdict(edit self, shop: Shop, tool: Tool, is_accepted: Bool) {
   part = @histories[Int(tool)].waiting_trial() else return
   outcome = if is_accepted { "accepted" } else { "rejected" }
-  reply = judge(shop.ida, part.serial, outcome, part.job.operation, part.job.part_number)
+  Made { job, serial, attempt, .. } = part
+  reply = judge(shop.ida, serial, outcome, job.operation, job.part_number, attempt)
   expect reply.status() == 201
   @histories[Int(tool)].events.push(:judged(is_accepted))
   if not is_accepted { @doubts.push_unique((part, "rejected_trial")) }
@@ -410,13 +439,15 @@ fn Model.refusal_of(self, wanted: Decided) -> Text? {
   Decided { part, times_flagged, .. } = wanted
   if @is_scrapped(part.job, part.serial) { return "409 scrapped" }
   if @times_flagged(part) == 0 { return "409 not_doubtful" }
-  if @times_flagged(part) != times_flagged { "409 flags_changed" } else { none }
+  if @times_flagged(part) != times_flagged { return "409 flags_changed" }
+  if wanted.choice is :rework and not @is_latest(part) { "409 already_reworked" } else { none }
 }
 
 fn Model.decide_on(edit self, shop: Shop, choice: Choice, seen: [(Made, Int)]) {
   wanted = seen.map(((part, times_flagged)) => Decided { part, choice, times_flagged })
   entries = wanted.map(it => {
-    entry(it.part.serial, it.times_flagged, it.part.job.operation, it.part.job.part_number)
+    Made { job, serial, attempt, .. } = it.part
+    entry(serial, it.times_flagged, job.operation, job.part_number, attempt)
   })
 
   reply = decide(shop.ida, choice.name, entries)
@@ -457,7 +488,8 @@ fn Model.take_step(edit self, shop: Shop, step: Step) {
       @histories[Int(tool)].events.push(:released)
     }
     :enter_change(job, revision, from, consent) => @enter_change(shop, job, revision, from, consent)
-    :decide_on(choice, picks) => @decide_on(shop, choice, picks.filter_map(pick => @picked(pick)))
+    :decide_on(choice, first, second) =>
+      @decide_on(shop, choice, [some(first), second].filter_map(pick => @picked(try pick)))
     :pass_open_parts => {
       open = @all_parts().filter(part => @is_open(part))
       @decide_on(shop, :use_as_is, open.map(part => (part, @times_flagged(part))))
@@ -474,6 +506,7 @@ data ListedDecision { decision: Choice }
 data Doubtful {
   machine: Text,
   part: PartId,
+  attempt: Int,
   doubts: List<Text>,
   times_flagged: Int,
   decisions: List<ListedDecision>,
@@ -499,6 +532,7 @@ fn Model.doubtful(self) -> List<Doubtful> {
         listed.push(Doubtful {
           machine: tool.name,
           part,
+          attempt: made.attempt,
           doubts,
           times_flagged: @times_flagged(made),
           decisions: @decided
@@ -520,18 +554,61 @@ fn Model.doubtful(self) -> List<Doubtful> {
 // A short run seldom has the parts, the report that leaves them out and then the edit.
 type Steps = List<Step> where 100 <= it.size <= 150
 
+fn Model.start(shop: Shop) -> Model {
+  var model = Model {}
+  model.enter_change(shop, :finish, :b, 1_000, Consent {})
+  model.enter_change(shop, :hinge, :a, 96, Consent {})
+  model.enter_change(shop, :hinge, :b, 103, Consent {})
+  for tool in Tool.all { model.report(shop, tool, :everything, :rough, 100) }
+  model
+}
+
+fn Model.compare_doubtful(self, shop: Shop) {
+  listing = json.decode<Listing>(shop.ida.get("/doubtful-parts?limit=1000").body)
+  expect listing.items == @doubtful()
+}
+
 test "the server agrees with a model that only reads history" (steps: Steps) with scenarios {
   set_time_limit(5m)
   with_shop(shop => {
-    var model = Model {}
-    model.enter_change(shop, :finish, :b, 1_000, Consent {})
-    model.enter_change(shop, :hinge, :a, 96, Consent {})
-    model.enter_change(shop, :hinge, :b, 103, Consent {})
-    for tool in Tool.all { model.report(shop, tool, :everything, :rough, 100) }
+    var model = Model.start(shop)
     for step in steps {
       model.take_step(shop, step)
-      listing = json.decode<Listing>(shop.ida.get("/doubtful-parts?limit=1000").body)
-      expect listing.items == model.doubtful()
+      model.compare_doubtful(shop)
+    }
+  })
+}
+
+// Those steps seldom bring a free machine back to a doubtful serial. These keep to a few serials,
+// and mostly do what an inspector and a machine would do next.
+fn Model.step_at(self, tool: Tool, job: Job, serial: Serial) -> Step {
+  history = @histories[Int(tool)]
+  if history.has_unreleased_edit() { return :restore_and_release(tool) }
+  if history.waiting_trial() is not none { return :give_verdict(tool, Sim.below(3) > 0) }
+  pick = Pick { back: Sim.below(3), is_open: Sim.below(4) > 0, miscount: false }
+  match Sim.below(40) {
+    0 => :decide_on(:scrap, pick, none)
+    1..=2 => :report(tool, :edited(job, :a), job, serial)
+    3..=6 => {
+      revision = sim.one_of(Revision.all)
+      :enter_change(job, revision, serial, Consent { flags: true, cancels: true })
+    }
+    7..=8 => :report(tool, :everything, job, serial)
+    9..=11 => :decide_on(:use_as_is, pick, none)
+    12..=21 => :decide_on(:rework, pick, none)
+    else => :cut_part(tool, job, serial, @revision(job, serial) else :a)
+  }
+}
+
+test "the server agrees with the model on holds, rework and retries" (_run: u64) with scenarios {
+  set_time_limit(5m)
+  with_shop(shop => {
+    var model = Model.start(shop)
+    for _ in 0..100 {
+      (tool, job) = (sim.one_of(Tool.all), sim.one_of([Job.rough, :finish]))
+      model.take_step(shop, model.step_at(tool, job, 99 + Sim.below(2)))
+      model.compare_doubtful(shop)
+      for each in Tool.all { model.retry_part(shop, each, 0) }
     }
   })
 }

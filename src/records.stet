@@ -6,7 +6,7 @@ import ./names { Label, PartId, Program, Sha256 }
 // A machine's name, and a number that counts from 1 on that machine.
 pub type MachineKey = (Text, Int)
 
-// A part at one operation, with the conditions that it was cut under.
+// One cut of a part at one operation, with the conditions that it was cut under.
 pub data Part {
   id: PartId,
   revision: Label,
@@ -14,6 +14,7 @@ pub data Part {
   fixtures: List<Label>,
   is_trial: Bool,
   started_at: Moment,
+  attempt: Int = 1,  // one more for each rework of the operation
 }
 
 // A machine's name, a part number, an operation, a revision, and the machine's number for a part.
@@ -24,15 +25,15 @@ pub fn Part.unconfirmed_key(self, name: Str, number: Int) -> UnconfirmedKey {
 }
 
 pub data PartIndexes {
-  at_operation: store.Index<(Text, Text, Int)>,  // part number, operation and serial
-  serial: store.Index<(Text, Int, Text)>,        // part number, serial and operation
+  at_operation: store.Index<(Text, Text, Int, Int)>,  // part number, operation, serial and attempt
+  serial: store.Index<(Text, Int, Text, Int)>,        // part number, serial, operation and attempt
 }
 
 pub PartIndexes is store.Indexes<MachineKey, Part> {
   fn add_keys(edit self, _key: MachineKey, part: Part) {
     PartId { part_number, operation, serial } = part.id
-    @at_operation.add_unique((part_number, operation, serial))
-    @serial.add((part_number, serial, operation))
+    @at_operation.add_unique((part_number, operation, serial, part.attempt))
+    @serial.add((part_number, serial, operation, part.attempt))
   }
 }
 
@@ -44,7 +45,7 @@ pub data SignOff is Json { by: Text, at: Moment, note: Note }
 pub type Outcome = accepted | rejected
 pub data Verdict is Json { outcome: Outcome, sign_off: SignOff }
 
-pub type Disposition = use_as_is | scrap
+pub type Disposition = use_as_is | scrap | rework
 
 // What's to become of a doubtful part. `times_flagged` is the count that the inspector saw.
 pub data Decision { disposition: Disposition, times_flagged: Int, sign_off: SignOff }

@@ -159,14 +159,10 @@ pub fn judge(
   outcome: Str,
   operation: Str = "10",
   part_number: Str = "bracket",
+  attempt: Int? = none,
 ) -> Reply {
-  by.post(
-    "/verdicts",
-    about_part(serial, operation, part_number)
-      .put("outcome", outcome)
-      .put("note", "measured")
-      .finish(),
-  )
+  body = about_part(serial, operation, part_number).put("outcome", outcome).put("note", "measured")
+  by.post("/verdicts", (if attempt is some(n) { body.put("attempt", n) } else { body }).finish())
 }
 
 // Has the machine cut these serials with revision A, the first as a trial that's accepted.
@@ -209,7 +205,7 @@ pub fn Shop.send_on(self, serial: Int) -> Text {
   reply.text_at("error")
 }
 
-pub data Entry { part: PartId, times_flagged: Int }
+pub data Entry { part: PartId, attempt: Int?, times_flagged: Int }
 data NewDecision is json.Json { decision: Text, note: Text, parts: List<Entry> }
 
 pub fn entry(
@@ -217,8 +213,9 @@ pub fn entry(
   times_flagged: Int = 1,
   operation: Str = "10",
   part_number: Str = "bracket",
+  attempt: Int? = none,
 ) -> Entry {
-  Entry { part: PartId { part_number, operation, serial }, times_flagged }
+  Entry { part: PartId { part_number, operation, serial }, attempt, times_flagged }
 }
 
 pub fn decide(by: TestClient, decision: Str, parts: [Entry], note: Str = "measured") -> Reply {

@@ -389,8 +389,8 @@ pub fn obstacle(state: State, name: Str, part: PartId) -> Obstacle? {
   machine = state.machine(name)
   if machine.hold() is some(hold) { return hold }
   program = state.applicable(part) else return :no_revision
-  if state.find_part(part) is not none { return :already_made }
-  serials.obstacle(state, part) else machine.obstacle(program)
+  attempt = serials.next_attempt(state, part) else return :already_made
+  serials.obstacle(state, part, is_rework: attempt > 1) else machine.obstacle(program)
 }
 
 // Records a part that the machine is about to cut with `revision`, or fails if it mustn't. The
@@ -440,6 +440,7 @@ pub fn start_part(
     fixtures: machine.fixtures.keys(),
     is_trial,
     started_at: now,
+    attempt: serials.next_attempt(state, id) else panic("a part that's made has an obstacle"),
   }
 
   state.unconfirmed.put(part.unconfirmed_key(name, machine.parts_made), ())
@@ -450,8 +451,12 @@ pub fn start_part(
 
 // What stops a machine that was allowed this part, but may not have heard, from being told again.
 pub fn obstacle_to_retry(state: State, key: MachineKey) -> Obstacle? {
-  if not may_still_cut(state, key) { return state.machine(key.0).hold() else :already_made }
-  serials.obstacle(state, state.part(key).id, retried: key)
+  if not may_still_cut(state, key) or serials.has_later_attempt(state, key) {
+    return state.machine(key.0).hold() else :already_made
+  }
+
+  part = state.part(key)
+  serials.obstacle(state, part.id, is_rework: part.attempt > 1, retried: key)
 }
 
 // Whether the machine and the part's program are still as they were when it was allowed.

@@ -28,7 +28,7 @@ test "the search for a change's parts finds just those that reading every part d
       serial: each.at.serial,
     }
 
-    if state.find_part(id) is not none { continue }
+    if state.find_part(id, 1) is not none { continue }
     part = Part {
       id,
       revision: "A",

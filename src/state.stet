@@ -99,8 +99,8 @@ pub fn State.flags_of(self, key: MachineKey) -> Flags { @flags.get(key) else Fla
 
 pub fn State.decisions_on(self, key: MachineKey) -> List<Decision> { @decisions.get(key) else [] }
 
-pub fn State.find_part(self, id: PartId) -> (MachineKey, Part)? {
-  @parts.find(it => it.at_operation, (id.part_number, id.operation, id.serial))
+pub fn State.find_part(self, id: PartId, attempt: Int) -> (MachineKey, Part)? {
+  @parts.find(it => it.at_operation, (id.part_number, id.operation, id.serial, attempt))
 }
 
 pub State is saved_state.Stored {

@@ -20,6 +20,7 @@ pub data DecisionReply { decision: Disposition, sign_off: SignOff }
 
 pub data PartReply {
   part: PartId,
+  attempt: Int,
   machine: Text,
   number: Int,
   revision: Text,
@@ -40,12 +41,13 @@ pub PartReply is Json { writes_null = true }
 
 pub fn part_reply(state: State, key: MachineKey) -> PartReply {
   (machine, number) = key
-  Part { id, revision, sha256, fixtures, is_trial, started_at } = state.part(key)
+  Part { id, revision, sha256, fixtures, is_trial, started_at, attempt } = state.part(key)
   verdict = state.verdicts.get(key)
   flags = state.flags_of(key)
   standing = serials.standing(state, id)
   PartReply {
     part: id,
+    attempt,
     machine,
     number,
     revision,
