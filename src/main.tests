@@ -90,6 +90,7 @@ fn set_up_crew(name: Str) -> Customer {
   _ = judge(inspector, 4, "accepted", part_number: name)
   _ = cut(spare, 5, part_number: name)
   _ = inspector.get("/parts?part_number={name}")
+  _ = inspector.get("/doubtful-parts?machine={name}&edit_number=1")
   _ = machine.get("/program?part_number={name}&operation=10&serial=1")
 
   Customer {

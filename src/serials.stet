@@ -17,13 +17,16 @@ pub fn is_scrapped(state: State, id: PartId) -> Bool {
   })
 }
 
-// Whether the record is flagged, and no decision has named its present count. It's *open* unless
-// its serial is scrapped.
-pub fn is_undecided(state: State, key: MachineKey) -> Bool {
+// Whether the record is flagged, and no decision has named its present count.
+fn is_undecided(state: State, key: MachineKey) -> Bool {
   times = state.flags_of(key).times_flagged()
   times > 0
     and state.decisions.read(key, all => all.any(decision => decision.times_flagged == times))
       != true
+}
+
+pub fn is_open(state: State, key: MachineKey) -> Bool {
+  is_undecided(state, key) and state.parts.read(key, part => is_scrapped(state, part.id)) == false
 }
 
 fn is_in_doubt(state: State, key: MachineKey) -> Bool {

@@ -1,9 +1,10 @@
 // The routes that show what was made, and how.
+import error
 import json { Json }
 import server/http { Request }
 import server/verbs { Verbs }
 import ./access { Person }
-import ./flags { Doubt }
+import ./flags { Doubt, Flags }
 import ./names { Label, PartId, Program, Serial }
 import ./pages { Page, PageSize }
 import ./records { Disposition, Edit, MachineKey, Part, SignOff, Verdict }
@@ -44,7 +45,6 @@ pub fn part_reply(state: State, key: MachineKey) -> PartReply {
   Part { id, revision, sha256, fixtures, is_trial, started_at, attempt } = state.part(key)
   verdict = state.verdicts.get(key)
   flags = state.flags_of(key)
-  standing = serials.standing(state, id)
   PartReply {
     part: id,
     attempt,
@@ -62,8 +62,8 @@ pub fn part_reply(state: State, key: MachineKey) -> PartReply {
     decisions: state.decisions_on(key).map(each => {
       DecisionReply { decision: each.disposition, sign_off: each.sign_off }
     }),
-    is_open: serials.is_undecided(state, key) and standing is not :scrapped,
-    standing,
+    is_open: serials.is_open(state, key),
+    standing: serials.standing(state, id),
   }
 }
 
@@ -86,15 +86,38 @@ fn list_parts(_: Person, request: Request, wanted: WantedParts) -> Page<PartRepl
   })
 }
 
-data ByMachine is http.Query { machine: Name?, from: Text = "", limit: PageSize = pages.usual_size }
+data WantedDoubtful is http.Query {
+  machine: Name?,
+  edit_number: Int?,
+  part_number: Label?,
+  open: Bool?,
+  from: Text = "",
+  limit: PageSize = pages.usual_size,
+}
 
-fn list_doubtful_parts(_: Person, request: Request, wanted: ByMachine) -> Page<PartReply> {
+fn WantedDoubtful.matches(self, state: State, key: MachineKey, flags: Flags) -> Bool {
+  (@edit_number is none or flags.edit_number == @edit_number)
+    and (@part_number is none
+      or state.parts.read(key, part => part.id.part_number == @part_number) == true)
+    and (@open is none or serials.is_open(state, key) == @open)
+}
+
+fn list_doubtful_parts(_: Person, request: Request, wanted: WantedDoubtful) -> Page<PartReply> {
+  // Each machine numbers its own edits.
+  if wanted.edit_number is not none and wanted.machine is none {
+    fail error.bad_request("edit_number needs a machine")
+  }
+
   database.read(request, state => {
     all = state.flags.all()
     rows = if wanted.machine is some(name) { all.under(name) } else { all }
-    pages.reply(rows.page(wanted.from, wanted.limit, (key, _) => part_reply(state, key)))
+    pages.reply(rows.page(wanted.from, wanted.limit, (key, flags) => {
+      if wanted.matches(state, key, flags) { part_reply(state, key) } else { none }
+    }))
   })
 }
+
+data ByMachine is http.Query { machine: Name?, from: Text = "", limit: PageSize = pages.usual_size }
 
 data EditReply {
   machine: Text,

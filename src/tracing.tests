@@ -1,6 +1,8 @@
 import tasks
 import server/scenarios
-import ./scenes { check_in, cut, judge, loaded, refusal, told, with_shop }
+import ./scenes {
+  change, check_in, cut, decide, entry, judge, loaded, refusal, release, told, with_line, with_shop,
+}
 
 with scenarios
 
@@ -82,5 +84,39 @@ test "a report of one revision doesn't vouch for the parts of another that it le
     edited = loaded(each("B", "A", "Z"), text: "faster")
     expect told(check_in(shop.mill, [loaded("A"), edited])) == "stop unapproved_edit"
     expect shop.doubtful_serials() == [100, 101, 102]
+  })
+}
+
+test "the doubtful parts are listed by edit, by part number, and by whether they're open" {
+  with_line(shop => {
+    shop.spoil([2, 3, 4, 5])
+    query = "?machine=mill&edit_number=1&open=true"
+    expect shop.doubtful_serials(query) == [2, 3, 4, 5]
+    listed = shop.ida.get("/doubtful-parts{query}")
+    for at in 0..4 {
+      expect ["attempt", "times_flagged"].all(field => listed.int_at("items.{at}.{field}") == 1)
+      expect listed.text_at("items.{at}.standing") == "on_hold"
+    }
+
+    _ = decide(shop.ida, "use_as_is", [entry(2), entry(3)])
+    expect shop.doubtful_serials("?open=true") == [4, 5]
+    expect shop.doubtful_serials("?open=false") == [2, 3]
+    expect shop.doubtful_serials("?part_number=HUB-2").is_empty()
+    expect shop.ida.get("/doubtful-parts?edit_number=1").status() == 400
+
+    // A second edit flags serial 6, and a change flags the lathe's serial 1.
+    _ = check_in(shop.mill, [loaded("A")])
+    _ = release(shop.ida, "mill", 1)
+    shop.spoil([6])
+    _ = change(shop.eve, "B", from: 1, operation: "20", flags: true)
+    _ = decide(shop.ida, "scrap", [entry(4)])
+    expect shop.doubtful_serials() == [1, 2, 3, 4, 5, 6]
+    expect shop.doubtful_serials("?machine=mill&edit_number=2") == [6]
+    expect shop.doubtful_serials("?machine=lathe&edit_number=1").is_empty()
+    expect shop.doubtful_serials("?part_number=bracket&open=false") == [2, 3, 4]
+
+    first = shop.ida.get("/doubtful-parts?open=true&limit=2")
+    expect first.int_at("items.1.part.serial") == 5
+    expect shop.doubtful_serials("?open=true&from={first.text_at("next")}") == [6]
   })
 }
