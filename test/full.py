@@ -5,7 +5,7 @@ import sys
 from concurrent.futures import ThreadPoolExecutor
 
 sys.path.insert(0, os.path.join(os.path.dirname(os.path.abspath(__file__)), "lib"))
-from shop import Filler, account, change, check_in, cut, cut_batch, list_all, program, release, server
+from shop import Filler, account, change, check_in, cut, cut_batch, decide, list_all, part, program, release, server
 
 APPROVED = program("BRKT-7", "10", "A")
 EDITED = program("BRKT-7", "10", "A", "faster")
@@ -66,7 +66,34 @@ def play_longest():
         assert doubtful(ida) == [(1, ["unapproved_edit"], 1)] * 200
 
 
+def play_hold():
+    """The parts are held from their next operation whether or not their flags have been saved."""
+    second = program("BRKT-7", "20", "A")
+    with server(DATA="hold", STET_MEMORY="64M"), ThreadPoolExecutor(4) as pool:
+        eve, ida = account("eve", "engineer"), account("ida", "inspector")
+        mill, next_mill = account("mill-1", "machine"), account("mill-3", "machine")
+        for machine, using in [(mill, APPROVED), (next_mill, second)]:
+            change(eve, using, 1)
+            check_in(machine, [using])
+            cut_batch(pool, machine, ida, using, [1])
+            check_in(machine, [using])
+        cut_batch(pool, mill, ida, APPROVED, range(2, 902))
+        Filler(eve, ida).fill_memory()
+
+        assert is_stopped(check_in(mill, [EDITED]))
+        told = check_in(next_mill, [second], next_part=part(second, 901))
+        assert (told["action"], told["reason"]) == ("stop", "part_on_hold")
+        assert cut(next_mill, second, 901, 409)["error"] == "part_on_hold"
+
+    with server(DATA="hold", STET_MEMORY="2G"):
+        decide(ida, "use_as_is", [{"part": part(APPROVED, serial), "times_flagged": 1} for serial in range(2, 902)])
+        assert list_all(ida, "/doubtful-parts", open="true") == []
+        assert len(list_all(ida, "/doubtful-parts", open="false")) == 900
+        cut(next_mill, second, 901)
+
+
 play("plain", EDITED, is_refused=False)
 play("refused", EDITED, is_refused=True)
 play("other-operation", OTHER_EDITED, is_refused=False)
 play_longest()
+play_hold()

@@ -96,6 +96,10 @@ def release(inspector, machine_name, edit_number, status=201):
     return call(inspector, "POST", "/releases", {"machine": machine_name, "edit_number": edit_number}, status)
 
 
+def decide(inspector, decision, entries, note="measured", status=201):
+    return call(inspector, "POST", "/decisions", {"decision": decision, "note": note, "parts": entries}, status)
+
+
 class Filler:
     """mill-2, whose parts take 20 KB each."""
 
