@@ -17,7 +17,13 @@ pub fn add_routes(edit router: http.Router<Text>) {
   router.read("GET /machines", list_machines)
   router.write("POST /verdicts", add_verdict)
   router.write("POST /releases", add_release)
-  router.write("POST /decisions", add_decision)
+
+  // That's room for the largest decision and its reply, with every character of their labels
+  // escaped.
+  router.with(
+    http.Options { max_body: 2 << 20, cpu: 20s, memory: 1 << 30 },
+    group => group.write("POST /decisions", add_decision),
+  )
 }
 
 data MachineReply {

@@ -5,7 +5,7 @@ import sys
 from concurrent.futures import ThreadPoolExecutor
 
 sys.path.insert(0, os.path.join(os.path.dirname(os.path.abspath(__file__)), "lib"))
-from shop import account, change, check_in, cut, cut_batch, list_all, part, program, server, timed
+from shop import account, change, check_in, cut, cut_batch, decide, list_all, part, program, server, timed
 
 MAX_SERIAL = 999_999_999_999_999
 
@@ -39,6 +39,30 @@ with server(), ThreadPoolExecutor(16) as pool:
         edited = [{**each, "sha256": "0" * 64} for each in loaded]
         assert check_in(mill, edited, fixtures)["reason"] == "unapproved_edit"
 
+    entries = [
+        {"part": part(loaded[-1], serial), "attempt": 1, "times_flagged": 1}
+        for serial in range(MAX_SERIAL - 999, MAX_SERIAL + 1)
+    ]
+    decide(ida, "scrap", entries + [{**entries[0], "attempt": 2}], status=400)
+    with timed("the largest decision"):
+        decided = decide(ida, "use_as_is", entries, note="\x01" * 2000)["items"]
+    assert [each["part"] for each in decided] == [each["part"] for each in entries]
+
+    with timed("1,000 operations on one serial"):
+        operations = [program("casing", f"{n}", "A") for n in range(1000)]
+        drill = account("drill", "machine")
+        for each in operations:
+            change(eve, each, 0)
+            check_in(drill, [each])
+            cut_batch(pool, drill, ida, each, [7])
+        for each in operations:
+            change(eve, program("casing", each["operation"], "B"), 0, flag_made_parts=True)
+    with timed("a decision on all of them"):
+        decided = decide(ida, "use_as_is", [{"part": part(each, 7), "times_flagged": 1} for each in operations])
+    assert {each["standing"] for each in decided["items"]} == {"free"}
+    with timed("listing them"):
+        assert len(list_all(ida, "/parts", part_number="casing")) == 1000
+
     old, new = program("shaft", "10", "A"), program("shaft", "10", "B")
     change(eve, old, 0)
     with timed("10,001 ordinary parts"):
@@ -50,7 +74,7 @@ with server(), ThreadPoolExecutor(16) as pool:
         change(eve, new, 1, flag_made_parts=True)
 
 with timed("restarting and reading it all back"), server():
-    assert len(list_all(ida, "/doubtful-parts", machine="mill")) == 1000
+    assert len(list_all(ida, "/doubtful-parts", machine="mill", open="false")) == 1000
     assert len(list_all(ida, "/doubtful-parts", machine="lathe")) == 10_000
     assert [each["part"]["serial"] for each in list_all(ida, "/parts", part_number="shaft")] == list(range(10_001))
     assert [each["name"] for each in list_all(ida, "/machines", held="true")] == ["mill"]
