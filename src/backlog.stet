@@ -43,6 +43,16 @@ pub spec fn is_caught_at_job(state: State, key: UnconfirmedKey) -> Bool {
       and lists_job(backlog_in(state, key.0), (key.1, key.2)))
 }
 
+// Whether an edit has caught this part, either way, and its flag isn't saved yet.
+pub spec fn is_caught_unflagged(state: State, key: MachineKey) -> Bool {
+  state.parts.row(key) is some(part)
+    and is_caught_at_job(
+      state,
+      (key.0, part.id.part_number, part.id.operation, part.revision, key.1),
+    )
+    and not has_doubt(state.flags, key, :unapproved_edit)
+}
+
 // Whether every part that was caught still is.
 pub spec fn keeps_caught(before: State, after: State) -> Bool {
   by_number = every part: MachineKey {
@@ -77,6 +87,8 @@ pub fn has_job(state: State, name: Str, job: Job) -> Bool {
 
 // Whether the part is in the backlog, and no edit has flagged it yet.
 pub fn has_flag_to_come(state: State, key: MachineKey) -> Bool {
+  claim if state.parts.row(key) is not none { result == is_caught_unflagged(state, key) }
+
   (name, number) = key
   is_listed = state.backlog.read(name, entries => {
     entries.any(entry => entry.first <= number <= entry.last or entry.others.has(number))

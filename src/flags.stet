@@ -16,6 +16,25 @@ pub spec fn has_doubt(flagged: FlagTable, key: MachineKey, doubt: Doubt) -> Bool
   flagged.row(key) is some(flags) and flags.doubts.has(doubt)
 }
 
+pub spec fn times_flagged_in(flagged: FlagTable, key: MachineKey) -> Int {
+  if flagged.row(key) is some(flags) { flags.doubts.size + flags.repeats } else { 0 }
+}
+
+pub spec fn repeats_in(flagged: FlagTable, key: MachineKey) -> Int {
+  flagged.row(key)?.repeats else 0
+}
+
+// Whether no row is gone and no count has fallen, and each new doubt has raised its part's count.
+// Otherwise an old decision could name the count that a new doubt leaves.
+pub spec fn counts_new_doubts(before: FlagTable, after: FlagTable) -> Bool {
+  every key: MachineKey {
+    (was, now) = (times_flagged_in(before, key), times_flagged_in(after, key))
+    (before.row(key) is none or after.row(key) is not none) and was <= now and every doubt: Doubt {
+      if has_doubt(after, key, doubt) and not has_doubt(before, key, doubt) { was < now }
+    }
+  }
+}
+
 pub fn flag_all(
   edit flagged: FlagTable,
   keys: [MachineKey],
@@ -29,7 +48,12 @@ pub fn flag_all(
     }
   }
 
+  claim counts_new_doubts(old flagged, flagged)
+  claim every key: MachineKey { repeats_in(flagged, key) == repeats_in(old flagged, key) }
+
   for done, next in keys {
+    invariant counts_new_doubts(old flagged, flagged)
+    invariant every key: MachineKey { repeats_in(flagged, key) == repeats_in(old flagged, key) }
     invariant every key: MachineKey {
       every other: Doubt {
         has_doubt(flagged, key, other)
@@ -47,10 +71,30 @@ pub fn flag_all(
 
 // Counts one more flag for each of these parts that's already superseded.
 pub fn count_repeats(edit flagged: FlagTable, keys: [MachineKey]) {
-  for key in keys {
-    var flags = flagged.get(key) else continue
+  claim every key: MachineKey { flagged.row(key)?.doubts == (old flagged).row(key)?.doubts }
+  claim every key: MachineKey {
+    (was, now) = (repeats_in(old flagged, key), repeats_in(flagged, key))
+    if keys.has(key) and has_doubt(old flagged, key, :superseded_revision) {
+      now > was
+    } else {
+      now == was
+    }
+  }
+
+  for done, next in keys {
+    invariant every key: MachineKey { flagged.row(key)?.doubts == (old flagged).row(key)?.doubts }
+    invariant every key: MachineKey {
+      (was, now) = (repeats_in(old flagged, key), repeats_in(flagged, key))
+      if keys[..done].has(key) and has_doubt(old flagged, key, :superseded_revision) {
+        now > was
+      } else {
+        now == was
+      }
+    }
+
+    var flags = flagged.get(next) else continue
     if not flags.doubts.has(:superseded_revision) { continue }
     flags.repeats += 1
-    flagged.put(key, flags)
+    flagged.put(next, flags)
   }
 }

@@ -2,7 +2,7 @@
 import json { Json }
 import ./machine { Obstacle }
 import ./names { PartId, Program }
-import ./serials
+import ./serials { is_held, is_made, was_cut, was_scrapped }
 import ./shop
 import ./state { machine_in, State }
 
@@ -19,8 +19,9 @@ spec fn reason_to_stop(state: State, name: Text, next: PartId?) -> Obstacle? {
   if machine.trial is :pending(_) { return :trial_pending }
   part = try next
   if state.applicable(part) is none { return :no_revision }
-  attempt = serials.next_attempt(state, part) else return :already_made
-  if serials.obstacle(state, part, is_rework: attempt > 1) is some(obstacle) { return obstacle }
+  if is_made(state, part) { return :already_made }
+  if was_scrapped(state, part) { return :scrapped }
+  if is_held(state, part, is_rework: was_cut(state, part), retried: none) { return :part_on_hold }
   if machine.parts_made >= machine.matched_through + 1_000 { :check_in_due } else { none }
 }
 

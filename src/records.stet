@@ -6,6 +6,9 @@ import ./names { Label, PartId, Program, Sha256 }
 // A machine's name, and a number that counts from 1 on that machine.
 pub type MachineKey = (Text, Int)
 
+// It counts from 1, and is one more for each rework of the operation.
+pub type Attempt = Int where it >= 1
+
 // One cut of a part at one operation, with the conditions that it was cut under.
 pub data Part {
   id: PartId,
@@ -14,7 +17,7 @@ pub data Part {
   fixtures: List<Label>,
   is_trial: Bool,
   started_at: Moment,
-  attempt: Int = 1,  // one more for each rework of the operation
+  attempt: Attempt = 1,
 }
 
 // A machine's name, a part number, an operation, a revision, and the machine's number for a part.

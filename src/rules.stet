@@ -3,6 +3,7 @@ import server/saved_state { Tx }
 import ./backlog { is_caught }
 import ./names { PartId, Program }
 import ./records { MachineKey, UnconfirmedKey }
+import ./serials { has_attempt, is_due, is_held, was_cut, was_scrapped }
 import ./state { admin_code, machine_in, Role, State }
 import ./upgrade { unknown_revision }
 
@@ -122,10 +123,9 @@ pub fn parts_are_counted(before: State, after: State) -> Bool {
 pub fn decisions_cover_what_was_seen(before: State, after: State) -> Bool {
   after.decisions.all_changes(before.decisions, (key, was, now) => {
     seen = before.flags_of(key).times_flagged()
-    (now else []).all(decision => {
-      (was is some(earlier) and earlier.has(decision))
-        or (seen > 0 and decision.times_flagged == seen)
-    })
+    later = now else return true
+    added = later.last_items(max(later.size - (was?.size else 0), 0))
+    added.all(decision => seen > 0 and decision.times_flagged == seen)
   })
 }
 
@@ -215,6 +215,24 @@ pub spec fn trials_cover_one_setup(before: State, after: State) -> Bool {
           and now.fixtures == was.fixtures
           and (now.programs.has(program) or now.programs == was.programs)
       }
+    }
+  }
+}
+
+pub spec fn held_serials_are_not_cut(before: State, after: State) -> Bool {
+  every key: MachineKey {
+    if before.parts.row(key) is none and after.parts.row(key) is some(part) {
+      not was_scrapped(before, part.id)
+        and not is_held(before, part.id, is_rework: was_cut(before, part.id), retried: none)
+    }
+  }
+}
+
+// An order is for the next attempt, and no attempt is made twice.
+pub spec fn cuts_are_repeated_only_on_order(before: State, after: State) -> Bool {
+  every key: MachineKey {
+    if before.parts.row(key) is none and after.parts.row(key) is some(part) {
+      is_due(before, part.id, part.attempt) and not has_attempt(before, part.id, part.attempt)
     }
   }
 }

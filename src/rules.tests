@@ -166,6 +166,14 @@ test "a decision covers only the doubts that its inspector saw" {
   expect broken(:edited, "ida", :inspector, state => pass_part(edit state, 1)) == ""
   expect broken(:edited, "ida", :inspector, state => pass_part(edit state, 2)) == rule
   expect broken(:running, "ida", :inspector, state => pass_part(edit state, each(0, 1))) == rule
+
+  // Nor can one be made again once its count is out of date.
+  var before = state_at(:edited)
+  pass_part(edit before, 1)
+  _ = before.flags.update(("mill", 1), flags => flags.repeats = 1)
+  var after = copy before
+  _ = after.decisions.update(("mill", 1), all => all.push(all[0]))
+  expect not decisions_cover_what_was_seen(before, after)
 }
 
 test "a decision is never lost or rewritten" {

@@ -2,13 +2,13 @@
 import ./backlog {
   backlog_in, is_caught, is_caught_at_job, keeps_caught, lists_job, lists_number, vouches_for_none,
 }
-import ./flags { count_repeats, Doubt, flag_all, has_doubt }
+import ./flags { count_repeats, counts_new_doubts, Doubt, flag_all, has_doubt, repeats_in }
 import ./instructions { instruction }
 import ./machine { Machine, max_programs, Obstacle, ReleaseRefusal }
 import ./names { Job, Label, PartId, Program, Serial }
 import ./records { Edit, MachineKey, Part, SignOff, UnconfirmedKey, Verdict }
 import ./schedule { cancels, Change, governs, Schedule }
-import ./serials
+import ./serials { has_attempt, is_held, was_scrapped }
 import ./state { machine_in, State }
 
 // They're all looked at in one change, so there has to be a limit.
@@ -51,6 +51,19 @@ pub fn change_program(edit state: State, job: Job, change: Change, consent: Cons
             and found.has(key)
             and is_superseded(old state, key, job, change)))
     }
+  }
+
+  // One that was superseded before is counted again just if another revision applied to it.
+  claim counts_new_doubts((old state).flags, state.flags)
+  claim every key: MachineKey {
+    (was, now) = (repeats_in((old state).flags, key), repeats_in(state.flags, key))
+    is_flagged_again = succeeds
+      and found.has(key)
+      and is_superseded(old state, key, job, change)
+      and has_doubt(old state.flags, key, :superseded_revision)
+      and (old state).parts.row(key) is some(part)
+      and (old state).applicable(part.id)?.revision != change.revision
+    if is_flagged_again { now > was } else { now == was }
   }
 
   // It needs the engineer's say-so just when there's such a part.
@@ -451,6 +464,23 @@ pub fn start_part(
 
 // What stops a machine that was allowed this part, but may not have heard, from being told again.
 pub fn obstacle_to_retry(state: State, key: MachineKey) -> Obstacle? {
+  // The machine's next edit would flag the part.
+  claim if result is none { is_since_last_match(state, key.0, key.1) }
+
+  // The machine isn't held, unless it's for this very part.
+  claim if result is none {
+    machine_in(state, key.0).edit_hold is :clear
+      and if machine_in(state, key.0).trial is :pending(number) { number == key.1 } else { true }
+  }
+
+  // It's the latest attempt, and the serial is neither scrapped nor held against it.
+  claim if result is none {
+    state.parts.row(key) is some(part)
+      and not has_attempt(state, part.id, part.attempt + 1)
+      and not was_scrapped(state, part.id)
+      and not is_held(state, part.id, is_rework: part.attempt > 1, retried: key)
+  }
+
   if not may_still_cut(state, key) or serials.has_later_attempt(state, key) {
     return state.machine(key.0).hold() else :already_made
   }
@@ -461,15 +491,6 @@ pub fn obstacle_to_retry(state: State, key: MachineKey) -> Obstacle? {
 
 // Whether the machine and the part's program are still as they were when it was allowed.
 fn may_still_cut(state: State, key: MachineKey) -> Bool {
-  // The machine's next edit would flag the part.
-  claim if result { is_since_last_match(state, key.0, key.1) }
-
-  // The machine isn't held, unless it's for this very part.
-  claim if result {
-    machine_in(state, key.0).edit_hold is :clear
-      and if machine_in(state, key.0).trial is :pending(number) { number == key.1 } else { true }
-  }
-
   (name, number) = key
   (machine, part) = (state.machine(name), state.part(key))
   program = state.applicable(part.id) else return false

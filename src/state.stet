@@ -3,7 +3,7 @@ import error
 import server/saved_state { Tx }
 import server/store
 import ./backlog
-import ./flags { Flags, FlagTable }
+import ./flags { counts_new_doubts, Flags, FlagTable }
 import ./machine { Machine }
 import ./names { Job, PartId, Program }
 import ./records { Decision, Edit, MachineKey, Part, PartIndexes, SignOff, UnconfirmedKey, Verdict }
@@ -97,6 +97,10 @@ pub fn State.part(self, key: MachineKey) -> Part {
 
 pub fn State.flags_of(self, key: MachineKey) -> Flags { @flags.get(key) else Flags {} }
 
+pub spec fn decisions_in(state: State, key: MachineKey) -> [Decision] {
+  if state.decisions.row(key) is some(all) { all } else { [] }
+}
+
 pub fn State.decisions_on(self, key: MachineKey) -> List<Decision> { @decisions.get(key) else [] }
 
 pub fn State.find_part(self, id: PartId, attempt: Int) -> (MachineKey, Part)? {
@@ -175,6 +179,9 @@ pub State is saved_state.Stored {
       proved require backlog.keeps_caught(before, after)
       proved require rules.only_reports_change_setups(before, after)
       proved require rules.trials_cover_one_setup(before, after)
+      proved require rules.held_serials_are_not_cut(before, after)
+      proved require rules.cuts_are_repeated_only_on_order(before, after)
+      proved require counts_new_doubts(before.flags, after.flags)
     }
   }
 }
