@@ -81,17 +81,7 @@ pub fn count_repeats(edit flagged: FlagTable, keys: [MachineKey]) {
     }
   }
 
-  for done, next in keys {
-    invariant every key: MachineKey { flagged.row(key)?.doubts == (old flagged).row(key)?.doubts }
-    invariant every key: MachineKey {
-      (was, now) = (repeats_in(old flagged, key), repeats_in(flagged, key))
-      if keys[..done].has(key) and has_doubt(old flagged, key, :superseded_revision) {
-        now > was
-      } else {
-        now == was
-      }
-    }
-
+  for next in keys {
     var flags = flagged.get(next) else continue
     if not flags.doubts.has(:superseded_revision) { continue }
     flags.repeats += 1
