@@ -28,3 +28,5 @@ with server() as process, ThreadPoolExecutor(16) as pool:
 
 with timed("restarting and listing the doubtful parts"), server():
     assert len(list_all(ida, "/doubtful-parts")) == 600_000
+    with timed("a filter that leaves them all out"):
+        assert list_all(ida, "/doubtful-parts", open="false") == []
