@@ -2,8 +2,9 @@
 
 An HTTP service that tells machine tools which program revision applies to each part, holds them at
 a trial part after a revision or fixture change, and traces the affected parts when one reports an
-unapproved edit. It keeps each program's SHA-256, and not its text. NOTES.md has the rules, and the
-decisions that were made where SPEC.md is silent.
+unapproved edit. A doubtful part is held until an inspector decides what becomes of it. It keeps each
+program's SHA-256, and not its text. NOTES.md has the rules, and the decisions that were made where
+SPEC.md is silent.
 
 ## Running it
 Build it with `stet build`, and then:
@@ -12,7 +13,7 @@ Build it with `stet build`, and then:
     tmp/main &
 
 It listens on `HOST` and `PORT` (127.0.0.1:8080), and saves to the folder `DATA` (data/). Once it's
-on a network, set `HOSTS` to its names and put TLS in front of it. Data from the first version is
+on a network, set `HOSTS` to its names and put TLS in front of it. Data from an earlier version is
 upgraded at the start. No earlier version can read what this one has saved, so take a backup first.
 
     post() { curl -s "127.0.0.1:8080$2" -H "Authorization: Bearer $1" --json "$3"; echo; }
@@ -34,10 +35,13 @@ upgraded at the start. No earlier version can read what this one has saved, so t
     curl -s 127.0.0.1:8080/doubtful-parts -H "Authorization: Bearer $IDA"   # 100 and 101
     check_in G01X10 102
     post $IDA /releases '{"machine":"mill-1","edit_number":1,"note":"feed restored"}'
+    post $IDA /decisions '{"decision":"rework","note":"undersize","parts":[{"part":'$(part 101)',"times_flagged":1}]}'
+    post $MILL /parts '{"part":'$(part 101)',"revision":"A"}'           # attempt 2
 
 ## Routes
 A *part* is `{part_number, operation, serial}`, and a *program* is
-`{part_number, operation, revision, sha256}`. A `?` marks what's optional.
+`{part_number, operation, revision, sha256}`. A `?` marks what's optional. A *serial* is one piece of
+a part number, through all its operations, and a *record* is one cut of it.
 
 | Route | Who | What |
 |-|-|-|
@@ -47,13 +51,14 @@ A *part* is `{part_number, operation, serial}`, and a *program* is
 | `POST /changes` | engineer | A program's fields, `from_serial`, `flag_made_parts?` and `cancel_later_changes?` |
 | `POST /check-ins` | machine | `{programs, fixtures, next?}`: all that it has loaded and mounted, and its next part |
 | `POST /parts` | machine | `{part, revision}`, before each cut. 201 means go, and 409 means don't |
-| `POST /verdicts` | inspector | `{part, outcome, note?}`, where a trial part's outcome is `accepted` or `rejected` |
+| `POST /verdicts` | inspector | `{part, attempt?, outcome, note?}`, where a trial part's outcome is `accepted` or `rejected` |
 | `POST /releases` | inspector | `{machine, edit_number, note?}` frees a machine after its latest edit |
+| `POST /decisions` | inspector | `{decision, note, parts}` says what becomes of doubtful records |
 | `GET /program` | any key | The program for `part_number`, `operation` and `serial` |
 | `GET /schedules` | people | The ranges in force and every change, by `part_number?` |
 | `GET /machines` | people | Each machine's setup and holds, by `held?` |
-| `GET /parts` | people | How each part was made, by `part_number` and `serial?` |
-| `GET /doubtful-parts` | people | The flagged parts, by `machine?` |
+| `GET /parts` | people | The record of every attempt, by `part_number` and `serial?` |
+| `GET /doubtful-parts` | people | The flagged records, by `part_number?`, `open?`, `machine?` and that machine's `edit_number?` |
 | `GET /edits` | people | Unapproved edits and their releases, by `machine?` |
 | `GET /healthz` | anyone | Whether it's up |
 
@@ -64,7 +69,8 @@ A check-in is answered with `{action, reason, program, needs_trial}`, where `pro
 the next part. The `action` is one of:
 - `run` or `make_trial`: ask for the part. Its `is_trial` has the last word.
 - `load`: load `program`, and check in again.
-- `stop`: the `reason` is `unapproved_edit`, `trial_pending`, `no_revision` or `already_made`.
+- `stop`: the `reason` is `unapproved_edit`, `trial_pending`, `no_revision`, `already_made`,
+  `scrapped` or `part_on_hold`.
 - `idle`: no next part was named.
 
 A check-in that's refused, or that there's no room for, vouches for nothing, but an edit or a fixture
@@ -83,9 +89,32 @@ they follow once there is, at the latest when the service starts with enough mem
 Until then `GET /doubtful-parts` lacks them, and a release gets 409 `flags_pending`. A full service
 may answer a long page with 503, so ask it for a short one.
 
-A part can be refused for the four reasons to stop, or as `wrong_revision`, `not_loaded` or
+A part can be refused for the six reasons to stop, or as `wrong_revision`, `not_loaded` or
 `check_in_due`, which all mean "check in again". A part's `doubts` are any of `unapproved_edit`,
 `rejected_trial` and `superseded_revision`.
+
+A record also shows:
+- `attempt`: 1, and one more for each rework of that operation. A request's `attempt` defaults to 1.
+- `times_flagged`: the number of its doubts, plus one for each later change that flags it again and
+  alters which revision applies to it.
+- `decisions`: all of them, oldest first, each as `{decision, sign_off}`.
+- `is_open`: it's flagged, no decision has named its present `times_flagged`, and it isn't scrapped.
+- `standing`, which is its serial's: `scrapped`, `on_hold` or `free`.
+
+A serial is on hold while any of its records is open, has an edit's flag still to come, is a trial
+without a verdict, or awaits rework. No machine may cut one that's scrapped or on hold.
+
+A decision's `parts` lists 1 to 1,000 different records, each as `{part, attempt?, times_flagged}`,
+and its `note` can't be empty. The reply is `{items}`, with those records in the same order.
+- `use_as_is` closes the record.
+- `scrap` ends the whole serial for good.
+- `rework` closes the record, and lets any machine cut that operation once more, when waiting reworks
+  are all that hold the serial. A record *awaits rework* while it's the latest attempt and that's its
+  latest decision.
+
+A decision never removes a flag, releases a machine or stands in for a verdict. It's all or nothing,
+and its first bad entry gets 404, or else 409 with the first that fits of `scrapped`, `not_doubtful`,
+`flags_changed` and `already_reworked`.
 
 Errors are `{error, message}`. Lists are `{items, next}`, and take `limit` (up to 1,000) and `from`,
 which is the last page's `next`. Send a fresh `Idempotency-Key` with a write to make its retry safe.
@@ -97,7 +126,9 @@ Serials are whole numbers of up to 15 digits, labels have up to 100 bytes, and c
 lower-case hex. A check-in lists up to 200 programs and 200 fixtures, and is due every 1,000 parts.
 An operation has up to 1,000 changes, and one change covers up to 10,000 parts that are already made.
 Records are kept for good and in memory, where 200,000 parts took about 140 MB. An edit's flags are
-saved about 1,000 at a time, which took about 3 s for 600,000 parts.
+saved about 1,000 at a time, which took about 3 s for 600,000 parts. The largest decision took
+about 1 s, as did a page of 1,000 records that all have the same serial. A decision saves its records'
+earlier ones again, and gets 413 if they come to 64 MiB, so send it in smaller lists then.
 
 ## What's proved
 For every route:
@@ -114,7 +145,14 @@ For every route:
   own revision, or an edit catches it.
 - A part that an edit has *caught* is flagged, or is in its machine's backlog of parts to flag. It
   stays caught, and no machine is released while it has a backlog.
-- No part, verdict, edit, release or change is altered or removed, and no doubt comes off a part.
+- No part, verdict, edit, release, change or decision is altered or removed, and no doubt comes off a
+  part.
+- No part is recorded for a serial that's scrapped or on hold, unless it's a rework and waiting
+  reworks are all that hold it.
+- An operation is only recorded again while its last attempt awaits rework, and then as the next
+  attempt, which has no record yet.
+- A decision names the `times_flagged` that its record has just then. That count never falls, and
+  each new doubt raises it.
 
 For the functions that make the decisions:
 - **Revisions.** The one for a serial and operation is that of the latest change that covers it. The
@@ -133,22 +171,31 @@ For the functions that make the decisions:
   between, it gets the part just when it was told `run` or `make_trial` and names that revision, and
   the part is a trial just when it was told so. After `load` or `stop`, it's refused for that reason.
 - **Retries.** One is only told to go if the machine's next edit would flag the part, and it isn't
-  held for an edit or for another trial. That the revision still applies, and that a safe retry is
+  held for an edit or for another trial. The record has no next attempt, and its serial isn't
+  scrapped or held, except by its own wait for a verdict or, for a rework, by other records' reworks.
+  Finding the record that a retry is about, that its revision still applies, and that a safe retry is
   allowed, are only tested.
 - **Changes.** A change flags only the parts that it covers and that were cut with another revision.
   If one is found, the change is refused without `flag_made_parts`, and with it flags each one found.
   If none is, it doesn't need that field. That the search finds them all is only tested.
+  One that was superseded before has its count raised just if another revision applied to it. That
+  it's raised by exactly one is only tested.
   Without `cancel_later_changes`, no change takes away a revision that's planned for a higher serial.
   It's only refused for that if it would, and the entry that's named is one that it would cancel.
 - **Verdicts.** One is taken just when its part is the machine's pending trial. A rejection flags
   that part and no other.
+- **Decisions.** One is taken just when every entry names a flagged record by its present count, of a
+  serial that isn't scrapped, and with no next attempt if it's `rework`. It's then the latest on each
+  of those records, and nothing else changes. A refused one changes nothing. Which entry and reason a
+  refusal gives is only tested.
+- **Standing.** `standing` and `is_open` are worked out as they're described above.
 
 The proofs take the store's word for what it saves and finds, and say nothing of a call that panics
 or is stopped at a limit, which saves nothing. They cover each write, and not rows that an earlier
 version saved.
 
 **Checked on every write, and tested:** that each role does only its own work, that a machine speaks
-only for itself, and that a part goes through an operation once.
+only for itself, and that no two records are of the same attempt.
 
 **Only tested:**
 - That each route passes on what it was sent and replies with what was decided, and the lists.
@@ -160,6 +207,7 @@ only for itself, and that a part goes through an operation once.
 - Signing in, revoking a key, and who may read what.
 - That what was acknowledged survives crashes and disk faults.
 - Upgrading one row of the first version's data. A whole folder was only tried by hand.
+- That data from before there were decisions opens, which test/old_data.py tries on a small folder.
 
 src/model.tests compares the server with a plain model, and test/largest.py and slow/largest_edit.py
 take it to its limits. test/full.py and test/full_drawn.py report edits with its memory full.

@@ -1,4 +1,5 @@
-// Everything that can happen in the shop, each as one change to the State.
+// What can happen in the shop, each as one change to the State. Decisions have a module of their
+// own.
 import ./backlog {
   backlog_in, is_caught, is_caught_at_job, keeps_caught, lists_job, lists_number, vouches_for_none,
 }
