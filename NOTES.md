@@ -3,9 +3,9 @@
 ## Open questions about the spec
 Each has the answer that the program gives today, and the number that tickets know it by.
 
-- **12. Should a second edit reopen a record that an earlier edit flagged?** It doesn't, as it adds no
-  doubt and so leaves `times_flagged` alone. That matters if the first edit was to another program,
-  the part was passed for that reason, and the second is to its own.
+- **14. Should a withdrawal need the engineer's consent to flag parts that are already made?** It
+  doesn't, as the ticket lets any change be withdrawn and has no field for that. Rule 9 has it flag
+  them, so withdrawing the wrong change can put good parts on hold until an inspector passes them.
 
 ## Rules that must always hold
 1. Each serial number and operation has at most one applicable revision.
@@ -19,7 +19,8 @@ Each has the answer that the program gives today, and the number that tickets kn
 7. Only engineers change programs, only inspectors release machines and decide on parts, and a
    machine speaks only for itself.
 8. An edit spares the parts that a matching report of their own program has vouched for.
-9. A change that covers a part made with another revision flags it, or else is refused.
+9. A change that covers a part made with another revision flags it, or else is refused. So does a
+   withdrawal that leaves a made part with another revision, or with none.
 10. What a machine is told at a check-in is what happens when it asks for that part, unless something
     has changed in between.
 11. A refused check-in vouches for no part, but an edit or a fixture change in it still counts.
@@ -33,6 +34,8 @@ Each has the answer that the program gives today, and the number that tickets kn
     rework that an inspector ordered.
 17. An operation is only cut again after an inspector's order for rework, and once for each order.
 18. A decision covers only the doubts that its inspector saw, and is never lost or rewritten.
+19. Each serial's revision is what it would be if the withdrawn changes had never been entered.
+20. Only an engineer withdraws a change, and the history keeps both the change and its withdrawal.
 
 ## Other rules
 - A machine asks before it cuts each part, and the part counts as made from the moment that it's
@@ -50,13 +53,18 @@ Each has the answer that the program gives today, and the number that tickets kn
   new trial of every program there, as the service doesn't know which uses which.
 - Parts that were cut before a fixture change was reported aren't doubtful. They're recorded with the
   old fixtures, so a machine has to check in as soon as its fixtures change.
-- Of two changes that cover the same serial, the one that was entered later applies.
+- Of two changes that cover the same serial, the one that was entered later applies, unless it has
+  been withdrawn.
 - A change *cancels* an earlier entry for its operation if that starts at a higher serial, still
   applies there, and names another revision. It's refused without `cancel_later_changes`, and the
   message names the lowest such entry. Every other refusal comes first.
 - A change that covers parts made with another revision is refused without `flag_made_parts`. Neither
   field stands in for the other. No change can reach back over more than 10,000 made parts, even in
   steps. Each attempt counts as one, even after it has been reworked.
+- A withdrawal takes no flag off, so the parts that the mistaken change flagged still need a decision.
+- A withdrawal doesn't bring back an entry that a remaining later change also overrides, even though
+  that change needed no `cancel_later_changes` when it was entered.
+- Any engineer may withdraw any change. The `note` has up to 2,000 bytes, like any other.
 - A machine's first part ever is a trial part, and so is its first with a program that it has
   unloaded and loaded again.
 - Trials are kept for each part number and operation, so a machine can alternate between jobs that
@@ -64,7 +72,9 @@ Each has the answer that the program gives today, and the number that tickets kn
 - A trial that's accepted doesn't cover a program or fixture that changed while it was waiting.
 - After a rejected trial, the machine's next part is a trial whatever the job.
 - Any reported program whose checksum, revision, part number or operation no engineer has entered is
-  an unapproved edit, even if the next part doesn't use it. A superseded revision isn't one.
+  an unapproved edit, even if the next part doesn't use it. A superseded or withdrawn revision
+  isn't one.
+- A second edit doesn't reopen a record that an earlier edit flagged, or raise its `times_flagged`.
 - After an edit, a machine can only be released once it has reported approved programs again, and it
   then starts with a trial part.
 - An edit's flags are saved just after its stop, and before the reply if there's room. Otherwise
@@ -89,6 +99,7 @@ Each has the answer that the program gives today, and the number that tickets kn
   the order, but not a cut that has already been allowed.
 - A scrapped trial part still holds its machine until it has a verdict.
 - Part numbers, operations, revisions and fixtures are compared exactly, including their case.
-- A revision's name can't be entered again for the same operation with another checksum.
+- A revision's name can't be entered again for the same operation with another checksum, even if
+  its change has been withdrawn.
 - An account keeps its name and its one role for good. The admin can read everything, but can't
   change programs or release machines with the admin's own token.
