@@ -93,6 +93,9 @@ A part can be refused for the six reasons to stop, or as `wrong_revision`, `not_
 `check_in_due`, which all mean "check in again". A part's `doubts` are any of `unapproved_edit`,
 `rejected_trial` and `superseded_revision`.
 
+**Inspectors:** `unapproved_edit` means that the part's own program may have been edited. Judge the
+part that way, whichever program the edit names, since a second edit doesn't reopen its record.
+
 A record also shows:
 - `attempt`: 1, and one more for each rework of that operation. A request's `attempt` defaults to 1.
 - `times_flagged`: the number of its doubts, plus one for each later change that flags it again and
