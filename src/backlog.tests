@@ -60,7 +60,7 @@ test "flags that come late, and in small batches, are those that would have come
   var late = State {}
   for operation in Operation.all {
     change = Change { from_serial: 0, revision: "A", sha256: checksum("A"), by: "eve", at: epoch }
-    shop.change_program(edit late, ("bracket", operation.label), change, shop.Consent {})
+    _ = shop.change_program(edit late, ("bracket", operation.label), change, shop.Consent {})
   }
 
   var prompt = copy late

@@ -26,6 +26,21 @@ data NewChange is Json {
   cancel_later_changes: Bool = false,
 }
 
+// `number` counts from 1, in the operation's order of entry.
+data ChangeReply is Json {
+  number: Int,
+  from_serial: Serial,
+  revision: Label,
+  sha256: Sha256,
+  by: Text,
+  at: Moment,
+}
+
+fn change_reply(number: Int, change: Change) -> ChangeReply {
+  Change { from_serial, revision, sha256, by, at } = change
+  ChangeReply { number, from_serial, revision, sha256, by, at }
+}
+
 fn add_change(engineer: Engineer, request: Request, new: NewChange) -> Response {
   NewChange { part_number, operation, from_serial, revision, sha256, .. } = new
   consent = shop.Consent {
@@ -35,7 +50,7 @@ fn add_change(engineer: Engineer, request: Request, new: NewChange) -> Response 
 
   database.write(request, engineer.caller, (state, tx) => {
     change = Change { from_serial, revision, sha256, by: tx.user_id, at: tx.now }
-    shop.change_program(edit state, (part_number, operation), change, consent) catch e {
+    number = shop.change_program(edit state, (part_number, operation), change, consent) catch e {
       match e {
         schedule.Refusal(refusal) => fail error.conflict(code: "{refusal}")
         shop.ChangeRefusal(refusal) => fail error.conflict(code: "{refusal}")
@@ -43,7 +58,7 @@ fn add_change(engineer: Engineer, request: Request, new: NewChange) -> Response 
       }
     }
 
-    Created(change).respond()
+    Created(change_reply(number, change)).respond()
   })
 }
 
@@ -66,7 +81,7 @@ data ScheduleReply is Json {
   part_number: Text,
   operation: Text,
   in_force: List<Span>,
-  changes: List<Change>,
+  changes: List<ChangeReply>,
 }
 
 fn list_schedules(_: Person, request: Request, wanted: WantedSchedules) -> Page<ScheduleReply> {
@@ -75,7 +90,9 @@ fn list_schedules(_: Person, request: Request, wanted: WantedSchedules) -> Page<
     rows = if wanted.part_number is some(part_number) { all.under(part_number) } else { all }
     pages.reply(rows.page(wanted.from, wanted.limit, ((part_number, operation), schedule) => {
       in_force = schedule.spans().reversed()
-      ScheduleReply { part_number, operation, in_force, changes: schedule.changes }
+      changes =
+        List.filled_by(schedule.changes.size, at => change_reply(at + 1, schedule.changes[at]))
+      ScheduleReply { part_number, operation, in_force, changes }
     }))
   })
 }

@@ -34,6 +34,21 @@ test "a schedule shows what's in force, and every change" {
   })
 }
 
+test "each operation numbers its changes from 1, and a refused one takes no number" {
+  with_server(() => {
+    eve = new_account("eve", "engineer")
+    expect change(eve, "A", from: 1).int_at("number") == 1
+    expect change(eve, "A", from: 1, operation: "20").int_at("number") == 1
+    expect change(eve, "B", from: 0).status() == 409
+    second = change(eve, "B", from: 100)
+    expect second.int_at("number") == 2
+
+    listed = eve.get("/schedules")
+    expect listed.int_at("items.0.changes.0.number") == 1
+    expect listed.json_at("items.0.changes.1") == second.body
+  })
+}
+
 test "a change is refused if it's malformed, redefines a revision or isn't an engineer's" {
   with_server(() => {
     eve = new_account("eve", "engineer")

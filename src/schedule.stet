@@ -6,13 +6,7 @@ import ./names { Label, max_serial, Serial, Sha256 }
 pub const max_changes = 1_000
 
 // An engineer's decision that a revision applies from a serial number onward.
-pub data Change is Json {
-  from_serial: Serial,
-  revision: Label,
-  sha256: Sha256,
-  by: Text,
-  at: Moment,
-}
+pub data Change { from_serial: Serial, revision: Label, sha256: Sha256, by: Text, at: Moment }
 
 // `changes` is in the order of entry. Each overrides the earlier ones from its serial onward.
 pub type Schedule { pub readonly changes: List<Change> = [] }

@@ -36,8 +36,8 @@ spec fn changes_in(state: State, job: Job) -> [Change] {
 }
 
 // A change that covers parts made with another revision, or cancels a planned one, is usually a
-// slip. So each takes the engineer's consent.
-pub fn change_program(edit state: State, job: Job, change: Change, consent: Consent) {
+// slip. So each takes the engineer's consent. Returns the change's number.
+pub fn change_program(edit state: State, job: Job, change: Change, consent: Consent) -> Int {
   spec earlier = changes_in(old state, job)
   spec found = parts_covered(old state, job, change.from_serial) else []
   spec supersedes = any key in found { is_superseded(old state, key, job, change) }
@@ -100,7 +100,9 @@ pub fn change_program(edit state: State, job: Job, change: Change, consent: Cons
   }
 
   claim if fails { identical(state, old state) }
-  claim if succeeds { changes_in(state, job) == earlier + [change] }
+  claim if succeeds {
+    changes_in(state, job) == earlier + [change] and result == earlier.size + 1
+  }
 
   claim state.schedules.differs_only_at(old state.schedules, job)
 
@@ -136,6 +138,7 @@ pub fn change_program(edit state: State, job: Job, change: Change, consent: Cons
   count_repeats(edit state.flags, altered)
   flag_all(edit state.flags, superseded, :superseded_revision)
   state.schedules.put(job, schedule)
+  previous.changes.size + 1
 }
 
 // The job's parts from this serial onward, or none if there are too many. That it misses none is

@@ -14,7 +14,7 @@ pub fn part_id(serial: Int) -> PartId { PartId { part_number: "bracket", operati
 
 pub fn add_change(edit state: State) {
   change = Change { from_serial: 1, revision: "A", sha256: checksum("A"), by: "eve", at: epoch }
-  shop.change_program(edit state, ("bracket", "10"), change, shop.Consent {})
+  _ = shop.change_program(edit state, ("bracket", "10"), change, shop.Consent {})
 }
 
 pub fn report(edit state: State, revision: Str) {
