@@ -37,7 +37,7 @@ data ChangeReply is Json {
 }
 
 fn change_reply(number: Int, change: Change) -> ChangeReply {
-  Change { from_serial, revision, sha256, by, at } = change
+  Change { from_serial, revision, sha256, by, at, .. } = change
   ChangeReply { number, from_serial, revision, sha256, by, at }
 }
 

@@ -42,7 +42,7 @@ pub PartIndexes is store.Indexes<MachineKey, Part> {
 
 pub type Note = Text where it.size <= 2_000
 
-// Which inspector decided something, when, and why.
+// Who decided something, when, and why.
 pub data SignOff is Json { by: Text, at: Moment, note: Note }
 
 pub type Outcome = accepted | rejected

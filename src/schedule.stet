@@ -2,13 +2,22 @@
 import json { Json }
 import server/store
 import ./names { Label, max_serial, Serial, Sha256 }
+import ./records { SignOff }
 
 pub const max_changes = 1_000
 
 // An engineer's decision that a revision applies from a serial number onward.
-pub data Change { from_serial: Serial, revision: Label, sha256: Sha256, by: Text, at: Moment }
+pub data Change {
+  from_serial: Serial,
+  revision: Label,
+  sha256: Sha256,
+  by: Text,
+  at: Moment,
+  withdrawal: SignOff? = none,
+}
 
-// `changes` is in the order of entry. Each overrides the earlier ones from its serial onward.
+// `changes` is in the order of entry. Each overrides the earlier ones from its serial onward,
+// unless it has been withdrawn.
 pub type Schedule { pub readonly changes: List<Change> = [] }
   // A revision's name always means the same program text.
   // allow(slow-guard): `add` stops at `max_changes`, and only our own store reads this type.
@@ -39,22 +48,50 @@ pub fn Schedule.add(edit self, change: Change) {
   @changes.push(change)
 }
 
+pub type WithdrawalRefusal = no_such_change | already_withdrawn
+
+// Changes are numbered from 1. Returns the change as it now stands.
+pub fn Schedule.withdraw(edit self, number: Int, sign_off: SignOff) -> Change {
+  spec earlier = old @changes
+  claim fails WithdrawalRefusal.no_such_change == not (1 <= number <= earlier.size)
+  claim succeeds == (1 <= number <= earlier.size and earlier[number - 1].withdrawal is none)
+  claim if succeeds {
+    result == Change { ..earlier[number - 1], withdrawal: sign_off }
+  }
+
+  claim @changes.size == earlier.size and every at in 0..earlier.size {
+    @changes[at] == if succeeds and at == number - 1 { result } else { earlier[at] }
+  }
+
+  if number < 1 or number > @changes.size { fail WithdrawalRefusal.no_such_change }
+  if @changes[number - 1].withdrawal is not none { fail WithdrawalRefusal.already_withdrawn }
+  @changes[number - 1].withdrawal = sign_off
+  @changes[number - 1]
+}
+
+spec fn covers(change: Change, serial: Int) -> Bool {
+  change.withdrawal is none and change.from_serial <= serial
+}
+
 // Whether the change at this position covers the serial, and no later one does.
 pub spec fn governs(changes: [Change], at: Int, serial: Int) -> Bool {
   0 <= at < changes.size
-    and changes[at].from_serial <= serial
-    and every later in at + 1..changes.size { serial < changes[later].from_serial }
+    and covers(changes[at], serial)
+    and every later in at + 1..changes.size { not covers(changes[later], serial) }
 }
 
 pub fn Schedule.applicable(self, serial: Serial) -> Change? {
-  claim (result is none) == every change in @changes { serial < change.from_serial }
+  claim (result is none) == every change in @changes { not covers(change, serial) }
   claim every at in 0..@changes.size {
     if governs(@changes, at, serial) { result == @changes[at] }
   }
 
-  claim if result is some(change) { @changes.has(change) and change.from_serial <= serial }
+  claim if result is some(change) { @changes.has(change) and covers(change, serial) }
 
-  @changes[try @changes.find_last_where(change => change.from_serial <= serial)]
+  at = @changes.find_last_where(
+    change => change.withdrawal is none and change.from_serial <= serial
+  )
+  @changes[try at]
 }
 
 // Whether the change would cancel the entry at this position.
@@ -80,11 +117,11 @@ pub fn Schedule.lowest_cancelled_by(self, change: Change) -> Change? {
   // `end` is where the later entries take over.
   var lowest: Change? = none, end = max_serial + 1
   for done, entry in reverse @changes {
-    invariant every later in done..@changes.size { end <= @changes[later].from_serial }
+    invariant every later in done..@changes.size { not covers(@changes[later], end - 1) }
     invariant end == max_serial + 1
-      or any later in done..@changes.size { end == @changes[later].from_serial }
+      or any later in done..@changes.size { covers(@changes[later], end) }
 
-    if entry.from_serial >= end { continue }
+    if entry.withdrawal is not none or entry.from_serial >= end { continue }
     end = entry.from_serial
     if entry.from_serial > change.from_serial and entry.revision != change.revision {
       lowest = entry
@@ -94,7 +131,8 @@ pub fn Schedule.lowest_cancelled_by(self, change: Change) -> Change? {
   lowest
 }
 
-// A revision stays approved after it has been superseded. To hold it is then not an edit.
+// A revision stays approved after it has been superseded or withdrawn. To hold it is then not an
+// edit.
 pub fn Schedule.approves(self, revision: Str, sha256: Str) -> Bool {
   @changes.any(change => change.revision == revision and change.sha256 == sha256)
 }
@@ -118,10 +156,10 @@ pub fn Schedule.spans(self) -> List<Span> {
 
   var spans = List<Span>(), end = max_serial + 1
   for at, change in reverse @changes {
-    invariant every later in at..@changes.size { end <= @changes[later].from_serial }
+    invariant every later in at..@changes.size { not covers(@changes[later], end - 1) }
     invariant every span in spans { end <= span.from_serial and is_in_force(@changes, span) }
 
-    if change.from_serial >= end { continue }
+    if change.withdrawal is not none or change.from_serial >= end { continue }
     Change { from_serial, revision, sha256, .. } = change
     spans.push(Span { from_serial, through_serial: end - 1, revision, sha256 })
     end = from_serial
