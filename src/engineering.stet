@@ -6,12 +6,14 @@ import server/verbs { Verbs }
 import ./access { Engineer, Person }
 import ./names { Label, PartId, Program, Serial, Sha256 }
 import ./pages { Page, PageSize }
+import ./records { Note, SignOff }
 import ./schedule { Change, Schedule, Span }
 import ./shop
 import ./state { database }
 
 pub fn add_routes(edit router: http.Router<Text>) {
   router.write("POST /changes", add_change)
+  router.write("POST /withdrawals", add_withdrawal)
   router.read("GET /schedules", list_schedules)
   router.read("GET /program", show_program)
 }
@@ -27,18 +29,21 @@ data NewChange is Json {
 }
 
 // `number` counts from 1, in the operation's order of entry.
-data ChangeReply is Json {
+data ChangeReply {
   number: Int,
   from_serial: Serial,
   revision: Label,
   sha256: Sha256,
   by: Text,
   at: Moment,
+  withdrawal: SignOff?,
 }
 
+ChangeReply is Json { writes_null = true }
+
 fn change_reply(number: Int, change: Change) -> ChangeReply {
-  Change { from_serial, revision, sha256, by, at, .. } = change
-  ChangeReply { number, from_serial, revision, sha256, by, at }
+  Change { from_serial, revision, sha256, by, at, withdrawal } = change
+  ChangeReply { number, from_serial, revision, sha256, by, at, withdrawal }
 }
 
 fn add_change(engineer: Engineer, request: Request, new: NewChange) -> Response {
@@ -69,6 +74,33 @@ fn refuse_to_cancel(planned: shop.CancelsLaterChange) -> Response {
     409,
     json.object().put("error", "cancels_later_change").put("message", message).finish(),
   )
+}
+
+data NewWithdrawal is Json {
+  part_number: Label,
+  operation: Label,
+  change_number: Int,
+  note: Note = "",
+}
+
+fn add_withdrawal(engineer: Engineer, request: Request, new: NewWithdrawal) -> Response {
+  NewWithdrawal { part_number, operation, change_number, note } = new
+  database.write(request, engineer.caller, (state, tx) => {
+    sign_off = SignOff { by: tx.user_id, at: tx.now, note }
+    change = shop.withdraw_change(
+      edit state,
+      (part_number, operation),
+      change_number,
+      sign_off,
+    ) catch refusal {
+      match refusal {
+        :no_such_change => fail error.not_found()
+        :already_withdrawn => fail error.conflict(code: "{refusal}")
+      }
+    }
+
+    Created(change_reply(change_number, change)).respond()
+  })
 }
 
 data WantedSchedules is http.Query {

@@ -1,6 +1,9 @@
 import tasks
 import server/scenarios { TestClient, kill, start }
-import ./scenes { change, check_in, cut, loaded, new_account, refusal, with_server, with_shop }
+import ./scenes {
+  admin, change, check_in, cut, judge, loaded, new_account, refusal, told, withdraw, with_server,
+  with_shop,
+}
 
 with scenarios
 
@@ -169,5 +172,110 @@ test "of two changes at once, the lower never cancels the higher" {
 
     expect statuses[1] == 201 and revision_for(eve, 500) == "C"
     expect (statuses[0], revision_for(eve, 200)) is (201, "B") | (409, "A")
+  })
+}
+
+test "a withdrawn change stays in the list but doesn't apply, even after a crash" {
+  with_plan([("A", 1)], eve => {
+    entered = change(eve, "B", from: 100)
+    expect entered.int_at("number") == 2 and entered.json_at("withdrawal") == "null"
+
+    withdrawn = withdraw(new_account("ed", "engineer"), 2, note: "meant 1000")
+    expect withdrawn.status() == 201 and withdrawn.int_at("number") == 2
+    expect withdrawn.text_at("by") == "eve" and withdrawn.text_at("withdrawal.by") == "ed"
+    expect withdrawn.text_at("withdrawal.note") == "meant 1000"
+    expect revision_for(eve, 100) == "A"
+
+    listed = eve.get("/schedules")
+    expect listed.int_at("items.0.changes.size") == 2
+    expect listed.json_at("items.0.changes.0.withdrawal") == "null"
+    expect listed.json_at("items.0.changes.1") == withdrawn.body
+    expect listed.int_at("items.0.in_force.size") == 1
+    expect listed.text_at("items.0.in_force.0.revision") == "A"
+    expect listed.int_at("items.0.in_force.0.from_serial") == 1
+    expect listed.int_at("items.0.in_force.0.through_serial") == 999_999_999_999_999
+
+    corrected = change(eve, "B", from: 1_000)
+    expect corrected.status() == 201 and corrected.int_at("number") == 3
+    before = eve.get("/schedules").body
+    kill()
+    start([])
+    expect eve.get("/schedules").body == before
+  })
+}
+
+test "a withdrawal brings back what its change cancelled, and a withdrawn change isn't planned" {
+  with_plan([("A", 1), ("C", 200)], eve => {
+    expect change(eve, "B", from: 100, cancels: true).status() == 201
+    expect withdraw(eve, 3).status() == 201
+    expect revision_for(eve, 199) == "A" and revision_for(eve, 200) == "C"
+    expect would_cancel(change(eve, "B", from: 100), "C", 200)
+
+    expect withdraw(eve, 2).status() == 201
+    again = change(eve, "B", from: 100)
+    expect again.status() == 201 and again.int_at("number") == 4
+    expect revision_for(eve, 200) == "B"
+  })
+}
+
+test "any change can be withdrawn, and a serial that no other covers then has no revision" {
+  with_plan([("A", 1), ("B", 100), ("C", 200)], eve => {
+    expect withdraw(eve, 2).status() == 201
+    expect revision_for(eve, 150) == "A" and revision_for(eve, 200) == "C"
+
+    expect withdraw(eve, 1).status() == 201
+    expect eve.get("/program?part_number=bracket&operation=10&serial=150").status() == 404
+    mill = new_account("mill", "machine")
+    expect told(check_in(mill, [loaded("A")], next: 150)) == "stop no_revision"
+    expect revision_for(eve, 200) == "C"
+  })
+}
+
+test "only an engineer withdraws a change, and only one that's there and not yet withdrawn" {
+  with_shop(shop => {
+    for other in [shop.ida, shop.mill, admin()] {
+      expect refusal(withdraw(other, 2)) == "403 wrong_role"
+    }
+
+    for (number, operation) in [(0, "10"), (3, "10"), (1, "99")] {
+      expect refusal(withdraw(shop.eve, number, operation)) == "404 not_found"
+    }
+
+    expect withdraw(shop.eve, 2, note: "x".repeat(2_001)).status() == 400
+    retrying = shop.eve.with_header("idempotency-key", "withdrawal")
+    (first, retry) = (withdraw(retrying, 2), withdraw(retrying, 2))
+    expect first.status() == 201 and first.text_at("withdrawal.note") == ""
+    expect retry.status() == 201 and retry.body == first.body
+
+    expect refusal(withdraw(shop.eve, 2, note: "again")) == "409 already_withdrawn"
+    expect shop.eve.get("/schedules").json_at("items.0.changes.1") == first.body
+    expect refusal(change(shop.eve, "B", from: 100, text: "other"))
+      == "409 revision_has_other_checksum"
+  })
+}
+
+test "a machine that was told to try a withdrawn revision goes on with its old one" {
+  with_shop(shop => {
+    both = [loaded("A"), loaded("B")]
+    _ = check_in(shop.mill, both)
+    _ = cut(shop.mill, 1)
+    expect judge(shop.ida, 1, "accepted").status() == 201
+    expect told(check_in(shop.mill, both, next: 100)) == "make_trial B"
+
+    expect withdraw(shop.eve, 2).status() == 201
+    expect refusal(cut(shop.mill, 100, "B")) == "409 wrong_revision"
+    expect told(check_in(shop.mill, both, next: 100)) == "run A"
+    expect shop.ida.get("/edits").int_at("items.size") == 0
+    made = cut(shop.mill, 100)
+    expect made.status() == 201 and made.json_at("is_trial") == "false"
+  })
+}
+
+test "of two withdrawals at once, one is taken and listed" {
+  with_plan([("A", 1), ("B", 100)], eve => {
+    replies = simulate(only: [], () => tasks.map_index(2, i => withdraw(eve, 2, note: "{i}")))
+    taken = if replies[0].status() == 201 { 0 } else { 1 }
+    expect refusal(replies[1 - taken]) == "409 already_withdrawn"
+    expect eve.get("/schedules").text_at("items.0.changes.1.withdrawal.note") == "{taken}"
   })
 }

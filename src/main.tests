@@ -5,7 +5,7 @@ import server/request_search
 import server/scenarios { Reply, TestClient, wait }
 import ./scenes {
   admin, change, check_in, cut, decide, entry, judge, loaded, new_account, refusal, release,
-  with_server, with_shop,
+  withdraw, with_server, with_shop,
 }
 
 with scenarios
@@ -71,6 +71,8 @@ fn set_up_crew(name: Str) -> Customer {
   _ = admin().delete("/accounts/{name}-new/key")
 
   _ = change(engineer, "A", from: 1, part_number: name)
+  _ = change(engineer, "B", from: 100, part_number: name)
+  expect withdraw(engineer, 2, part_number: name, note: "meant 1000").status() == 201
   _ = check_in(machine, [loaded("A", part_number: name)])
   _ = cut(machine, 1, part_number: name)
   _ = judge(inspector, 1, "accepted", part_number: name)
@@ -98,7 +100,7 @@ fn set_up_crew(name: Str) -> Customer {
     refused: [
       (machine, "/* except /check-ins /parts /program /healthz"),
       (machine, "GET /parts"),
-      (engineer, "POST DELETE /* except /changes"),
+      (engineer, "POST DELETE /* except /changes /withdrawals"),
       (inspector, "POST DELETE /* except /verdicts /releases /decisions"),
       (admin(), "POST /* except /accounts/*"),
       (engineer, "/accounts/*"),

@@ -3,6 +3,7 @@ import server/saved_state { Tx }
 import ./backlog { is_caught }
 import ./names { PartId, Program }
 import ./records { MachineKey, UnconfirmedKey }
+import ./schedule { Change }
 import ./serials { has_attempt, is_due, is_held, was_cut, was_scrapped }
 import ./state { admin_code, machine_in, Role, State }
 import ./upgrade { unknown_revision }
@@ -31,7 +32,7 @@ pub fn history_is_kept(before: State, after: State) -> Bool {
     and after.releases.all_old_rows(before.releases, _ => false)
     and after.schedules.all_changes(before.schedules, (_, was, now) => {
       earlier = was else return true
-      now is some(later) and later.changes.first_items(earlier.changes.size) == earlier.changes
+      now is some(later) and changes_are_kept(earlier.changes, later.changes)
     })
     and after.decisions.all_changes(before.decisions, (_, was, now) => {
       earlier = was else return true
@@ -42,6 +43,13 @@ pub fn history_is_kept(before: State, after: State) -> Bool {
       later = now else return false
       earlier.doubts.all(doubt => later.doubts.has(doubt)) and earlier.repeats <= later.repeats
     })
+}
+
+// Each change keeps its number, and all that can happen to it is to be withdrawn once.
+fn changes_are_kept(earlier: [Change], later: [Change]) -> Bool {
+  earlier.size <= later.size and every at in 0..earlier.size {
+    later[at] == earlier[at] or Change { ..later[at], withdrawal: none } == earlier[at]
+  }
 }
 
 pub fn parts_use_their_revision(before: State, after: State) -> Bool {

@@ -77,6 +77,32 @@ test "history is only added to" {
     == rule
 }
 
+fn withdraw_change(edit state: State, note: Str = "") {
+  _ = shop.withdraw_change(edit state, ("bracket", "10"), 1, SignOff { ..sign_off, note })
+}
+
+test "only an engineer withdraws a change" {
+  expect broken(:running, "eve", :engineer, state => withdraw_change(edit state)) == ""
+  expect broken(
+    :running,
+    "ida",
+    each(Role.inspector, :machine),
+    state => withdraw_change(edit state),
+  ) == "each role does only its own work"
+}
+
+test "neither a change nor its withdrawal is lost or rewritten" {
+  entered = state_at(:running)
+  var withdrawn = copy entered, reworded = copy entered
+  withdraw_change(edit withdrawn)
+  withdraw_change(edit reworded, "another reason")
+  expect history_is_kept(entered, withdrawn)
+  expect not history_is_kept(withdrawn, entered) and not history_is_kept(withdrawn, reworded)
+
+  first = Change { from_serial: 1, revision: "A", sha256: checksum("A"), by: "eve", at: epoch }
+  expect not changes_are_kept([first], [Change { ..first, from_serial: 2, withdrawal: sign_off }])
+}
+
 test "a part is cut with the program that applies to it" {
   expect broken_by_mill(:running, state => {
     _ = shop.start_part(edit state, "mill", part_id(2), "A", epoch)

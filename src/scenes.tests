@@ -55,6 +55,20 @@ pub fn change(
   )
 }
 
+pub fn withdraw(
+  by: TestClient,
+  number: Int,
+  operation: Str = "10",
+  part_number: Str = "bracket",
+  note: Str? = none,
+) -> Reply {
+  body = json.object()
+    .put("part_number", part_number)
+    .put("operation", operation)
+    .put("change_number", number)
+  by.post("/withdrawals", (if note is some(text) { body.put("note", text) } else { body }).finish())
+}
+
 // Eve is an engineer, Ida is an inspector, and the others are machines.
 pub data Shop { eve: TestClient, ida: TestClient, mill: TestClient, lathe: TestClient }
 

@@ -157,6 +157,14 @@ fn parts_covered(state: State, job: Job, from_serial: Serial) -> List<MachineKey
   if covered.size > max_parts_covered { none } else { covered }
 }
 
+// Returns the change as it now stands.
+pub fn withdraw_change(edit state: State, job: Job, number: Int, sign_off: SignOff) -> Change {
+  var schedule = state.schedules.get(job) else Schedule.new()
+  withdrawn = schedule.withdraw(number, sign_off)
+  state.schedules.put(job, schedule)
+  withdrawn
+}
+
 // Whether an engineer has entered this program, with just this checksum.
 spec fn was_entered(state: State, program: Program) -> Bool {
   state.schedules.row((program.part_number, program.operation)) is some(schedule)
