@@ -1,8 +1,8 @@
 import tasks
 import server/scenarios { TestClient, kill, start }
 import ./scenes {
-  admin, change, check_in, cut, judge, loaded, new_account, refusal, told, withdraw, with_server,
-  with_shop,
+  admin, change, check_in, cut, decide, entry, judge, loaded, new_account, refusal, told, withdraw,
+  with_server, with_shop,
 }
 
 with scenarios
@@ -268,6 +268,60 @@ test "a machine that was told to try a withdrawn revision goes on with its old o
     expect shop.ida.get("/edits").int_at("items.size") == 0
     made = cut(shop.mill, 100)
     expect made.status() == 201 and made.json_at("is_trial") == "false"
+  })
+}
+
+test "a withdrawal flags and holds the parts that were cut under its change, and no others" {
+  with_shop(shop => {
+    _ = change(shop.eve, "B", from: 200)
+    shop.run_batch(shop.mill, [99])
+    _ = check_in(shop.mill, [loaded("B")])
+    _ = cut(shop.mill, 100, "B")
+    _ = judge(shop.ida, 100, "accepted")
+    retrying = shop.mill.with_header("idempotency-key", "part")
+    expect cut(shop.mill, 200, "B").status() == 201 and cut(retrying, 199, "B").status() == 201
+
+    expect withdraw(shop.eve, 2).status() == 201
+    expect shop.doubtful_serials("?open=true") == [100, 199]
+    expect shop.records_of(100).json_at("items.0.doubts") == `["superseded_revision"]`
+    expect shop.send_on(100) == "part_on_hold"
+    expect refusal(cut(retrying, 199, "B")) == "409 already_made"
+
+    // This leaves serial 99 with no revision. The others lose theirs too, which is a new doubt.
+    expect withdraw(shop.eve, 1).status() == 201
+    expect shop.doubtful_serials() == [99, 100, 199]
+    expect shop.records_of(99).int_at("items.0.times_flagged") == 1
+    expect shop.records_of(100).int_at("items.0.times_flagged") == 2
+  })
+}
+
+test "a withdrawal takes no flag off, and only reopens a part by giving it yet another revision" {
+  with_shop(shop => {
+    shop.run_batch(shop.mill, [5])
+    for revision in ["C", "D", "D"] {
+      _ = change(shop.eve, revision, 5, flags: true, cancels: true)
+    }
+
+    expect decide(shop.ida, "use_as_is", [entry(5, times_flagged: 2)]).status() == 201
+
+    // The part goes from D to D, to C, and back to its own.
+    for (number, times, is_open) in [(5, 2, false), (4, 3, true), (3, 3, true)] {
+      expect withdraw(shop.eve, number).status() == 201
+      expect shop.records_of(5).int_at("items.0.times_flagged") == times
+      expect shop.records_of(5).json_at("items.0.is_open") == "{is_open}"
+    }
+  })
+}
+
+test "a part that's asked for during a withdrawal is either refused or flagged" {
+  with_shop(shop => {
+    _ = check_in(shop.mill, [loaded("A"), loaded("B")])
+    statuses = simulate(only: [], () => tasks.map_index(2, i => {
+      (if i == 0 { withdraw(shop.eve, 2) } else { cut(shop.mill, 100, "B") }).status()
+    }))
+
+    expect statuses[0] == 201 and statuses[1] is 201 | 409
+    expect shop.doubtful_serials() == if statuses[1] == 201 { [100] } else { [] }
   })
 }
 

@@ -60,6 +60,20 @@ test "whatever fails, a decision covers all its parts or none, and a retry doesn
   })
 }
 
+test "whatever fails, a withdrawal is saved with its flags or not at all, and can be retried" {
+  with_shop(shop => {
+    shop.run_batch(shop.mill, [1, 2])
+    retrying = shop.eve.with_header("idempotency-key", "withdrawal")
+    reply = simulate(() => withdraw(retrying, 1))
+    is_withdrawn = shop.eve.get("/schedules").json_at("items.0.changes.0.withdrawal") != "null"
+    if reply.end is :status(201) { expect is_withdrawn }
+    expect shop.doubtful_serials() == if is_withdrawn { [1, 2] } else { [] }
+
+    expect withdraw(retrying, 1).status() == 201
+    expect shop.records_of(2).int_at("items.0.times_flagged") == 1
+  })
+}
+
 // A server has one shop, so each "customer" is a crew in it, with a part number of its own. This
 // goes through every route that writes, so that the next two tests have requests to start from.
 fn set_up_crew(name: Str) -> Customer {

@@ -94,6 +94,18 @@ pub fn Schedule.applicable(self, serial: Serial) -> Change? {
   @changes[try at]
 }
 
+// The lowest serial that's covered by a change after this one, or else one past the highest.
+pub fn Schedule.end_of(self, number: Int) -> Int {
+  require 1 <= number <= @changes.size
+
+  var end = max_serial + 1
+  for later in @changes[number..] {
+    if later.withdrawal is none { end = min(end, later.from_serial) }
+  }
+
+  end
+}
+
 // Whether the change would cancel the entry at this position.
 pub spec fn cancels(change: Change, changes: [Change], at: Int) -> Bool {
   0 <= at < changes.size

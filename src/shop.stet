@@ -157,12 +157,30 @@ fn parts_covered(state: State, job: Job, from_serial: Serial) -> List<MachineKey
   if covered.size > max_parts_covered { none } else { covered }
 }
 
-// Returns the change as it now stands.
+// Returns the change as it now stands. Like a change, it flags the made parts that it leaves with
+// another revision than they were cut with.
 pub fn withdraw_change(edit state: State, job: Job, number: Int, sign_off: SignOff) -> Change {
   var schedule = state.schedules.get(job) else Schedule.new()
   withdrawn = schedule.withdraw(number, sign_off)
+
+  governed = parts_between(state, job, withdrawn.from_serial, schedule.end_of(number))
+  superseded = governed.filter(key => {
+    state.parts.read(key, part => {
+      revision = schedule.applicable(part.id.serial)?.revision
+      revision != withdrawn.revision and revision != part.revision
+    }) == true
+  })
+
+  count_repeats(edit state.flags, superseded)
+  flag_all(edit state.flags, superseded, :superseded_revision)
   state.schedules.put(job, schedule)
   withdrawn
+}
+
+// The job's parts from the serial `first` up to, but not including, `end`.
+fn parts_between(state: State, job: Job, first: Int, end: Int) -> List<MachineKey> {
+  made = state.parts.all_by(it => it.at_operation).under(job)
+  made.from((job.0, job.1, first)).before((job.0, job.1, end)).keys()
 }
 
 // Whether an engineer has entered this program, with just this checksum.
