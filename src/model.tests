@@ -6,7 +6,7 @@ import server/scenarios { TestClient, kill, start }
 import ./names { PartId, Program }
 import ./scenes {
   Flaw, Shop, change, check_in, cut, decide, entry, flawed_check_in, judge, loaded, refusal,
-  release, told, with_shop,
+  release, told, withdraw, with_shop,
 }
 
 type Tool = mill | lathe
@@ -31,6 +31,7 @@ fn Job.program(self, revision: Revision, text: Str = "") -> Program {
 type Serial = Int where 94 <= it <= 106
 
 type PartsBack = Int where 0 <= it <= 2
+type ChangesBack = Int where 0 <= it <= 3
 
 type Loadout =
   | everything
@@ -55,11 +56,12 @@ type Step =
   | give_verdict(Tool, Bool)
   | restore_and_release(Tool)
   | enter_change(Job, Revision, Serial, Consent)
+  | withdraw_change(Job, ChangesBack)
   | decide_on(Choice, Pick, Pick?)
   | pass_open_parts
   | crash
 
-data Change { job: Job, revision: Revision, from: Int }
+data Change { job: Job, number: Int, revision: Revision, from: Int }
 data Report { programs: List<Program>, fixture: Text, edited: Job? }
 data Made { job: Job, serial: Int, attempt: Int, revision: Revision, fixture: Text, is_trial: Bool }
 
@@ -166,12 +168,14 @@ type Model {
   doubts: List<(Made, Text)> = [],
   flagged_again: List<Made> = [],
   decided: List<Decided> = [],
+  withdrawn: List<Change> = [],
 
-  // These are the ones that `with_shop` enters.
+  // A change that's withdrawn is taken out of these. At first they're the ones that `with_shop`
+  // enters.
   changes: List<Change> = [
-    Change { job: :rough, revision: :a, from: 1 },
-    Change { job: :rough, revision: :b, from: 100 },
-    Change { job: :finish, revision: :a, from: 1 },
+    Change { job: :rough, number: 1, revision: :a, from: 1 },
+    Change { job: :rough, number: 2, revision: :b, from: 100 },
+    Change { job: :finish, number: 1, revision: :a, from: 1 },
   ],
 }
 
@@ -421,7 +425,8 @@ fn Model.enter_change(
     return
   }
 
-  expect reply.status() == 201
+  number = @last_number(job) + 1
+  expect reply.status() == 201 and reply.int_at("number") == number
   for part in superseded {
     if not @doubts.has((part, "superseded_revision")) {
       @doubts.push((part, "superseded_revision"))
@@ -430,7 +435,31 @@ fn Model.enter_change(
     }
   }
 
-  @changes.push(Change { job, revision, from })
+  @changes.push(Change { job, number, revision, from })
+}
+
+fn Model.last_number(self, job: Job) -> Int { (@changes + @withdrawn).count(it => it.job == job) }
+
+fn Model.withdraw_change(edit self, shop: Shop, job: Job, back: ChangesBack) {
+  number = @last_number(job) - back
+  reply = withdraw(shop.eve, number, job.operation, job.part_number)
+  at = @changes.find_where(it => it.job == job and it.number == number) else {
+    expect refusal(reply) == if number < 1 { "404 not_found" } else { "409 already_withdrawn" }
+    return
+  }
+
+  expect reply.status() == 201 and reply.int_at("from_serial") == @changes[at].from
+  before = @parts(job).map(part => (part, @revision(job, part.serial)))
+  @withdrawn.push(@changes.remove(at))
+  for (part, was) in before {
+    now = @revision(job, part.serial)
+    if now == part.revision { continue }
+    if not @doubts.has((part, "superseded_revision")) {
+      @doubts.push((part, "superseded_revision"))
+    } else if now != was {
+      @flagged_again.push(part)
+    }
+  }
 }
 
 fn Model.all_parts(self) -> List<Made> { @histories.flat_map(history => history.parts()) }
@@ -488,6 +517,7 @@ fn Model.take_step(edit self, shop: Shop, step: Step) {
       @histories[Int(tool)].events.push(:released)
     }
     :enter_change(job, revision, from, consent) => @enter_change(shop, job, revision, from, consent)
+    :withdraw_change(job, back) => @withdraw_change(shop, job, back)
     :decide_on(choice, first, second) =>
       @decide_on(shop, choice, [some(first), second].filter_map(pick => @picked(try pick)))
     :pass_open_parts => {
@@ -586,7 +616,7 @@ fn Model.step_at(self, tool: Tool, job: Job, serial: Serial) -> Step {
   if history.has_unreleased_edit() { return :restore_and_release(tool) }
   if history.waiting_trial() is not none { return :give_verdict(tool, Sim.below(3) > 0) }
   pick = Pick { back: Sim.below(3), is_open: Sim.below(4) > 0, miscount: false }
-  match Sim.below(40) {
+  match Sim.below(42) {
     0 => :decide_on(:scrap, pick, none)
     1..=2 => :report(tool, :edited(job, :a), job, serial)
     3..=6 => {
@@ -596,6 +626,7 @@ fn Model.step_at(self, tool: Tool, job: Job, serial: Serial) -> Step {
     7..=8 => :report(tool, :everything, job, serial)
     9..=11 => :decide_on(:use_as_is, pick, none)
     12..=21 => :decide_on(:rework, pick, none)
+    22..=23 => :withdraw_change(job, Sim.below(2))
     else => :cut_part(tool, job, serial, @revision(job, serial) else :a)
   }
 }
