@@ -76,6 +76,11 @@ def change(engineer, to, from_serial, status=201, **more):
     return call(engineer, "POST", "/changes", {**to, "from_serial": from_serial, **more}, status)
 
 
+def withdraw(engineer, of, number, status=201, **more):
+    body = {"part_number": of["part_number"], "operation": of["operation"], "change_number": number, **more}
+    return call(engineer, "POST", "/withdrawals", body, status)
+
+
 def check_in(machine, programs, fixtures=(), next_part=None, status=200):
     body = {"programs": programs, "fixtures": fixtures, "next": next_part}
     return call(machine, "POST", "/check-ins", body, status)
