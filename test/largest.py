@@ -5,7 +5,7 @@ import sys
 from concurrent.futures import ThreadPoolExecutor
 
 sys.path.insert(0, os.path.join(os.path.dirname(os.path.abspath(__file__)), "lib"))
-from shop import account, change, check_in, cut, cut_batch, decide, list_all, part, program, server, timed
+from shop import account, change, check_in, cut, cut_batch, decide, list_all, part, program, server, timed, withdraw
 
 MAX_SERIAL = 999_999_999_999_999
 
@@ -79,3 +79,9 @@ with timed("restarting and reading it all back"), server():
     assert [each["part"]["serial"] for each in list_all(ida, "/parts", part_number="shaft")] == list(range(10_001))
     assert [each["name"] for each in list_all(ida, "/machines", held="true")] == ["mill"]
     assert list_all(ida, "/edits")[0]["programs"] == edited
+
+with server():
+    withdraw(eve, new, 2)
+    with timed("a withdrawal that flags more parts than a change may"):
+        withdraw(eve, old, 1)
+    assert [each["times_flagged"] for each in list_all(ida, "/parts", part_number="shaft")] == [1] + [2] * 10_000

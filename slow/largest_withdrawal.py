@@ -1,0 +1,37 @@
+#!/usr/bin/env python3
+"""Withdraws 999 changes with the longest notes, and then one that 600,000 parts were cut under.
+
+Run it in an empty folder, with the built server's path in PROGRAM and a free port in PORT.
+"""
+import os
+import sys
+from concurrent.futures import ThreadPoolExecutor
+
+sys.path.insert(0, os.path.join(os.path.dirname(os.path.abspath(__file__)), "..", "test", "lib"))
+from shop import account, change, check_in, cut_batch, list_all, program, server, timed, withdraw
+
+PARTS, NOTE = 600_000, "\x01" * 2000
+USED = program("shaft", "10", "A")
+
+with server() as process, ThreadPoolExecutor(16) as pool:
+    eve, ida, mill = account("eve", "engineer"), account("ida", "inspector"), account("mill", "machine")
+    change(eve, USED, 0)
+    with timed("600,000 parts"):
+        for first in range(0, PARTS, 1000):
+            check_in(mill, [USED])
+            cut_batch(pool, mill, ida, USED, range(first, first + 1000))
+
+    for n in range(999):
+        change(eve, program("shaft", "10", f"{n:0100}"), PARTS + n)
+    with timed("999 withdrawals"):
+        for number in range(2, 1001):
+            withdraw(eve, USED, number, note=NOTE)
+    assert list_all(ida, "/doubtful-parts") == []
+
+    with timed("a withdrawal that flags every part"):
+        withdraw(eve, USED, 1, note=NOTE)
+    print(next(line for line in open(f"/proc/{process.pid}/status") if line.startswith("VmHWM")), end="")
+
+with timed("restarting and reading it all back"), server():
+    assert [each["withdrawal"]["note"] for each in list_all(ida, "/schedules")[0]["changes"]] == [NOTE] * 1000
+    assert len(list_all(ida, "/doubtful-parts")) == PARTS
