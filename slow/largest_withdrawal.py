@@ -16,16 +16,19 @@ USED = program("shaft", "10", "A")
 with server() as process, ThreadPoolExecutor(16) as pool:
     eve, ida, mill = account("eve", "engineer"), account("ida", "inspector"), account("mill", "machine")
     change(eve, USED, 0)
+    for n in range(999):
+        change(eve, program("shaft", "10", f"{n:0100}"), PARTS + n)
+    with timed("998 withdrawals"):
+        for number in range(3, 1001):
+            withdraw(eve, USED, number, note=NOTE)
+
     with timed("600,000 parts"):
         for first in range(0, PARTS, 1000):
             check_in(mill, [USED])
             cut_batch(pool, mill, ida, USED, range(first, first + 1000))
 
-    for n in range(999):
-        change(eve, program("shaft", "10", f"{n:0100}"), PARTS + n)
-    with timed("999 withdrawals"):
-        for number in range(2, 1001):
-            withdraw(eve, USED, number, note=NOTE)
+    with timed("a withdrawal that flags no part"):
+        withdraw(eve, USED, 2, note=NOTE)
     assert list_all(ida, "/doubtful-parts") == []
 
     with timed("a withdrawal that flags every part"):

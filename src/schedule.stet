@@ -88,6 +88,11 @@ pub fn Schedule.applicable(self, serial: Serial) -> Change? {
 
   claim if result is some(change) { @changes.has(change) and covers(change, serial) }
 
+  // It's what it would be if the withdrawn changes had never been entered.
+  claim result == @changes
+    .filter(change => change.withdrawal is none)
+    .last_where(change => change.from_serial <= serial)
+
   at = @changes.find_last_where(
     change => change.withdrawal is none and change.from_serial <= serial
   )
@@ -97,6 +102,10 @@ pub fn Schedule.applicable(self, serial: Serial) -> Change? {
 // The lowest serial that's covered by a change after this one, or else one past the highest.
 pub fn Schedule.end_of(self, number: Int) -> Int {
   require 1 <= number <= @changes.size
+  claim every serial: Serial {
+    (serial < result)
+      == every later in number..@changes.size { not covers(@changes[later], serial) }
+  }
 
   var end = max_serial + 1
   for later in @changes[number..] {

@@ -157,15 +157,58 @@ fn parts_covered(state: State, job: Job, from_serial: Serial) -> List<MachineKey
   if covered.size > max_parts_covered { none } else { covered }
 }
 
+// Whether the part's serial has gone to another revision or to none, and not to the part's own.
+spec fn is_newly_superseded(before: State, after: State, key: MachineKey) -> Bool {
+  before.parts.row(key) is some(part)
+    and after.applicable(part.id)?.revision != before.applicable(part.id)?.revision
+    and after.applicable(part.id)?.revision != part.revision
+}
+
 // Returns the change as it now stands. Like a change, it flags the made parts that it leaves with
 // another revision than they were cut with.
 pub fn withdraw_change(edit state: State, job: Job, number: Int, sign_off: SignOff) -> Change {
+  spec earlier = changes_in(old state, job)
+
+  claim succeeds == (1 <= number <= earlier.size and earlier[number - 1].withdrawal is none)
+  claim if fails { identical(state, old state) }
+
+  // That change gets its withdrawal, and no other is touched.
+  claim if succeeds {
+    result == Change { ..earlier[number - 1], withdrawal: sign_off }
+  }
+
+  claim changes_in(state, job).size == earlier.size and every at in 0..earlier.size {
+    changes_in(state, job)[at] == if succeeds and at == number - 1 { result } else { earlier[at] }
+  }
+
+  claim state.schedules.differs_only_at(old state.schedules, job)
+  claim identical(state, State { ..old state, schedules: state.schedules, flags: state.flags })
+
+  // It flags every part that it supersedes, and no other.
+  claim every key: MachineKey {
+    every doubt: Doubt {
+      has_doubt(state.flags, key, doubt)
+        == (has_doubt(old state.flags, key, doubt)
+          or (doubt is :superseded_revision and is_newly_superseded(old state, state, key)))
+    }
+  }
+
+  // One that was superseded before is counted again, so that no earlier decision covers it.
+  claim counts_new_doubts((old state).flags, state.flags)
+  claim every key: MachineKey {
+    (was, now) = (repeats_in((old state).flags, key), repeats_in(state.flags, key))
+    is_flagged_again = is_newly_superseded(old state, state, key)
+      and has_doubt(old state.flags, key, :superseded_revision)
+    if is_flagged_again { now > was } else { now == was }
+  }
+
   var schedule = state.schedules.get(job) else Schedule.new()
   withdrawn = schedule.withdraw(number, sign_off)
 
-  governed = parts_between(state, job, withdrawn.from_serial, schedule.end_of(number))
-  superseded = governed.filter(key => {
+  end = schedule.end_of(number)
+  superseded = parts_of(state, job).filter(key => {
     state.parts.read(key, part => {
+      if part.id.serial < withdrawn.from_serial or part.id.serial >= end { return false }
       revision = schedule.applicable(part.id.serial)?.revision
       revision != withdrawn.revision and revision != part.revision
     }) == true
@@ -177,10 +220,16 @@ pub fn withdraw_change(edit state: State, job: Job, number: Int, sign_off: SignO
   withdrawn
 }
 
-// The job's parts from the serial `first` up to, but not including, `end`.
-fn parts_between(state: State, job: Job, first: Int, end: Int) -> List<MachineKey> {
-  made = state.parts.all_by(it => it.at_operation).under(job)
-  made.from((job.0, job.1, first)).before((job.0, job.1, end)).keys()
+// Narrowing this by serial would be quicker, but couldn't be proved to miss no part.
+fn parts_of(state: State, job: Job) -> List<MachineKey> {
+  claim every key: MachineKey {
+    result.has(key)
+      == (state.parts.row(key) is some(part)
+        and part.id.part_number == job.0
+        and part.id.operation == job.1)
+  }
+
+  state.parts.all_by(it => it.at_operation).under(job).keys()
 }
 
 // Whether an engineer has entered this program, with just this checksum.

@@ -51,10 +51,7 @@ test "the search for a change's parts finds just those that reading every part d
         })
 
         expect parts_covered(state, job, from.serial)?.sorted() == expected
-        for end in Position.all {
-          expect parts_between(state, job, from.serial, end.serial).sorted()
-            == expected.filter(key => state.part(key).id.serial < end.serial)
-        }
+        if from is :lowest { expect parts_of(state, job).sorted() == expected }
       }
     }
   }
