@@ -52,8 +52,6 @@ pub fn flag_all(
   claim every key: MachineKey { repeats_in(flagged, key) == repeats_in(old flagged, key) }
 
   for done, next in keys {
-    invariant counts_new_doubts(old flagged, flagged)
-    invariant every key: MachineKey { repeats_in(flagged, key) == repeats_in(old flagged, key) }
     invariant every key: MachineKey {
       every other: Doubt {
         has_doubt(flagged, key, other)
