@@ -49,6 +49,7 @@ a part number, through all its operations, and a *record* is one cut of it.
 | `POST`, `DELETE /accounts/:name/key` | admin | Replaces or revokes a key |
 | `GET /accounts` | admin | The accounts |
 | `POST /changes` | engineer | A program's fields, `from_serial`, `flag_made_parts?` and `cancel_later_changes?` |
+| `POST /withdrawals` | engineer | `{part_number, operation, change_number, note?}` takes back a change, and replies with it |
 | `POST /check-ins` | machine | `{programs, fixtures, next?}`: all that it has loaded and mounted, and its next part |
 | `POST /parts` | machine | `{part, revision}`, before each cut. 201 means go, and 409 means don't |
 | `POST /verdicts` | inspector | `{part, attempt?, outcome, note?}`, where a trial part's outcome is `accepted` or `rejected` |
@@ -64,6 +65,15 @@ a part number, through all its operations, and a *record* is one cut of it.
 
 A change applies from its serial onward. If that would cancel another revision that's planned for a
 higher serial, it gets 409 `cancels_later_change` unless `cancel_later_changes` is true.
+
+Each change shows its `number`, which counts from 1 in its operation, and its `withdrawal`, which is
+null or `{by, at, note}`. Any change can be withdrawn, and revisions are then worked out as if it had
+never been entered. It stays in the list, and its revision stays approved. A withdrawal gets 404 if
+there's no such change, and 409 `already_withdrawn` the second time. It can't be undone, but the
+change can be entered again.
+
+**A withdrawal flags made parts without asking.** If it alters a made part's revision to another than
+the part was cut with, or to none, the part gets `superseded_revision` and is held for an inspector.
 
 A check-in is answered with `{action, reason, program, needs_trial}`, where `program` is the one for
 the next part. The `action` is one of:
@@ -98,8 +108,8 @@ part that way, whichever program the edit names, since a second edit doesn't reo
 
 A record also shows:
 - `attempt`: 1, and one more for each rework of that operation. A request's `attempt` defaults to 1.
-- `times_flagged`: the number of its doubts, plus one for each later change that flags it again and
-  alters which revision applies to it.
+- `times_flagged`: the number of its doubts, plus one for each later change or withdrawal that flags
+  it again and alters which revision applies to it.
 - `decisions`: all of them, oldest first, each as `{decision, sign_off}`.
 - `is_open`: it's flagged, no decision has named its present `times_flagged`, and it isn't scrapped.
 - `standing`, which is its serial's: `scrapped`, `on_hold` or `free`.
@@ -127,7 +137,9 @@ it's refused or stopped as `check_in_due`, check in again with a new key.
 
 Serials are whole numbers of up to 15 digits, labels have up to 100 bytes, and checksums are
 lower-case hex. A check-in lists up to 200 programs and 200 fixtures, and is due every 1,000 parts.
-An operation has up to 1,000 changes, and one change covers up to 10,000 parts that are already made.
+An operation has up to 1,000 changes, counting withdrawn ones, and one change covers up to 10,000
+parts that are already made. A withdrawal has no such limit, but is saved along with all its flags or
+not at all, and other writes wait for it. That took 2 to 3 s for 600,000 flags.
 Records are kept for good and in memory, where 200,000 parts took about 140 MB. An edit's flags are
 saved about 1,000 at a time, which took about 3 s for 600,000 parts. The largest decision took
 about 1 s, as did a page of 1,000 records that all have the same serial. A decision saves its records'
@@ -148,8 +160,8 @@ For every route:
   own revision, or an edit catches it.
 - A part that an edit has *caught* is flagged, or is in its machine's backlog of parts to flag. It
   stays caught, and no machine is released while it has a backlog.
-- No part, verdict, edit, release, change or decision is altered or removed, and no doubt comes off a
-  part.
+- No part, verdict, edit, release, change, withdrawal or decision is altered or removed, except that
+  a change may gain its withdrawal. No doubt comes off a part.
 - No part is recorded for a serial that's scrapped or on hold, unless it's a rework and waiting
   reworks are all that hold it.
 - An operation is only recorded again while its last attempt awaits rework, and then as the next
@@ -158,8 +170,9 @@ For every route:
   each new doubt raises it.
 
 For the functions that make the decisions:
-- **Revisions.** The one for a serial and operation is that of the latest change that covers it. The
-  ranges that are worked out for a schedule never overlap, and each names the revision that applies.
+- **Revisions.** The one for a serial and operation is that of the latest change that covers it, just
+  as if the withdrawn changes had never been entered. The ranges that are worked out for a schedule
+  never overlap, and each names the revision that applies.
 - **Check-ins.** An unapproved program holds the machine. It catches every part since that machine's
   last matching report, and its unconfirmed parts at the edited operation. Every other part is spared.
   A matching report catches none, and confirms just the machine's parts of the revisions that it
@@ -185,6 +198,10 @@ For the functions that make the decisions:
   it's raised by exactly one is only tested.
   Without `cancel_later_changes`, no change takes away a revision that's planned for a higher serial.
   It's only refused for that if it would, and the entry that's named is one that it would cancel.
+- **Withdrawals.** One is taken just when its change exists and hasn't been withdrawn. It's recorded
+  on that change and no other. It flags just the made parts whose revision it alters to another than
+  their own, or to none, and raises the count of each. That it's raised by exactly one is only
+  tested. A refused one changes nothing.
 - **Verdicts.** One is taken just when its part is the machine's pending trial. A rejection flags
   that part and no other.
 - **Decisions.** One is taken just when every entry names a flagged record by its present count, of a
@@ -197,8 +214,9 @@ The proofs take the store's word for what it saves and finds, and say nothing of
 or is stopped at a limit, which saves nothing. They cover each write, and not rows that an earlier
 version saved.
 
-**Checked on every write, and tested:** that each role does only its own work, that a machine speaks
-only for itself, and that no two records are of the same attempt.
+**Checked on every write, and tested:** that each role does only its own work, so that only an
+engineer withdraws a change, that a machine speaks only for itself, and that no two records are of
+the same attempt.
 
 **Only tested:**
 - That each route passes on what it was sent and replies with what was decided, and the lists.
@@ -210,7 +228,8 @@ only for itself, and that no two records are of the same attempt.
 - Signing in, revoking a key, and who may read what.
 - That what was acknowledged survives crashes and disk faults.
 - Upgrading one row of the first version's data. A whole folder was only tried by hand.
-- That data from before there were decisions opens, which test/old_data.py tries on a small folder.
+- That data from before there were decisions or withdrawals opens, which test/old_data.py and
+  test/old_schedule.py each try on a small folder.
 
-src/model.tests compares the server with a plain model, and test/largest.py and slow/largest_edit.py
+src/model.tests compares the server with a plain model, and test/largest.py and the scripts in slow/
 take it to its limits. test/full.py and test/full_drawn.py report edits with its memory full.

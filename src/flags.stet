@@ -5,7 +5,8 @@ import ./records { MachineKey }
 pub type Doubt = unapproved_edit | rejected_trial | superseded_revision
 
 // Why a part is doubtful. `edit_number` is the first of its machine's edits that flagged it, and
-// `repeats` counts the changes that superseded it again, and altered which revision applies to it.
+// `repeats` counts the changes and withdrawals that superseded it again, and altered which revision
+// applies to it.
 pub data Flags { doubts: List<Doubt> = [], edit_number: Int? = none, repeats: Size = 0 }
 
 pub fn Flags.times_flagged(self) -> Int { @doubts.size + @repeats }
