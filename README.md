@@ -139,33 +139,45 @@ Serials are whole numbers of up to 15 digits, labels have up to 100 bytes, and c
 lower-case hex. A check-in lists up to 200 programs and 200 fixtures, and is due every 1,000 parts.
 An operation has up to 1,000 changes, counting withdrawn ones, and one change covers up to 10,000
 parts that are already made. A withdrawal has no such limit, but is saved along with all its flags or
-not at all, and other writes wait for it. That took 2 to 3 s for 600,000 flags.
+not at all, and other writes wait for it. That took 2 to 3 s for 600,000 flags. It gets 413 if they
+come to 64 MiB, as a million did from a machine with a 64-byte name.
 Records are kept for good and in memory, where 200,000 parts took about 140 MB. An edit's flags are
 saved about 1,000 at a time, which took about 3 s for 600,000 parts. The largest decision took
 about 1 s, as did a page of 1,000 records that all have the same serial. A decision saves its records'
 earlier ones again, and gets 413 if they come to 64 MiB, so send it in smaller lists then.
 
 ## What's proved
+In this section:
+- A *report* is a check-in that was accepted, and it *matches* if all its programs are approved. If a
+  check-in is refused, a program that it leaves out still counts as loaded, unless it shows an edit
+  or other fixtures.
+- An edit *catches* a part by flagging it, or by putting it in its machine's *backlog* of parts to
+  flag.
+
+The proofs take the store's word for what it saves and finds. They cover each write, and not rows
+that an earlier version saved. They say nothing of a call that panics or is stopped at a limit, which
+saves nothing. So a request that "is taken" below can still be refused for its size, or for lack of
+room.
+
 For every route:
-- No part is recorded unless the machine last reported the program that applies to it, and its
-  record has just the fixtures of that report. A part, a verdict or a release doesn't alter what the
-  machine is taken to have reported.
+- A part is only recorded if its machine's last report lists the program that applies to it. Its
+  record has just the fixtures of that report. A part, a verdict or a release never counts as a
+  report.
 - No part is recorded while the machine's trial is pending, or while it's held for an edit. A trial
   ends only by a verdict on that part, and an edit's hold only by a release of its latest edit after
   a matching report.
 - A part that isn't a trial needs the machine's latest trial accepted, and a trial of its own program
-  that still counts. A trial stops counting once the fixtures change, its program is unloaded, or
-  another revision of the job is tried.
+  that still counts. A trial stops counting once a report has other fixtures or lacks its program, or
+  another revision of that operation is tried.
 - Each part is *unconfirmed* from when it's cut until a matching report from its machine lists its
   own revision, or an edit catches it.
-- A part that an edit has *caught* is flagged, or is in its machine's backlog of parts to flag. It
-  stays caught, and no machine is released while it has a backlog.
+- A part that an edit has caught stays caught, and no machine is released while it has a backlog.
 - No part, verdict, edit, release, change, withdrawal or decision is altered or removed, except that
   a change may gain its withdrawal. No doubt comes off a part.
 - No part is recorded for a serial that's scrapped or on hold, unless it's a rework and waiting
   reworks are all that hold it.
 - An operation is only recorded again while its last attempt awaits rework, and then as the next
-  attempt, which has no record yet.
+  attempt.
 - A decision names the `times_flagged` that its record has just then. That count never falls, and
   each new doubt raises it.
 
@@ -174,58 +186,60 @@ For the functions that make the decisions:
   as if the withdrawn changes had never been entered. The ranges that are worked out for a schedule
   never overlap, and each names the revision that applies.
 - **Check-ins.** An unapproved program holds the machine. It catches every part since that machine's
-  last matching report, and its unconfirmed parts at the edited operation. Every other part is spared.
-  A matching report catches none, and confirms just the machine's parts of the revisions that it
-  lists, unless their operation is in the backlog. Working off a backlog flags only the parts in it.
-  A check-in ends a trial's standing just when the program is gone, the fixtures differ or there's
-  an edit.
-- **Refused check-ins.** One vouches for no part. An unapproved program in it holds the machine and
-  catches every part that it would in any check-in, and other fixtures end every trial's standing.
-  Finding those in its body is only tested.
+  last matching report, and its unconfirmed parts at the edited operation, and no others. A matching
+  report catches none. It confirms just the machine's parts of the revisions that it lists, unless
+  their operation is in the backlog. Working off a backlog flags only the parts in it. A check-in
+  stops a trial from counting just when its program is gone, the fixtures differ or there's an edit.
+- **Refused check-ins.** One confirms no part. An unapproved program that's found in it holds the
+  machine, and catches every part that it would in any check-in. If other fixtures are found, none of
+  the machine's trials count any more. Finding them in its body is only tested, and REVIEWS.md has
+  cases that it gets wrong.
 - **Instructions.** A machine is told the program that applies. It's told to stop just when there's
   a true reason, and otherwise to load just when it lacks that program. If nothing happens in
   between, it gets the part just when it was told `run` or `make_trial` and names that revision, and
   the part is a trial just when it was told so. After `load` or `stop`, it's refused for that reason.
-- **Retries.** One is only told to go if the machine's next edit would flag the part, and it isn't
-  held for an edit or for another trial. The record has no next attempt, and its serial isn't
-  scrapped or held, except by its own wait for a verdict or, for a rework, by other records' reworks.
-  Finding the record that a retry is about, that its revision still applies, and that a safe retry is
-  allowed, are only tested.
+- **Retries.** A machine is only told again to cut a part if:
+  - its next edit would flag the part, and it isn't held for an edit or for another trial
+  - the record has no next attempt, and its serial isn't scrapped
+  - nothing holds the serial but this record's own wait for a verdict or, for a rework, other
+    records' waiting reworks.
+
+  Finding the record that a retry is about, that its revision and fixtures are still the same, and
+  that a safe retry is allowed, are only tested.
 - **Changes.** A change flags only the parts that it covers and that were cut with another revision.
-  If one is found, the change is refused without `flag_made_parts`, and with it flags each one found.
-  If none is, it doesn't need that field. That the search finds them all is only tested.
-  One that was superseded before has its count raised just if another revision applied to it. That
-  it's raised by exactly one is only tested.
-  Without `cancel_later_changes`, no change takes away a revision that's planned for a higher serial.
-  It's only refused for that if it would, and the entry that's named is one that it would cancel.
+  If it finds any, it's refused without `flag_made_parts`, and with that field it flags them all. If
+  it finds none, it doesn't need the field. A part that was superseded before has its `times_flagged`
+  raised just if the change alters which revision applies to it.
+- **Planned changes.** Without `cancel_later_changes`, no change cancels an entry that starts at a
+  higher serial, still applies there, and names another revision. It's only refused for that if it
+  would, and the entry that's named is one that it would cancel.
 - **Withdrawals.** One is taken just when its change exists and hasn't been withdrawn. It's recorded
-  on that change and no other. It flags just the made parts whose revision it alters to another than
-  their own, or to none, and raises the count of each. That it's raised by exactly one is only
-  tested. A refused one changes nothing.
+  on that change and no other, and a refused one changes nothing. It flags a made part, and raises
+  its `times_flagged`, just when it alters which revision applies to the part, and the result isn't
+  the one that it was cut with.
 - **Verdicts.** One is taken just when its part is the machine's pending trial. A rejection flags
   that part and no other.
-- **Decisions.** One is taken just when every entry names a flagged record by its present count, of a
-  serial that isn't scrapped, and with no next attempt if it's `rework`. It's then the latest on each
-  of those records, and nothing else changes. A refused one changes nothing. Which entry and reason a
-  refusal gives is only tested.
+- **Decisions.** One is taken just when every entry names a flagged record by its present
+  `times_flagged`, of a serial that isn't scrapped, and with no next attempt if it's `rework`. It's
+  then the latest on each of those records, and nothing else changes. A refused one changes nothing.
+  Which entry and reason a refusal gives is only tested.
 - **Standing.** `standing` and `is_open` are worked out as they're described above.
 
-The proofs take the store's word for what it saves and finds, and say nothing of a call that panics
-or is stopped at a limit, which saves nothing. They cover each write, and not rows that an earlier
-version saved.
-
-**Checked on every write, and tested:** that each role does only its own work, so that only an
-engineer withdraws a change, that a machine speaks only for itself, and that no two records are of
-the same attempt.
+**Checked on every write, and tested:**
+- Only the admin changes accounts, and only an engineer enters or withdraws a change.
+- Only an inspector gives a verdict, a release or a decision.
+- A machine records only its own parts, and can't alter another's setup or holds.
+- No two records are of the same attempt.
 
 **Only tested:**
 - That each route passes on what it was sent and replies with what was decided, and the lists.
 - That a change finds all the made parts that it covers, and is refused past 10,000 of them.
+- That a change or a withdrawal raises `times_flagged` by no more than one.
 - That a schedule's ranges leave out no serial.
 - That each edit is recorded and numbered, and that a restored machine can be released.
 - That a stop is saved when memory is full, that a backlog is worked off, and the edit's number on
   each flag.
-- Signing in, revoking a key, and who may read what.
+- Signing in, revoking a key, who may read what, and that only a machine checks in.
 - That what was acknowledged survives crashes and disk faults.
 - Upgrading one row of the first version's data. A whole folder was only tried by hand.
 - That data from before there were decisions or withdrawals opens, which test/old_data.py and
