@@ -69,3 +69,68 @@ Each was seen, and may be deliberate.
   got 413 for passing 64 MiB. Nothing was saved, and it can't be sent in steps.
 - **A journal that's cut short, as by a bad copy, opens with just a line in the log.** Cut in half, it
   had 270 of 499 parts, and no longer had the edit.
+
+## 2027-01-07, second review, at a4fb758
+The code is the same as above, so those bugs are still open. Tried on the built server:
+- Retries of parts, check-ins, decisions and the admin's writes: late, with long replies, with memory
+  half full, and past 100,000 keys.
+- Reworks that meet a later change, edit or withdrawal.
+- Whole folders from four earlier versions, with kills at the start and retries across the upgrade.
+  Each kept its holds and flags, and each earlier version refused the new data.
+- Each filter of the parts, doubtful parts, edits and schedules against a model, with look-alike
+  labels and names, pages of 1, 7 and 1,000, and restarts between pages. There was no difference.
+- A change over 10,000 parts with the most fixtures and 999 earlier changes, which took 0.12 s, and a
+  refused check-in with 250,000 entries.
+- A kill or SIGTERM during an edit to 60,000 parts, a restart with the reserve spent, a disk that
+  refuses writes, callers that hang up, and a data folder that's linked, removed or replaced.
+- Who may read each list, and README.md's example as it's written.
+
+### Bugs, worst first
+1. **Once memory is half full, a machine with many fixtures can't retry a part.**
+   - Input: with `STET_MEMORY=64M`, another machine cuts 1,200 parts with 200 fixtures of 99 bytes.
+     Writes are still taken. mill-1 reports 16 fixtures of 100 bytes, or 200 like `F-0001`, and has
+     its trial accepted. It asks for a part with an `Idempotency-Key`, and at once sends that again.
+   - Right: 201 both times, as on an empty service or with one fixture. README.md says that a key
+     makes a retry safe, and nothing has changed in between. It lists the reasons for refusing a part.
+   - Seen: 201, and then 409 `already_done`, which isn't one of them. "409 means don't", so a machine
+     that lost the first reply never cuts the part. It stays on record as made and `free`, its next
+     operation gets 201, and a rework gets `not_doubtful`. A trial's retry is refused too. With
+     ordinary parts and keys, this began at 36,000 parts, of the 56,700 that fitted.
+2. **An unreadable checksum isn't an edit if that revision was entered with a checksum of zeros.**
+   - Input: enter A with 64 zeros, as a placeholder might be, and cut a part with it. Check in with A
+     and `"sha256":"abc"`.
+   - Right: an edit, as with any other entered checksum. NOTES.md says that a program that can't be
+     read is one, and this isn't among README.md's cases of a lost edit.
+   - Seen: 400, no edit is listed, and the next part gets 201. It's unlikely in a real shop.
+
+### Gaps for the owner to decide
+Each was seen, and may be deliberate.
+- **An order for rework outlasts the mistake that led to it.** A mistaken B flags a part that was cut
+  with A, and an inspector orders a rework. After B is withdrawn, a machine is told to `run` A on that
+  good part again. Nothing on such a record shows the withdrawal, and its `times_flagged` stays the
+  same, so a `scrap` that was decided beforehand is still taken too.
+- **A late retry of an edit's check-in is a second edit,** though its key shows that it was already
+  taken. After a release, it got 409 `check_in_due`, stopped the machine again, and flagged the good
+  parts cut since. A test asks for this, but README.md says "A retried check-in isn't a new report".
+- **A check-in with no key vouches for parts that were cut after it was sent.** One stalls on its way,
+  the machine sends it again and cuts a part, and then the first arrives. The next edit leaves that
+  part `free`. With a key it's flagged, but nothing requires one.
+- **A go-ahead is repeated after the part has moved on.** A retry for serial 2 at operation 10 got 201
+  after that machine had been given serial 3, and another had been given serial 2 at operation 20.
+- **A doubt about a replaced attempt can't lead to a rework.** If an edit flags attempt 1 after another
+  machine has cut attempt 2, they get `already_reworked` and `not_doubtful`. The inspector can only
+  pass the part or scrap it.
+- **A mistaken `accepted` can't be taken back.** A second verdict gets `not_a_pending_trial`, a scrap
+  gets `not_doubtful`, and no route lets an inspector stop the machine.
+- **The admin can sign as any inspector,** by replacing their key. The verdict has just the inspector's
+  name, and only the log shows that the key was replaced.
+- **Fixtures that swap places need no trial,** nor does taking off one of two with the same name.
+- **A filter that a list doesn't have is ignored.** `/parts?part_number=…&operation=20` lists other
+  operations' records, and `/doubtful-parts?serial=1` lists other serials.
+- **Two limits on keys aren't in README.md.** After 100,000 in a day, a machine's writes with a new
+  key get 429, though an edit still counts. A retry of a decision on 1,000 records with a 600-byte
+  note gets 409 `already_done`, and so does one that makes an account or a key.
+- **`GET /healthz` says `ok` while nothing can be saved,** as when the disk refuses writes or the data
+  folder is gone.
+- **A data folder that's moved aside and replaced by a copy while in use goes unnoticed.** A part and
+  an edit were then acknowledged, and after a restart the edit wasn't listed.
