@@ -33,9 +33,11 @@ def timed(what):
     print(f"{what}: {time.monotonic() - began:.2f} s", flush=True)
 
 
-def send(key, method, path, body=None):
+def send(key, method, path, body=None, idempotency_key=None):
     """Returns the status and the JSON of a reply."""
     headers = {"Content-Type": "application/json", "Authorization": f"Bearer {key}"}
+    if idempotency_key:
+        headers["Idempotency-Key"] = idempotency_key
     with contextlib.closing(http.client.HTTPConnection("127.0.0.1", PORT, timeout=60)) as connection:
         connection.request(method, path, None if body is None else json.dumps(body), headers)
         response = connection.getresponse()
@@ -119,6 +121,14 @@ class Filler:
 
     def report(self):
         check_in(self.key, [self.program], [f"{n:099}" for n in range(200)])
+
+    def fill_half(self):
+        """Takes a service with 64M past half full, where writes are still taken."""
+        for _ in range(1200):
+            if self.serial % 1000 == 0:
+                self.report()
+            cut(self.key, self.program, self.serial)
+            self.serial += 1
 
     def fill_memory(self):
         """Cuts until there's no room. A little may come free after a refusal, so it takes several."""
