@@ -36,6 +36,7 @@ Each has the answer that the program gives today, and the number that tickets kn
 18. A decision covers only the doubts that its inspector saw, and is never lost or rewritten.
 19. Each serial's revision is what it would be if the withdrawn changes had never been entered.
 20. Only an engineer withdraws a change, and the history keeps both the change and its withdrawal.
+21. A retry of a part that was allowed gets the same answer however full the service is.
 
 ## Other rules
 - A machine asks before it cuts each part, and the part counts as made from the moment that it's
@@ -89,6 +90,7 @@ Each has the answer that the program gives today, and the number that tickets kn
 - If a refused check-in shows an edit, the machine is listed with just its unapproved programs, up to
   200. If it shows other fixtures, the machine is listed with no programs, and has to check in again
   and make new trials. Nothing else in it counts.
+- A retry's 201 repeats the first reply, even if the record or its serial has changed since.
 - A retry that's refused leaves its part on record as made, even if the machine never cut it.
 - A retry is about the attempt that it was first allowed, and is refused once there's a later one. If
   it would be refused anyway, it keeps that reason ahead of `scrapped` and `part_on_hold`. A rework's

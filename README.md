@@ -132,8 +132,10 @@ and its first bad entry gets 404, or else 409 with the first that fits of `scrap
 Errors are `{error, message}`. Lists are `{items, next}`, and take `limit` (up to 1,000) and `from`,
 which is the last page's `next`. Send a fresh `Idempotency-Key` with a write to make its retry safe.
 Retry a part before checking in again. Its 201 is only repeated while the machine hasn't checked in
-since, and may still cut it. A retried check-in isn't a new report, but gets a fresh instruction. If
-it's refused or stopped as `check_in_due`, check in again with a new key.
+since, and may still cut it, however full the service is. A retried check-in isn't a new report, but
+gets a fresh instruction. If it's refused or stopped as `check_in_due`, check in again with a new
+key. A person's retry may get 409 `already_done`, which means that the write was saved and its reply
+wasn't kept, as one of over 2,000 bytes isn't once memory is half full.
 
 Serials are whole numbers of up to 15 digits, labels have up to 100 bytes, and checksums are
 lower-case hex. A check-in lists up to 200 programs and 200 fixtures, and is due every 1,000 parts.
@@ -205,7 +207,7 @@ For the functions that make the decisions:
     records' waiting reworks.
 
   Finding the record that a retry is about, that its revision and fixtures are still the same, and
-  that a safe retry is allowed, are only tested.
+  that a safe retry is allowed however full the service is, are only tested.
 - **Changes.** A change flags only the parts that it covers and that were cut with another revision.
   If it finds any, it's refused without `flag_made_parts`, and with that field it flags them all. If
   it finds none, it doesn't need the field. A part that was superseded before has its `times_flagged`
@@ -246,4 +248,5 @@ For the functions that make the decisions:
   test/old_schedule.py each try on a small folder.
 
 src/model.tests compares the server with a plain model, and test/largest.py and the scripts in slow/
-take it to its limits. test/full.py and test/full_drawn.py report edits with its memory full.
+take it to its limits. test/full.py and test/full_drawn.py report edits with its memory full, and
+test/retry.py and test/retry_drawn.py retry parts as it fills.

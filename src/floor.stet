@@ -8,8 +8,10 @@ import ./flagging
 import ./instructions { instruction }
 import ./machine { max_programs }
 import ./names { Label, PartId, Program }
+import ./records { MachineKey }
 import ./room
 import ./salvage { Salvage }
+import ./serials { Standing }
 import ./shop
 import ./state { database, State }
 import ./tracing
@@ -89,26 +91,38 @@ fn heed(tool: MachineTool, shown: Salvage, max_listed: Size) -> Bool {
 
 data NewPart is Json { part: PartId, revision: Label }
 
+// What's stored for a retry, in place of the whole record. Once memory is half full, the store only
+// keeps a reply of up to 2,000 bytes. A reply that was stored before there were holds has no
+// `standing`.
+data Allowed is Json { machine: Text, number: Int, standing: Standing = :free }
+
 fn start_part(tool: MachineTool, request: Request, new: NewPart) -> Response {
-  response = database.write(request, tool.caller, (state, tx) => {
-    key = shop.start_part(edit state, tx.user_id, new.part, new.revision, tx.now) catch obstacle {
+  stored = database.write(request, tool.caller, (state, tx) => {
+    (machine, number) = shop.start_part(
+      edit state,
+      tx.user_id,
+      new.part,
+      new.revision,
+      tx.now,
+    ) catch obstacle {
       fail error.conflict(code: "{obstacle}")
     }
 
-    Created(tracing.part_reply(state, key)).respond()
+    Created(Allowed { machine, number, standing: serials.standing(state, new.part) }).respond()
   })
 
-  if response.is_repeat { refuse_if_out_of_date(database.state(), response) }
-  response
+  go_ahead(database.state(), stored)
 }
 
-data Allowed is Json { machine: Text, number: Int }
-
-// A retry gets the stored 201, which tells the machine to cut the part now. Only that says which
-// attempt it was.
-fn refuse_if_out_of_date(state: State, stored: Response) {
+// A 201 tells the machine to cut the part now, so a retry only gets it while that's still safe.
+fn go_ahead(state: State, stored: Response) -> Response {
   body = stored.bytes() else panic("a 201 has a body")
-  Allowed { machine, number } = json.decode<Allowed>(body) catch _ { panic("it names its record") }
-  obstacle = shop.obstacle_to_retry(state, (machine, number)) else return
-  fail error.conflict(code: "{obstacle}")
+  allowed = json.decode<Allowed>(body) catch _ { panic("it names its record") }
+  key: MachineKey = (allowed.machine, allowed.number)
+  if stored.is_repeat and shop.obstacle_to_retry(state, key) is some(obstacle) {
+    fail error.conflict(code: "{obstacle}")
+  }
+
+  reply = Created(tracing.new_part_reply(key, state.part(key), allowed.standing)).respond()
+  if stored.is_repeat { reply.as_repeat() } else { reply }
 }

@@ -1,8 +1,8 @@
 import tasks
 import server/scenarios
 import ./scenes {
-  change, check_in, checksum, cut, Flaw, flawed_check_in, judge, loaded, new_account, refusal,
-  release, told, with_shop,
+  change, check_in, checksum, cut, decide, entry, Flaw, flawed_check_in, judge, loaded, new_account,
+  refusal, release, told, withdraw, with_shop,
 }
 
 with scenarios
@@ -238,5 +238,22 @@ test "a check-in can't be retried after one with another setup, but what it show
     expect refusal(check_in(retrying, [loaded("A", text: text)], next: 2, fixture: fixture))
       == "409 check_in_due"
     expect refusal(cut(shop.mill, 2)) == "409 {reason}"
+  })
+}
+
+test "a retry gets its first reply, marked as a repeat, even if the record has changed since" {
+  with_shop(shop => {
+    shop.run_batch(shop.mill, [1])
+    retrying = shop.mill.with_header("idempotency-key", "part-2")
+    first = cut(retrying, 2)
+    expect first.body == shop.records_of(2).json_at("items.0")
+    expect not first.contains("x-already-done")
+
+    expect change(shop.eve, "B", from: 2, flags: true).status() == 201
+    expect withdraw(shop.eve, 3).status() == 201
+    expect decide(shop.ida, "use_as_is", [entry(2)]).status() == 201
+    retry = cut(retrying, 2)
+    expect retry.status() == 201 and retry.body == first.body
+    expect retry.header("x-already-done") == "1"
   })
 }

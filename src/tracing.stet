@@ -40,11 +40,10 @@ pub data PartReply {
 
 pub PartReply is Json { writes_null = true }
 
-pub fn part_reply(state: State, key: MachineKey) -> PartReply {
+// The record as it was when its part was allowed, and its serial had this standing.
+pub fn new_part_reply(key: MachineKey, take part: Part, standing: Standing) -> PartReply {
   (machine, number) = key
-  Part { id, revision, sha256, fixtures, is_trial, started_at, attempt } = state.part(key)
-  verdict = state.verdicts.get(key)
-  flags = state.flags_of(key)
+  Part { id, revision, sha256, fixtures, is_trial, started_at, attempt } = take part
   PartReply {
     part: id,
     attempt,
@@ -55,7 +54,22 @@ pub fn part_reply(state: State, key: MachineKey) -> PartReply {
     fixtures,
     started_at,
     is_trial,
-    verdict,
+    verdict: none,
+    doubts: [],
+    edit_number: none,
+    times_flagged: 0,
+    decisions: [],
+    is_open: false,
+    standing,
+  }
+}
+
+pub fn part_reply(state: State, key: MachineKey) -> PartReply {
+  (part, flags) = (state.part(key), state.flags_of(key))
+  standing = serials.standing(state, part.id)
+  PartReply {
+    ..new_part_reply(key, part, standing),
+    verdict: state.verdicts.get(key),
     doubts: flags.doubts,
     edit_number: flags.edit_number,
     times_flagged: flags.times_flagged(),
@@ -63,7 +77,6 @@ pub fn part_reply(state: State, key: MachineKey) -> PartReply {
       DecisionReply { decision: each.disposition, sign_off: each.sign_off }
     }),
     is_open: serials.is_open(state, key),
-    standing: serials.standing(state, id),
   }
 }
 
