@@ -99,6 +99,17 @@ pub fn change_program(edit state: State, job: Job, change: Change, consent: Cons
       }
   }
 
+  // With the consent that it needs, it's taken unless the schedule itself has no place for it.
+  claim if (consent.flag_made_parts or not supersedes)
+      and (consent.cancel_later_changes
+        or every at in 0..earlier.size { not cancels(change, earlier, at) })
+      and earlier.size < 1_000
+      and every other in earlier {
+        other.revision != change.revision or other.sha256 == change.sha256
+      } {
+    succeeds
+  }
+
   claim if fails { identical(state, old state) }
   claim if succeeds {
     changes_in(state, job) == earlier + [change] and result == earlier.size + 1
