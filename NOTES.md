@@ -60,8 +60,7 @@ Each has the answer that the program gives today, and the number that tickets kn
   applies there, and names another revision. It's refused without `cancel_later_changes`, and the
   message names the lowest such entry. Every other refusal comes first.
 - A change that covers parts made with another revision is refused without `flag_made_parts`. Neither
-  field stands in for the other. No change can reach back over more than 10,000 made parts, even in
-  steps. Each attempt counts as one, even after it has been reworked.
+  field stands in for the other. Every attempt counts, even after it has been reworked.
 - A withdrawal takes no flag off, so the parts that the mistaken change flagged still need a decision.
 - A withdrawal doesn't bring back an entry that a remaining later change also overrides, even though
   that change needed no `cancel_later_changes` when it was entered.

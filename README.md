@@ -139,10 +139,10 @@ wasn't kept, as one of over 2,000 bytes isn't once memory is half full.
 
 Serials are whole numbers of up to 15 digits, labels have up to 100 bytes, and checksums are
 lower-case hex. A check-in lists up to 200 programs and 200 fixtures, and is due every 1,000 parts.
-An operation has up to 1,000 changes, counting withdrawn ones, and one change covers up to 10,000
-parts that are already made. A withdrawal has no such limit, but is saved along with all its flags or
-not at all, and other writes wait for it. That took 2 to 3 s for 600,000 flags. It gets 413 if they
-come to 64 MiB, as a million did from a machine with a 64-byte name.
+An operation has up to 1,000 changes, counting withdrawn ones. A change or a withdrawal may reach back
+over any number of made parts, but is saved along with all its flags or not at all, and other writes
+wait for it. That took 2 to 4 s for 600,000 flags. It gets 413 if they come to 64 MiB, as a million
+did from a machine with a 64-byte name.
 Records are kept for good and in memory, where 200,000 parts took about 140 MB. An edit's flags are
 saved about 1,000 at a time, which took about 3 s for 600,000 parts. The largest decision took
 about 1 s, as did a page of 1,000 records that all have the same serial. A decision saves its records'
@@ -211,7 +211,8 @@ For the functions that make the decisions:
 - **Changes.** A change flags only the parts that it covers and that were cut with another revision.
   If it finds any, it's refused without `flag_made_parts`, and with that field it flags them all. If
   it finds none, it doesn't need the field. A part that was superseded before has its `times_flagged`
-  raised just if the change alters which revision applies to it.
+  raised just if the change alters which revision applies to it. A change with the consent that it
+  needs is taken, unless its operation has 1,000 changes or its revision has another checksum.
 - **Planned changes.** Without `cancel_later_changes`, no change cancels an entry that starts at a
   higher serial, still applies there, and names another revision. It's only refused for that if it
   would, and the entry that's named is one that it would cancel.
@@ -235,7 +236,7 @@ For the functions that make the decisions:
 
 **Only tested:**
 - That each route passes on what it was sent and replies with what was decided, and the lists.
-- That a change finds all the made parts that it covers, and is refused past 10,000 of them.
+- That a change finds all the made parts that it covers.
 - That a change or a withdrawal raises `times_flagged` by no more than one.
 - That a schedule's ranges leave out no serial.
 - That each edit is recorded and numbered, and that a restored machine can be released.

@@ -12,15 +12,14 @@ import ./shop
 import ./state { database }
 
 pub fn add_routes(edit router: http.Router<Text>) {
-  router.write("POST /changes", add_change)
   router.read("GET /schedules", list_schedules)
   router.read("GET /program", show_program)
 
   // The limits leave room to flag a great many parts.
-  router.with(
-    http.Options { cpu: 20s, memory: 1 << 30 },
-    group => group.write("POST /withdrawals", add_withdrawal),
-  )
+  router.with(http.Options { cpu: 20s, memory: 1 << 30 }, group => {
+    group.write("POST /changes", add_change)
+    group.write("POST /withdrawals", add_withdrawal)
+  })
 }
 
 data NewChange is Json {

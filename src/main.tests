@@ -60,6 +60,20 @@ test "whatever fails, a decision covers all its parts or none, and a retry doesn
   })
 }
 
+test "whatever fails, a change is saved with its flags or not at all, and can be retried" {
+  with_shop(shop => {
+    shop.run_batch(shop.mill, [1, 2])
+    retrying = shop.eve.with_header("idempotency-key", "change")
+    reply = simulate(() => change(retrying, "B", from: 1, flags: true))
+    is_entered = shop.eve.get("/schedules").int_at("items.0.changes.size") == 3
+    if reply.end is :status(201) { expect is_entered }
+    expect shop.doubtful_serials() == if is_entered { [1, 2] } else { [] }
+
+    expect change(retrying, "B", from: 1, flags: true).int_at("number") == 3
+    expect shop.records_of(2).int_at("items.0.times_flagged") == 1
+  })
+}
+
 test "whatever fails, a withdrawal is saved with its flags or not at all, and can be retried" {
   with_shop(shop => {
     shop.run_batch(shop.mill, [1, 2])

@@ -12,10 +12,7 @@ import ./schedule { cancels, Change, governs, Schedule }
 import ./serials { has_attempt, is_held, was_scrapped }
 import ./state { machine_in, State }
 
-// They're all looked at in one change, so there has to be a limit.
-const max_parts_covered = 10_000
-
-pub type ChangeRefusal = covers_made_parts | covers_too_many_parts
+pub type ChangeRefusal = covers_made_parts
 
 pub data CancelsLaterChange { revision: Label, from_serial: Serial }
 
@@ -39,7 +36,7 @@ spec fn changes_in(state: State, job: Job) -> [Change] {
 // slip. So each takes the engineer's consent. Returns the change's number.
 pub fn change_program(edit state: State, job: Job, change: Change, consent: Consent) -> Int {
   spec earlier = changes_in(old state, job)
-  spec found = parts_covered(old state, job, change.from_serial) else []
+  spec found = parts_covered(old state, job, change.from_serial)
   spec supersedes = any key in found { is_superseded(old state, key, job, change) }
 
   // It flags each superseded part that's found, and no other.
@@ -70,11 +67,6 @@ pub fn change_program(edit state: State, job: Job, change: Change, consent: Cons
   // It needs the engineer's say-so just when there's such a part.
   claim if supersedes and not consent.flag_made_parts { fails }
   claim if fails ChangeRefusal.covers_made_parts { supersedes and not consent.flag_made_parts }
-  claim if parts_covered(old state, job, change.from_serial) is none {
-    fails
-  } else {
-    never (fails ChangeRefusal.covers_too_many_parts)
-  }
 
   // Without consent, each serial that an entry from a higher serial had keeps its revision.
   claim if succeeds and not consent.cancel_later_changes {
@@ -122,11 +114,8 @@ pub fn change_program(edit state: State, job: Job, change: Change, consent: Cons
   var schedule = copy previous
   schedule.add(change)
 
-  covered =
-    parts_covered(state, job, change.from_serial) else fail ChangeRefusal.covers_too_many_parts
-
   // The serial is tested again, so that sparing the lower ones doesn't rest on the search.
-  superseded = covered.filter(key => {
+  superseded = parts_covered(state, job, change.from_serial).filter(key => {
     state.parts.read(
       key,
       part => part.id.serial >= change.from_serial and part.revision != change.revision,
@@ -152,20 +141,17 @@ pub fn change_program(edit state: State, job: Job, change: Change, consent: Cons
   previous.changes.size + 1
 }
 
-// The job's parts from this serial onward, or none if there are too many. That it misses none is
-// only tested, as no proof was found of what `from` keeps of this index.
-fn parts_covered(state: State, job: Job, from_serial: Serial) -> List<MachineKey>? {
-  claim if result is some(keys) {
-    every key in keys {
-      state.parts.row(key) is some(part)
-        and part.id.part_number == job.0
-        and part.id.operation == job.1
-    }
+// The job's parts from this serial onward. That it misses none is only tested, as no proof was
+// found of what `from` keeps of this index.
+fn parts_covered(state: State, job: Job, from_serial: Serial) -> List<MachineKey> {
+  claim every key in result {
+    state.parts.row(key) is some(part)
+      and part.id.part_number == job.0
+      and part.id.operation == job.1
   }
 
   made = state.parts.all_by(it => it.at_operation).under(job)
-  covered = made.from((job.0, job.1, from_serial)).limit(max_parts_covered + 1).keys()
-  if covered.size > max_parts_covered { none } else { covered }
+  made.from((job.0, job.1, from_serial)).keys()
 }
 
 // Whether the part's serial has gone to another revision or to none, and not to the part's own.

@@ -69,7 +69,6 @@ with server(), ThreadPoolExecutor(16) as pool:
         for first in range(0, 10_001, 1000):
             check_in(lathe, [old])
             cut_batch(pool, lathe, ida, old, range(first, min(first + 1000, 10_001)))
-    assert change(eve, new, 0, 409, flag_made_parts=True)["error"] == "covers_too_many_parts"
     with timed("a change that flags 10,000 parts"):
         change(eve, new, 1, flag_made_parts=True)
 
@@ -82,6 +81,6 @@ with timed("restarting and reading it all back"), server():
 
 with server():
     withdraw(eve, new, 2)
-    with timed("a withdrawal that flags more parts than a change may"):
+    with timed("a withdrawal that flags 10,001 parts"):
         withdraw(eve, old, 1)
     assert [each["times_flagged"] for each in list_all(ida, "/parts", part_number="shaft")] == [1] + [2] * 10_000
