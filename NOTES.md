@@ -1,11 +1,7 @@
 # Notes
 
 ## Open questions about the spec
-Each has the answer that the program gives today, and the number that tickets know it by.
-
-- **14. Should a withdrawal need the engineer's consent to flag parts that are already made?** It
-  doesn't, as the ticket lets any change be withdrawn and has no field for that. Rule 9 has it flag
-  them, so withdrawing the wrong change can put good parts on hold until an inspector passes them.
+None is open.
 
 ## Rules that must always hold
 1. Each serial number and operation has at most one applicable revision.
@@ -37,6 +33,7 @@ Each has the answer that the program gives today, and the number that tickets kn
 19. Each serial's revision is what it would be if the withdrawn changes had never been entered.
 20. Only an engineer withdraws a change, and the history keeps both the change and its withdrawal.
 21. A retry of a part that was allowed gets the same answer however full the service is.
+22. No change or withdrawal flags a made part unless the engineer said so.
 
 ## Other rules
 - A machine asks before it cuts each part, and the part counts as made from the moment that it's
@@ -61,6 +58,7 @@ Each has the answer that the program gives today, and the number that tickets kn
   message names the lowest such entry. Every other refusal comes first.
 - A change that covers parts made with another revision is refused without `flag_made_parts`. Neither
   field stands in for the other. Every attempt counts, even after it has been reworked.
+- A withdrawal that gives a part back the revision that it was cut with needs no consent for it.
 - A withdrawal takes no flag off, so the parts that the mistaken change flagged still need a decision.
 - A withdrawal doesn't bring back an entry that a remaining later change also overrides, even though
   that change needed no `cancel_later_changes` when it was entered.

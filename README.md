@@ -49,7 +49,7 @@ a part number, through all its operations, and a *record* is one cut of it.
 | `POST`, `DELETE /accounts/:name/key` | admin | Replaces or revokes a key |
 | `GET /accounts` | admin | The accounts |
 | `POST /changes` | engineer | A program's fields, `from_serial`, `flag_made_parts?` and `cancel_later_changes?` |
-| `POST /withdrawals` | engineer | `{part_number, operation, change_number, note?}` takes back a change, and replies with it |
+| `POST /withdrawals` | engineer | `{part_number, operation, change_number, note?, flag_made_parts?}` takes back a change, and replies with it |
 | `POST /check-ins` | machine | `{programs, fixtures, next?}`: all that it has loaded and mounted, and its next part |
 | `POST /parts` | machine | `{part, revision}`, before each cut. 201 means go, and 409 means don't |
 | `POST /verdicts` | inspector | `{part, attempt?, outcome, note?}`, where a trial part's outcome is `accepted` or `rejected` |
@@ -72,8 +72,10 @@ never been entered. It stays in the list, and its revision stays approved. A wit
 there's no such change, and 409 `already_withdrawn` the second time. It can't be undone, but the
 change can be entered again.
 
-**A withdrawal flags made parts without asking.** If it alters a made part's revision to another than
-the part was cut with, or to none, the part gets `superseded_revision` and is held for an inspector.
+If a withdrawal alters a made part's revision to another than the part was cut with, or to none, the
+part gets `superseded_revision` and is held for an inspector. So a withdrawal that would flag any
+part, or flag one again, gets 409 `covers_made_parts` and changes nothing, unless `flag_made_parts`
+is true. 404 and `already_withdrawn` come first.
 
 A check-in is answered with `{action, reason, program, needs_trial}`, where `program` is the one for
 the next part. The `action` is one of:
@@ -216,10 +218,11 @@ For the functions that make the decisions:
 - **Planned changes.** Without `cancel_later_changes`, no change cancels an entry that starts at a
   higher serial, still applies there, and names another revision. It's only refused for that if it
   would, and the entry that's named is one that it would cancel.
-- **Withdrawals.** One is taken just when its change exists and hasn't been withdrawn. It's recorded
-  on that change and no other, and a refused one changes nothing. It flags a made part, and raises
-  its `times_flagged`, just when it alters which revision applies to the part, and the result isn't
-  the one that it was cut with.
+- **Withdrawals.** One is taken just when its change exists and hasn't been withdrawn, and it has
+  `flag_made_parts` or would flag no part. It's recorded on that change and no other, and a refused
+  one changes nothing. It flags a made part, and raises its `times_flagged`, just when it alters which
+  revision applies to the part, and the result isn't the one that it was cut with.
+- **Consent.** Without `flag_made_parts`, neither a change nor a withdrawal touches any part's flags.
 - **Verdicts.** One is taken just when its part is the machine's pending trial. A rejection flags
   that part and no other.
 - **Decisions.** One is taken just when every entry names a flagged record by its present

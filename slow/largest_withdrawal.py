@@ -32,7 +32,7 @@ with server() as process, ThreadPoolExecutor(16) as pool:
     assert list_all(ida, "/doubtful-parts") == []
 
     with timed("a withdrawal that flags every part"):
-        withdraw(eve, USED, 1, note=NOTE)
+        withdraw(eve, USED, 1, note=NOTE, flag_made_parts=True)
     print(next(line for line in open(f"/proc/{process.pid}/status") if line.startswith("VmHWM")), end="")
 
 with timed("restarting and reading it all back"), server():

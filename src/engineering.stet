@@ -85,10 +85,11 @@ data NewWithdrawal is Json {
   operation: Label,
   change_number: Int,
   note: Note = "",
+  flag_made_parts: Bool = false,
 }
 
 fn add_withdrawal(engineer: Engineer, request: Request, new: NewWithdrawal) -> Response {
-  NewWithdrawal { part_number, operation, change_number, note } = new
+  NewWithdrawal { part_number, operation, change_number, note, flag_made_parts } = new
   database.write(request, engineer.caller, (state, tx) => {
     sign_off = SignOff { by: tx.user_id, at: tx.now, note }
     change = shop.withdraw_change(
@@ -96,10 +97,12 @@ fn add_withdrawal(engineer: Engineer, request: Request, new: NewWithdrawal) -> R
       (part_number, operation),
       change_number,
       sign_off,
-    ) catch refusal {
-      match refusal {
-        :no_such_change => fail error.not_found()
-        :already_withdrawn => fail error.conflict(code: "{refusal}")
+      flag_made_parts,
+    ) catch e {
+      match e {
+        schedule.WithdrawalRefusal(:no_such_change) => fail error.not_found()
+        schedule.WithdrawalRefusal(refusal) => fail error.conflict(code: "{refusal}")
+        shop.ChangeRefusal(refusal) => fail error.conflict(code: "{refusal}")
       }
     }
 

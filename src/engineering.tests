@@ -281,14 +281,14 @@ test "a withdrawal flags and holds the parts that were cut under its change, and
     retrying = shop.mill.with_header("idempotency-key", "part")
     expect cut(shop.mill, 200, "B").status() == 201 and cut(retrying, 199, "B").status() == 201
 
-    expect withdraw(shop.eve, 2).status() == 201
+    expect withdraw(shop.eve, 2, flags: true).status() == 201
     expect shop.doubtful_serials("?open=true") == [100, 199]
     expect shop.records_of(100).json_at("items.0.doubts") == `["superseded_revision"]`
     expect shop.send_on(100) == "part_on_hold"
     expect refusal(cut(retrying, 199, "B")) == "409 already_made"
 
     // This leaves serial 99 with no revision. The others lose theirs too, which is a new doubt.
-    expect withdraw(shop.eve, 1).status() == 201
+    expect withdraw(shop.eve, 1, flags: true).status() == 201
     expect shop.doubtful_serials() == [99, 100, 199]
     expect shop.records_of(99).int_at("items.0.times_flagged") == 1
     expect shop.records_of(100).int_at("items.0.times_flagged") == 2
@@ -306,7 +306,7 @@ test "a withdrawal takes no flag off, and only reopens a part by giving it yet a
 
     // The part goes from D to D, to C, and back to its own.
     for (number, times, is_open) in [(5, 2, false), (4, 3, true), (3, 3, true)] {
-      expect withdraw(shop.eve, number).status() == 201
+      expect withdraw(shop.eve, number, flags: number == 4).status() == 201
       expect shop.records_of(5).int_at("items.0.times_flagged") == times
       expect shop.records_of(5).json_at("items.0.is_open") == "{is_open}"
     }
@@ -317,11 +317,44 @@ test "a part that's asked for during a withdrawal is either refused or flagged" 
   with_shop(shop => {
     _ = check_in(shop.mill, [loaded("A"), loaded("B")])
     statuses = simulate(only: [], () => tasks.map_index(2, i => {
-      (if i == 0 { withdraw(shop.eve, 2) } else { cut(shop.mill, 100, "B") }).status()
+      (if i == 0 { withdraw(shop.eve, 2, flags: true) } else { cut(shop.mill, 100, "B") }).status()
     }))
 
     expect statuses[0] == 201 and statuses[1] is 201 | 409
     expect shop.doubtful_serials() == if statuses[1] == 201 { [100] } else { [] }
+  })
+}
+
+test "of a part and a withdrawal that has no consent to flag it, only the first is taken" {
+  with_shop(shop => {
+    _ = check_in(shop.mill, [loaded("A"), loaded("B")])
+    statuses = simulate(only: [], () => tasks.map_index(2, i => {
+      (if i == 0 { withdraw(shop.eve, 2) } else { cut(shop.mill, 100, "B") }).status()
+    }))
+
+    expect statuses.sorted() == [201, 409] and shop.doubtful_serials().is_empty()
+  })
+}
+
+test "a withdrawal only flags a made part, or flags it again, if the engineer says so" {
+  with_plan([("A", 1)], eve => {
+    mill = new_account("mill", "machine")
+    _ = check_in(mill, [loaded("A")])
+    expect cut(mill, 1).status() == 201
+    expect refusal(withdraw(eve, 1)) == "409 covers_made_parts"
+    expect eve.get("/doubtful-parts").int_at("items.size") == 0
+
+    expect change(eve, "B", from: 1, flags: true).status() == 201
+    expect withdraw(eve, 2).status() == 201
+    expect refusal(withdraw(eve, 2)) == "409 already_withdrawn"
+    expect refusal(withdraw(eve, 3)) == "404 not_found"
+    expect refusal(withdraw(eve, 1)) == "409 covers_made_parts"
+    expect eve.get("/schedules").json_at("items.0.changes.0.withdrawal") == "null"
+    expect eve.get("/doubtful-parts").int_at("items.0.times_flagged") == 1
+
+    expect withdraw(eve, 1, flags: true).status() == 201
+    expect eve.get("/doubtful-parts").int_at("items.0.times_flagged") == 2
+    expect refusal(withdraw(eve, 1)) == "409 already_withdrawn"
   })
 }
 

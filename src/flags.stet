@@ -49,6 +49,7 @@ pub fn flag_all(
     }
   }
 
+  claim if keys.is_empty() { identical(flagged, old flagged) }
   claim counts_new_doubts(old flagged, flagged)
   claim every key: MachineKey { repeats_in(flagged, key) == repeats_in(old flagged, key) }
 
@@ -70,6 +71,7 @@ pub fn flag_all(
 
 // Counts one more flag for each of these parts that's already superseded.
 pub fn count_repeats(edit flagged: FlagTable, keys: [MachineKey]) {
+  claim if keys.is_empty() { identical(flagged, old flagged) }
   claim every key: MachineKey { flagged.row(key)?.doubts == (old flagged).row(key)?.doubts }
   claim every key: MachineKey {
     (was, now) = (repeats_in(old flagged, key), repeats_in(flagged, key))

@@ -78,12 +78,12 @@ test "whatever fails, a withdrawal is saved with its flags or not at all, and ca
   with_shop(shop => {
     shop.run_batch(shop.mill, [1, 2])
     retrying = shop.eve.with_header("idempotency-key", "withdrawal")
-    reply = simulate(() => withdraw(retrying, 1))
+    reply = simulate(() => withdraw(retrying, 1, flags: true))
     is_withdrawn = shop.eve.get("/schedules").json_at("items.0.changes.0.withdrawal") != "null"
     if reply.end is :status(201) { expect is_withdrawn }
     expect shop.doubtful_serials() == if is_withdrawn { [1, 2] } else { [] }
 
-    expect withdraw(retrying, 1).status() == 201
+    expect withdraw(retrying, 1, flags: true).status() == 201
     expect shop.records_of(2).int_at("items.0.times_flagged") == 1
   })
 }

@@ -56,7 +56,7 @@ type Step =
   | give_verdict(Tool, Bool)
   | restore_and_release(Tool)
   | enter_change(Job, Revision, Serial, Consent)
-  | withdraw_change(Job, ChangesBack)
+  | withdraw_change(Job, ChangesBack, Bool)
   | decide_on(Choice, Pick, Pick?)
   | pass_open_parts
   | crash
@@ -440,15 +440,15 @@ fn Model.enter_change(
 
 fn Model.last_number(self, job: Job) -> Int { (@changes + @withdrawn).count(it => it.job == job) }
 
-fn Model.withdraw_change(edit self, shop: Shop, job: Job, back: ChangesBack) {
+fn Model.withdraw_change(edit self, shop: Shop, job: Job, back: ChangesBack, flags: Bool) {
   number = @last_number(job) - back
-  reply = withdraw(shop.eve, number, job.operation, job.part_number)
+  reply = withdraw(shop.eve, number, job.operation, job.part_number, flags: flags)
   at = @changes.find_where(it => it.job == job and it.number == number) else {
     expect refusal(reply) == if number < 1 { "404 not_found" } else { "409 already_withdrawn" }
     return
   }
 
-  expect reply.status() == 201 and reply.int_at("from_serial") == @changes[at].from
+  unchanged = copy self
   before = @parts(job).map(part => (part, @revision(job, part.serial)))
   @withdrawn.push(@changes.remove(at))
   for (part, was) in before {
@@ -459,6 +459,13 @@ fn Model.withdraw_change(edit self, shop: Shop, job: Job, back: ChangesBack) {
     } else if now != was {
       @flagged_again.push(part)
     }
+  }
+
+  if not flags and @parts(job).any(part => @times_flagged(part) != unchanged.times_flagged(part)) {
+    expect refusal(reply) == "409 covers_made_parts"
+    self = unchanged
+  } else {
+    expect reply.status() == 201 and reply.int_at("from_serial") == unchanged.changes[at].from
   }
 }
 
@@ -517,7 +524,7 @@ fn Model.take_step(edit self, shop: Shop, step: Step) {
       @histories[Int(tool)].events.push(:released)
     }
     :enter_change(job, revision, from, consent) => @enter_change(shop, job, revision, from, consent)
-    :withdraw_change(job, back) => @withdraw_change(shop, job, back)
+    :withdraw_change(job, back, flags) => @withdraw_change(shop, job, back, flags)
     :decide_on(choice, first, second) =>
       @decide_on(shop, choice, [some(first), second].filter_map(pick => @picked(try pick)))
     :pass_open_parts => {
@@ -626,7 +633,7 @@ fn Model.step_at(self, tool: Tool, job: Job, serial: Serial) -> Step {
     7..=8 => :report(tool, :everything, job, serial)
     9..=11 => :decide_on(:use_as_is, pick, none)
     12..=21 => :decide_on(:rework, pick, none)
-    22..=23 => :withdraw_change(job, Sim.below(2))
+    22..=23 => :withdraw_change(job, Sim.below(2), Sim.below(4) > 0)
     else => :cut_part(tool, job, serial, @revision(job, serial) else :a)
   }
 }

@@ -78,7 +78,13 @@ test "history is only added to" {
 }
 
 fn withdraw_change(edit state: State, note: Str = "") {
-  _ = shop.withdraw_change(edit state, ("bracket", "10"), 1, SignOff { ..sign_off, note })
+  _ = shop.withdraw_change(
+    edit state,
+    ("bracket", "10"),
+    1,
+    SignOff { ..sign_off, note },
+    flag_made_parts: true,
+  )
 }
 
 test "only an engineer withdraws a change" {

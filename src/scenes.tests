@@ -61,11 +61,13 @@ pub fn withdraw(
   operation: Str = "10",
   part_number: Str = "bracket",
   note: Str? = none,
+  flags: Bool = false,
 ) -> Reply {
-  body = json.object()
+  var body = json.object()
     .put("part_number", part_number)
     .put("operation", operation)
     .put("change_number", number)
+  if flags { body = body.put("flag_made_parts", true) }
   by.post("/withdrawals", (if note is some(text) { body.put("note", text) } else { body }).finish())
 }
 

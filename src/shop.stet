@@ -65,6 +65,7 @@ pub fn change_program(edit state: State, job: Job, change: Change, consent: Cons
   }
 
   // It needs the engineer's say-so just when there's such a part.
+  claim if not consent.flag_made_parts { identical(state.flags, old state.flags) }
   claim if supersedes and not consent.flag_made_parts { fails }
   claim if fails ChangeRefusal.covers_made_parts { supersedes and not consent.flag_made_parts }
 
@@ -161,12 +162,38 @@ spec fn is_newly_superseded(before: State, after: State, key: MachineKey) -> Boo
     and after.applicable(part.id)?.revision != part.revision
 }
 
-// Returns the change as it now stands. Like a change, it flags the made parts that it leaves with
-// another revision than they were cut with.
-pub fn withdraw_change(edit state: State, job: Job, number: Int, sign_off: SignOff) -> Change {
-  spec earlier = changes_in(old state, job)
+// Whether this change applies to the part, and without it the serial would have neither that
+// revision nor the part's own.
+spec fn would_supersede(state: State, job: Job, number: Int, key: MachineKey) -> Bool {
+  part = state.parts.row(key) else return false
+  changes = changes_in(state, job)
+  part.id.job() == job
+    and governs(changes, number - 1, part.id.serial)
+    and every at in 0..number - 1 {
+      if governs(changes[..number - 1], at, part.id.serial) {
+        changes[at].revision != changes[number - 1].revision
+          and changes[at].revision != part.revision
+      }
+    }
+}
 
-  claim succeeds == (1 <= number <= earlier.size and earlier[number - 1].withdrawal is none)
+// Returns the change as it now stands. Like a change, it flags the made parts that it leaves with
+// another revision than they were cut with, and that takes the engineer's consent.
+pub fn withdraw_change(
+  edit state: State,
+  job: Job,
+  number: Int,
+  sign_off: SignOff,
+  flag_made_parts: Bool,
+) -> Change {
+  spec earlier = changes_in(old state, job)
+  spec is_standing = 1 <= number <= earlier.size and earlier[number - 1].withdrawal is none
+  spec supersedes = any key: MachineKey { would_supersede(old state, job, number, key) }
+
+  claim succeeds == (is_standing and (flag_made_parts or not supersedes))
+  claim fails ChangeRefusal.covers_made_parts
+    == (is_standing and supersedes and not flag_made_parts)
+  claim if not flag_made_parts { identical(state.flags, old state.flags) }
   claim if fails { identical(state, old state) }
 
   // That change gets its withdrawal, and no other is touched.
@@ -210,6 +237,8 @@ pub fn withdraw_change(edit state: State, job: Job, number: Int, sign_off: SignO
       revision != withdrawn.revision and revision != part.revision
     }) == true
   })
+
+  if not superseded.is_empty() and not flag_made_parts { fail ChangeRefusal.covers_made_parts }
 
   count_repeats(edit state.flags, superseded)
   flag_all(edit state.flags, superseded, :superseded_revision)

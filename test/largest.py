@@ -82,5 +82,5 @@ with timed("restarting and reading it all back"), server():
 with server():
     withdraw(eve, new, 2)
     with timed("a withdrawal that flags 10,001 parts"):
-        withdraw(eve, old, 1)
+        withdraw(eve, old, 1, flag_made_parts=True)
     assert [each["times_flagged"] for each in list_all(ida, "/parts", part_number="shaft")] == [1] + [2] * 10_000

@@ -24,7 +24,10 @@ with server(), ThreadPoolExecutor(16) as pool:
         check_in(mill, [A], ["F"])
         cut_batch(pool, mill, ida, A, SERIALS[at : at + 1000])
 
-    withdraw(eve, A, 1)
+    assert withdraw(eve, A, 1, 409)["error"] == "covers_made_parts"
+    assert list_all(eve, "/schedules")[0]["changes"][0]["withdrawal"] is None
+    assert list_all(ida, "/doubtful-parts") == []
+    withdraw(eve, A, 1, flag_made_parts=True)
     assert are_all_open(ida, times_flagged=1)
 
     assert change(eve, A, 1)["number"] == 2
