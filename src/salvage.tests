@@ -1,0 +1,86 @@
+// What a refused check-in counts for, on the whole server. The bodies are written by hand, since no
+// encoder would send them.
+import json
+import server/scenarios
+import ./scenes {
+  Shop, change, check_in, checksum, cut, judge, loaded, new_account, refusal, told, with_server,
+}
+
+with scenarios
+
+// A name, and its value as JSON.
+type Member = (Text, Text)
+
+fn object_of(members: [Member]) -> Text {
+  "\{{members.map(((name, value)) => "\"{name}\":{value}").join(",")}}"
+}
+
+fn fields_of(program: Program) -> List<Member> {
+  Program { part_number, operation, revision, sha256 } = program
+  [
+    ("part_number", json.quote(part_number)),
+    ("operation", json.quote(operation)),
+    ("revision", json.quote(revision)),
+    ("sha256", json.quote(sha256)),
+  ]
+}
+
+fn with_value(members: [Member], name: Str, value: Str) -> List<Member> {
+  members.map(member => if member.0 == name { (Text(name), Text(value)) } else { copy member })
+}
+
+fn Shop.approve(self, program: Program) {
+  members = fields_of(program) + [("from_serial", "1")]
+  expect @eve.post("/changes", object_of(members)).status() == 201
+}
+
+fn Shop.send_check_in(self, fields: [Member], fixtures: Str = `["F"]`) -> Int {
+  body = object_of([("programs", "[{object_of(fields)}]"), ("fixtures", fixtures)])
+  @mill.post("/check-ins", body).status()
+}
+
+fn Shop.cut_with(self, program: Program, serial: Int) -> scenarios.Reply {
+  cut(@mill, serial, program.revision, program.operation, program.part_number)
+}
+
+// What comes of asking for this serial: "run", "trial" or the reason not to cut it.
+fn Shop.ask_for(self, program: Program, serial: Int) -> Text {
+  reply = @cut_with(program, serial)
+  if reply.status() != 201 { return refusal(reply) }
+  if reply.json_at("is_trial") == "true" { "trial" } else { "run" }
+}
+
+fn Shop.edit_count(self) -> Int { @ida.get("/edits").int_at("items.size") }
+
+// The mill has reported this program and these fixtures, and has had serial 1 accepted as its
+// trial.
+fn with_mill(program: Program, fixtures: Str, scene: fn(Shop)) {
+  with_server(() => {
+    shop = Shop {
+      eve: new_account("eve", "engineer"),
+      ida: new_account("ida", "inspector"),
+      mill: new_account("mill", "machine"),
+      lathe: new_account("lathe", "machine"),
+    }
+
+    shop.approve(program)
+    expect shop.send_check_in(fields_of(program), fixtures) == 200
+    expect shop.ask_for(program, 1) == "trial"
+    expect judge(shop.ida, 1, "accepted", program.operation, program.part_number).status() == 201
+    scene(shop)
+  })
+}
+
+test "a revision that's sent as a number is only an edit if it's spelled another way" {
+  (label, respelled) = each(("1.1", "1.10"), ("2.0", "2"), ("2", "2.0"))
+  program = loaded(label)
+  with_mill(program, `["F"]`, shop => {
+    expect shop.send_check_in(with_value(fields_of(program), "revision", label)) == 400
+    expect shop.edit_count() == 0 and shop.doubtful_serials().is_empty()
+    expect shop.ask_for(program, 2) == "run"
+
+    expect shop.send_check_in(with_value(fields_of(program), "revision", respelled)) == 400
+    expect shop.edit_count() == 1 and shop.doubtful_serials() == [1, 2]
+    expect shop.ida.get("/edits").text_at("items.0.programs.0.revision") == respelled
+  })
+}
