@@ -1,6 +1,7 @@
 // What a refused check-in counts for, on the whole server. The bodies are written by hand, since no
 // encoder would send them.
 import json
+import sim
 import server/scenarios
 import ./scenes {
   Shop, change, check_in, checksum, cut, judge, loaded, new_account, refusal, told, with_server,
@@ -82,5 +83,42 @@ test "a revision that's sent as a number is only an edit if it's spelled another
     expect shop.send_check_in(with_value(fields_of(program), "revision", respelled)) == 400
     expect shop.edit_count() == 1 and shop.doubtful_serials() == [1, 2]
     expect shop.ida.get("/edits").text_at("items.0.programs.0.revision") == respelled
+  })
+}
+
+// Many of these are the same number, and some fit no Int or float.
+fn draw_number() -> Text {
+  sign = sim.one_of(["", "", "-"])
+  whole = sim.one_of(["0", "1", "10", "99999999999999999999"])
+  fraction = sim.one_of(["", "", ".0", ".1", ".10"])
+  exponent = sim.one_of(["", "", "", "e0", "E0", "e+1", "e999"])
+  "{sign}{whole}{fraction}{exponent}"
+}
+
+test "any number for any label stands for the label that's spelled the same" (_run: u64) {
+  labels = List.filled_by(4, _ => draw_number())
+  program = loaded(labels[2], labels[1], part_number: labels[0])
+  with_mill(program, "[\"{labels[3]}\"]", shop => {
+    var sent = copy labels
+    for serial in [2, 3] {
+      fields = fields_of(program).map(((name, value)) => {
+        at = ["part_number", "operation", "revision"].find(name) else return (copy name, copy value)
+        (copy name, copy sent[at])
+      })
+
+      expect shop.send_check_in(fields, "[{sent[3]}]") == 400
+      is_edit = sent[..3] != labels[..3]
+      expect shop.doubtful_serials() == if is_edit { [1, 2] } else { [] }
+      expect shop.ask_for(program, serial)
+        == if is_edit {
+          "409 unapproved_edit"
+        } else if sent != labels {
+          "409 not_loaded"
+        } else {
+          "run"
+        }
+
+      sent[Sim.below(4)] = draw_number()
+    }
   })
 }
