@@ -45,8 +45,8 @@ None is open.
   edit to any program of that operation flags them too. An edit under another part number or
   operation doesn't, and no list shows the parts that are still waiting.
 - A program that can't be read, such as one with no revision, is an edit. A bad label is recorded as
-  `(unreadable)`, and a bad checksum as zeros. A checksum in upper case, or a number for a label, is
-  taken for what it means. A program with two different checksums can't be read.
+  `(unreadable)`, and a bad checksum as zeros. A checksum in upper case is taken for what it means.
+  A program with two different checksums can't be read.
 - Any difference in the set of fixtures that a machine reports is a fixture change. It calls for a
   new trial of every program there, as the service doesn't know which uses which.
 - Parts that were cut before a fixture change was reported aren't doubtful. They're recorded with the

@@ -86,7 +86,11 @@ the next part. The `action` is one of:
 - `idle`: no next part was named.
 
 A check-in that's refused, or that there's no room for, vouches for nothing, but an edit or a fixture
-change in it still counts. An edit is only lost in these cases:
+change in it still counts. It's read by these rules:
+- A number stands for the label that's spelled just as it was sent, so `2.0` is "2.0", and `1.10`
+  isn't "1.1". That goes for part numbers, operations, revisions and fixtures, but not checksums.
+
+An edit is only lost in these cases:
 - The body has no list of programs to read. It isn't JSON, it's over 512 KiB, or its `programs` is
   missing or isn't a list, as when one program is sent as an object.
 - Not even the stop can be saved, which takes up to 1 KB. The disk is full or failing, or memory's

@@ -26,7 +26,7 @@ const unreadable_label: Label = "(unreadable)"
 const unreadable_checksum: Sha256 = "0".repeat(64)
 
 // An approved program mustn't pass for an edit just because of how it's written, so this takes a
-// checksum in upper case, and a number for a label.
+// checksum in upper case, and a number for the label that's spelled the same.
 fn program_in(entry: json.Node) -> Program {
   checksums = values_of(entry, "sha256").map(value => (value.as_text() else "").lower_ascii())
   checksum = if Set.of(checksums).size == 1 { copy checksums[0] } else { "" }
@@ -39,6 +39,6 @@ fn program_in(entry: json.Node) -> Program {
 }
 
 fn label_in(field: json.Node) -> Label {
-  text: Text = if field.as_int() is some(number) { "{number}" } else { field.as_text() else "" }
+  text = if field.value() is :number(spelling) { spelling } else { field.as_text() else "" }
   Label.of(text) else unreadable_label
 }
