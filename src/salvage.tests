@@ -122,3 +122,26 @@ test "any number for any label stands for the label that's spelled the same" (_r
     }
   })
 }
+
+// The mill checks in with A and these members, and is refused.
+fn Shop.send_fixtures(self, members: [Member], programs_at: Size = 0) {
+  var all = copy members
+  all.insert(programs_at, ("programs", "[{json.encode(loaded("A"))}]"))
+  expect @mill.post("/check-ins", object_of(all)).status() == 400
+}
+
+test "fixtures that aren't just the machine's own list take a new trial" {
+  with_mill(loaded("A"), `["F"]`, shop => {
+    values: List<Text> = each([`"G"`], [`"F"`], ["null"], ["[7]"], [`["G"]`, `["F"]`])
+    shop.send_fixtures(values.map(value => ("fixtures", value)))
+    expect shop.ask_for(loaded("A"), 2) == "409 not_loaded"
+    expect told(check_in(shop.mill, [loaded("A")], next: 2, fixture: "F")) == "make_trial A"
+  })
+}
+
+test "a refused check-in that repeats the machine's fixtures, or gives none, leaves them alone" {
+  with_mill(loaded("A"), `["F"]`, shop => {
+    shop.send_fixtures(List.filled(each(0, 2), ("fixtures", `["F"]`)))
+    expect shop.ask_for(loaded("A"), 2) == "run"
+  })
+}
