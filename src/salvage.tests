@@ -145,3 +145,40 @@ test "a refused check-in that repeats the machine's fixtures, or gives none, lea
     expect shop.ask_for(loaded("A"), 2) == "run"
   })
 }
+
+// A value for `fixtures`, and the fixtures that it lists, or "?" if it's not a list of labels.
+const fixture_values: List<(Text, Text)> = [
+  (`[]`, ""),
+  (`["F"]`, "F"),
+  (`["F","F"]`, "F"),
+  (`["G"]`, "G"),
+  (`["F","7"]`, "7 F"),
+  (`[7,"F"]`, "7 F"),
+  (`["(unreadable)"]`, "(unreadable)"),
+  (`[null]`, "?"),
+  (`[""]`, "?"),
+  (`["F",true]`, "?"),
+  (`[["F"]]`, "?"),
+  (`{"F":"F"}`, "?"),
+  (`{}`, "?"),
+  (`"F"`, "?"),
+  (`7`, "?"),
+  (`null`, "?"),
+]
+
+test "a trial outlasts a refused check-in just if each value lists the same fixtures" (_run: u64) {
+  (reported, present) = fixture_values[sim.one_of([0, 1, 4, 6])]
+  same = fixture_values.filter(value => value.1 == present)
+  given = List.filled_by(Sim.below(4), _ => sim.one_of(sim.one_of([same, fixture_values])))
+  with_mill(loaded("A"), reported, shop => {
+    var members: List<Member> = given.map(value => (Text("fixtures"), copy value.0))
+    members.push(("next", "5"))
+    shop.send_fixtures(members, programs_at: Sim.below(members.size + 1))
+
+    is_changed = given.any(value => value.1 != present)
+    expect shop.ask_for(loaded("A"), 2) == if is_changed { "409 not_loaded" } else { "run" }
+    expect shop.send_check_in(fields_of(loaded("A")), reported) == 200
+    expect shop.ask_for(loaded("A"), 3) == if is_changed { "trial" } else { "run" }
+    expect shop.edit_count() == 0
+  })
+}
