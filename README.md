@@ -89,6 +89,9 @@ A check-in that's refused, or that there's no room for, vouches for nothing, but
 change in it still counts. It's read by these rules:
 - A number stands for the label that's spelled just as it was sent, so `2.0` is "2.0", and `1.10`
   isn't "1.1". That goes for part numbers, operations, revisions and fixtures, but not checksums.
+- It shows a fixture change unless every value that it gives for `fixtures` is a list of just the
+  machine's present fixtures, with none left out, in any order. If it gives none, they stay as they
+  were. After a change, a part gets `not_loaded` until the next check-in, and is then a trial.
 
 An edit is only lost in these cases:
 - The body has no list of programs to read. It isn't JSON, it's over 512 KiB, or its `programs` is

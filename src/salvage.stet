@@ -2,8 +2,9 @@
 import json
 import ./names { Label, Program, Sha256 }
 
-// `fixtures` is none if the body has no list of them.
-pub data Salvage { programs: List<Program>, fixtures: Set<Label>? }
+// `fixtures` has an item for each value that the body gives, which is none unless it's a list of
+// labels.
+pub data Salvage { programs: List<Program>, fixtures: List<Set<Label>?> }
 
 pub fn read_check_in(body: [u8]) -> Salvage? {
   lenient = json.Options { allow_duplicates: true, keep_deeper_raw: true }
@@ -11,11 +12,11 @@ pub fn read_check_in(body: [u8]) -> Salvage? {
   lists = values_of(report.root(), "programs").filter_map(value => value.as_list())
   Salvage {
     programs: lists.flat_map(items => items.map(program_in)),
-    fixtures: report.at("fixtures").as_list().map(items => Set.of(items.map(label_in))),
+    fixtures: values_of(report.root(), "fixtures").map(fixtures_in),
   }
 }
 
-// If a name is repeated, any of its values might be the one that shows an edit.
+// If a name is repeated, any of its values might be the one that shows a change.
 fn values_of(object: json.Node, name: Str) -> List<json.Node> {
   members = (object.as_object() else json.no_members).list()
   members.filter(member => member.name == name).map(member => member.value)
@@ -31,14 +32,20 @@ fn program_in(entry: json.Node) -> Program {
   checksums = values_of(entry, "sha256").map(value => (value.as_text() else "").lower_ascii())
   checksum = if Set.of(checksums).size == 1 { copy checksums[0] } else { "" }
   Program {
-    part_number: label_in(entry.at("part_number")),
-    operation: label_in(entry.at("operation")),
-    revision: label_in(entry.at("revision")),
+    part_number: label_in(entry.at("part_number")) else unreadable_label,
+    operation: label_in(entry.at("operation")) else unreadable_label,
+    revision: label_in(entry.at("revision")) else unreadable_label,
     sha256: Sha256.of(checksum) else unreadable_checksum,
   }
 }
 
-fn label_in(field: json.Node) -> Label {
+fn fixtures_in(value: json.Node) -> Set<Label>? {
+  var fixtures = Set<Label>()
+  for item in try value.as_list() { fixtures.add(try label_in(item)) }
+  fixtures
+}
+
+fn label_in(field: json.Node) -> Label? {
   text = if field.value() is :number(spelling) { spelling } else { field.as_text() else "" }
-  Label.of(text) else unreadable_label
+  Label.of(text)
 }

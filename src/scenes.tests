@@ -127,8 +127,10 @@ pub fn flawed_check_in(by: TestClient, flaw: Flaw, programs: [Program], fixture:
   match flaw {
     :mistyped_serial => body = `{"next":{"serial":"SN-4"},` + body[1..]
     :unknown_field => body = `{"firmware":2,` + body[1..]
-    :repeated_names =>
-      body = `{"programs":[],"fixtures":[],` + body[1..body.size - 1] + `,"programs":[]}`
+    :repeated_names => {
+      ahead = "\"programs\":[],\"fixtures\":[{json.quote(fixture)}]"
+      body = "\{{ahead},{body[1..body.size - 1]},\"programs\":[]}"
+    }
     :not_utf8 => {
       latin_1 = concat([`{"next":{"part_number":"`, [u8(0xd8)], `"},`, body[1..]])
       as_json = by.with_header("content-type", "application/json")

@@ -391,7 +391,7 @@ pub fn heed_refused_check_in(
   edit state: State,
   name: Str,
   programs: [Program],
-  fixtures: Set<Label>?,
+  fixtures: [Set<Label>?],
   now: Moment,
   max_listed: Size = max_programs,
 ) {
@@ -422,9 +422,13 @@ pub fn heed_refused_check_in(
   }
 
   // No trial outlasts a sign of other fixtures.
-  claim if fixtures is some(shown) and shown != was.fixtures {
+  spec keeps_fixtures = every shown in fixtures { shown is some(listed) and listed == was.fixtures }
+  claim if not keeps_fixtures {
     every program: Program { not machine_in(state, name).tried.has(program) }
   }
+
+  // If it shows just the approved setup, nothing changes.
+  claim if all_match(old state, programs) and keeps_fixtures { identical(state, old state) }
 
   // It vouches for no part.
   claim machine_in(state, name).matched_through == was.matched_through
@@ -438,7 +442,7 @@ pub fn heed_refused_check_in(
     put_in_doubt(edit state, machine, name, unapproved)
     machine.set_up(listed, machine.fixtures)
     state.machines.put(name, machine)
-  } else if fixtures is some(shown) and shown != machine.fixtures {
+  } else if fixtures.any(shown => shown != machine.fixtures) {
     // With nothing loaded, it can't cut until a check-in has said how it's set up.
     machine.set_up([], machine.fixtures)
     state.machines.put(name, machine)
