@@ -182,3 +182,30 @@ test "a trial outlasts a refused check-in just if each value lists the same fixt
     expect shop.edit_count() == 0
   })
 }
+
+test "a program that gives two different values for a field is an edit" {
+  fields = fields_of(loaded("A"))
+  with_mill(loaded("A"), `["F"]`, shop => {
+    expect shop.send_check_in(fields + [("revision", `"A"`)]) == 400
+    expect shop.edit_count() == 0
+
+    ahead: List<Member> =
+      each([("revision", `"X"`)], [("operation", `"20"`)], [("part_number", `"Z"`)])
+    expect shop.send_check_in(ahead + fields) == 400
+    expect shop.edit_count() == 1 and shop.doubtful_serials() == [1]
+    expect shop.ask_for(loaded("A"), 2) == "409 unapproved_edit"
+  })
+}
+
+test "a program that can't be read is an edit, even if what's recorded for it is approved" {
+  (name, program) = each(
+    ("sha256", Program { ..loaded("A"), sha256: "0".repeat(64) }),
+    ("revision", loaded("(unreadable)")),
+  )
+
+  with_mill(program, `["F"]`, shop => {
+    expect shop.send_check_in(with_value(fields_of(program), name, `""`)) == 400
+    expect shop.edit_count() == 1 and shop.doubtful_serials() == [1]
+    expect shop.ask_for(program, 2) == "409 unapproved_edit"
+  })
+}
