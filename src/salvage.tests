@@ -30,8 +30,8 @@ fn with_value(members: [Member], name: Str, value: Str) -> List<Member> {
   members.map(member => if member.0 == name { (Text(name), Text(value)) } else { copy member })
 }
 
-fn Shop.approve(self, program: Program) {
-  members = fields_of(program) + [("from_serial", "1")]
+fn Shop.approve(self, program: Program, from_serial: Int = 1) {
+  members = fields_of(program) + [("from_serial", "{from_serial}")]
   expect @eve.post("/changes", object_of(members)).status() == 201
 }
 
@@ -207,5 +207,69 @@ test "a program that can't be read is an edit, even if what's recorded for it is
     expect shop.send_check_in(with_value(fields_of(program), name, `""`)) == 400
     expect shop.edit_count() == 1 and shop.doubtful_serials() == [1]
     expect shop.ask_for(program, 2) == "409 unapproved_edit"
+  })
+}
+
+// A field's value as JSON, and what it stands for, or "?" if it can't be read.
+type Value = (Text, Text)
+
+// Half of the time these are just spellings of the field's own value.
+fn draw_values(own: Str, other: Str) -> List<Value> {
+  respelled = if own.size == 64 {
+    json.quote(own.upper_ascii())
+  } else if own.to_int() is some(number) {
+    "{number}"
+  } else {
+    json.quote(own)
+  }
+
+  same: List<Value> = [(json.quote(own), own), (respelled, own)]
+  if Sim.below(2) == 0 {
+    return List.filled_by(1 + Sim.below(2), _ => sim.one_of(same))
+  }
+
+  others: List<Value> = [(json.quote(other), other), ("null", "?"), (`""`, "?")]
+  List.filled_by(Sim.below(4), _ => sim.one_of(sim.one_of([same, others])))
+}
+
+test "a program is an edit unless each field has one approved value, in any order" (_run: u64) {
+  own = Program { ..loaded("2"), sha256: sim.one_of([checksum("2"), "0".repeat(64)]) }
+  other = sim.one_of(["20", "(unreadable)"])
+  approved = [
+    own,
+    Program { ..own, part_number: other },
+    Program { ..own, operation: other },
+    Program { ..own, revision: other },
+  ]
+
+  values = [
+    draw_values(own.part_number, other),
+    draw_values(own.operation, other),
+    draw_values(own.revision, other),
+    draw_values(own.sha256, checksum("other")),
+  ]
+
+  var members = List<Member>()
+  for at, (name, _) in fields_of(own) {
+    for (value, _) in values[at] { members.insert(Sim.below(members.size + 1), (name, value)) }
+  }
+
+  members.insert(Sim.below(members.size + 1), ("feed", "9"))  // so that it's always refused
+  meanings = values.map(given => Set.of(given.map(value => copy value.1)))
+  is_edit = not approved.any(program => {
+    Program { part_number, operation, revision, sha256 } = program
+    meanings == [Text(part_number), operation, revision, sha256].map(one => Set.of([copy one]))
+  })
+
+  with_mill(own, `["F"]`, shop => {
+    for program in approved[1..] { shop.approve(program, from_serial: 100) }
+
+    // This leaves serial 1 out, so only an edit that may be to its own operation flags it.
+    _ = check_in(shop.mill, [], fixture: "F")
+    expect shop.send_check_in(members) == 400
+    expect shop.edit_count() == if is_edit { 1 } else { 0 }
+    expect shop.ask_for(own, 2) == if is_edit { "409 unapproved_edit" } else { "409 not_loaded" }
+    is_flagged = is_edit and meanings[0].has(own.part_number) and meanings[1].has(own.operation)
+    expect shop.doubtful_serials() == if is_flagged { [1] } else { [] }
   })
 }
