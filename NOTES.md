@@ -34,6 +34,8 @@ None is open.
 20. Only an engineer withdraws a change, and the history keeps both the change and its withdrawal.
 21. A retry of a part that was allowed gets the same answer however full the service is.
 22. No change or withdrawal flags a made part unless the engineer said so.
+23. A refused check-in's edit or fixture change counts whatever the order of its fields, and one that
+    shows just the machine's approved setup stops and flags nothing.
 
 ## Other rules
 - A machine asks before it cuts each part, and the part counts as made from the moment that it's
@@ -44,9 +46,9 @@ None is open.
   lists another revision of the same operation. Until a matching report lists their own revision, an
   edit to any program of that operation flags them too. An edit under another part number or
   operation doesn't, and no list shows the parts that are still waiting.
-- A program that can't be read, such as one with no revision, is an edit. A bad label is recorded as
-  `(unreadable)`, and a bad checksum as zeros. A checksum in upper case is taken for what it means.
-  A program with two different checksums can't be read.
+- A program that can't be read is recorded with `(unreadable)` for each label that's missing, bad or
+  given two values, and with zeros for such a checksum. If it names several part numbers or
+  operations, it counts as an edit to each of those part numbers at each of those operations.
 - Any difference in the set of fixtures that a machine reports is a fixture change. It calls for a
   new trial of every program there, as the service doesn't know which uses which.
 - Parts that were cut before a fixture change was reported aren't doubtful. They're recorded with the

@@ -88,18 +88,26 @@ the next part. The `action` is one of:
 A check-in that's refused, or that there's no room for, vouches for nothing, but an edit or a fixture
 change in it still counts. It's read by these rules:
 - A number stands for the label that's spelled just as it was sent, so `2.0` is "2.0", and `1.10`
-  isn't "1.1". That goes for part numbers, operations, revisions and fixtures, but not checksums.
+  isn't "1.1". That goes for part numbers, operations, revisions and fixtures. A checksum has to be a
+  string, in either case.
 - It shows a fixture change unless every value that it gives for `fixtures` is a list of just the
   machine's present fixtures, with none left out, in any order. If it gives none, they stay as they
   were. After a change, a part gets `not_loaded` until the next check-in, and is then a trial.
+- Every list that it gives for `programs` counts. A program can't be read if any of its four fields
+  is missing or bad, or has two different values. One that can't be read is always an edit. The same
+  value twice isn't a difference, even as `2` and `"2"`.
+- A label is bad if it's empty, over 100 bytes, or neither a string nor a number. Bytes that aren't
+  UTF-8 are read as U+FFFD, so a label in another encoding is taken for a different one.
 
-An edit is only lost in these cases:
-- The body has no list of programs to read. It isn't JSON, it's over 512 KiB, or its `programs` is
-  missing or isn't a list, as when one program is sent as an object.
+An edit or a fixture change is only lost in these cases:
+- The body can't be read at all. It isn't a JSON object, as when it has a `NaN` or a number like `01`
+  or is compressed, or it's over 512 KiB.
+- It isn't where it's looked for. Only `programs` and `fixtures` are read, spelled just so, at the
+  body's top. A `programs` that isn't a list shows no edit, as when one program is sent as an object.
 - Not even the stop can be saved, which takes up to 1 KB. The disk is full or failing, or memory's
   reserve is spent. Other writes get 507 once three quarters of `STET_MEMORY` is in use, and with 64M
   the reserve then took about 3,000 more edits. A full service may also lack the memory to read a
-  long body: with 64M, one of 100 KB was read, and one of 400 KB wasn't.
+  long body: with 64M, one of 100 KB was read, and one of 150 KB with short labels wasn't.
 
 A check-in that gets a 5xx or no answer may be such a case, so send it again before any other.
 
@@ -202,9 +210,10 @@ For the functions that make the decisions:
   their operation is in the backlog. Working off a backlog flags only the parts in it. A check-in
   stops a trial from counting just when its program is gone, the fixtures differ or there's an edit.
 - **Refused check-ins.** One confirms no part. An unapproved program that's found in it holds the
-  machine, and catches every part that it would in any check-in. If other fixtures are found, none of
-  the machine's trials count any more. Finding them in its body is only tested, and REVIEWS.md has
-  cases that it gets wrong.
+  machine, and catches every part that it would in any check-in. So does one that's found to be
+  unreadable, for each operation that it may be for. If anything but the present fixtures is found,
+  none of the machine's trials count any more. If neither is found, nothing changes. Reading its
+  body, with its numbers and repeated fields, is only tested.
 - **Instructions.** A machine is told the program that applies. It's told to stop just when there's
   a true reason, and otherwise to load just when it lacks that program. If nothing happens in
   between, it gets the part just when it was told `run` or `make_trial` and names that revision, and

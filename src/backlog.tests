@@ -37,7 +37,7 @@ fn take_step(edit state: State, step: Step) {
     :report_edit(edited, is_refused) => {
       programs = edited.map(it => loaded("A", it.label, "faster"))
       if is_refused {
-        shop.heed_refused_check_in(edit state, "mill", programs, [], epoch)
+        shop.heed_refused_check_in(edit state, "mill", programs.map(it => :readable(it)), [], epoch)
       } else {
         shop.check_in(edit state, "mill", programs, Set(), epoch)
       }

@@ -85,7 +85,7 @@ fn heed(tool: MachineTool, shown: Salvage, max_listed: Size) -> Bool {
     tx.allow_when_full()
     Salvage { programs, fixtures } = shown
     shop.heed_refused_check_in(edit state, tx.user_id, programs, fixtures, tx.now, max_listed)
-    programs.any(program => not state.is_approved(program))
+    programs.any(sighting => shop.is_edit(state, sighting))
   }))
 }
 

@@ -8,6 +8,7 @@ import ./instructions { instruction }
 import ./machine { Machine, max_programs, Obstacle, ReleaseRefusal }
 import ./names { Job, Label, PartId, Program, Serial }
 import ./records { Edit, MachineKey, Part, SignOff, UnconfirmedKey, Verdict }
+import ./salvage { Sighting }
 import ./schedule { cancels, Change, governs, Schedule }
 import ./serials { has_attempt, is_held, was_scrapped }
 import ./state { machine_in, State }
@@ -274,13 +275,9 @@ spec fn is_since_last_match(state: State, name: Text, number: Int) -> Bool {
   machine_in(state, name).matched_through < number <= machine_in(state, name).parts_made
 }
 
-// Whether this is an unconfirmed part of the machine's, cut with any revision of this program's
-// job.
-spec fn is_unconfirmed_at(state: State, name: Text, program: Program, key: UnconfirmedKey) -> Bool {
-  state.unconfirmed.row(key) is not none
-    and key.0 == name
-    and key.1 == program.part_number
-    and key.2 == program.operation
+// Whether this is an unconfirmed part of the machine's, cut with any revision of this job.
+spec fn is_unconfirmed_at(state: State, name: Text, job: Job, key: UnconfirmedKey) -> Bool {
+  state.unconfirmed.row(key) is not none and key.0 == name and key.1 == job.0 and key.2 == job.1
 }
 
 spec fn was_cut_with(key: UnconfirmedKey, name: Text, programs: [Program]) -> Bool {
@@ -313,7 +310,8 @@ pub fn check_in(
   // It also catches the edited job's parts that earlier reports left out.
   claim every program in programs {
     every key: UnconfirmedKey {
-      if not was_entered(old state, program) and is_unconfirmed_at(old state, name, program, key) {
+      if not was_entered(old state, program)
+          and is_unconfirmed_at(old state, name, program.job(), key) {
         is_caught_at_job(state, key)
       }
     }
@@ -329,7 +327,7 @@ pub fn check_in(
         or is_since_last_match(old state, name, number)
         or any program in programs {
           not was_entered(old state, program) and any key: UnconfirmedKey {
-            key.4 == number and is_unconfirmed_at(old state, name, program, key)
+            key.4 == number and is_unconfirmed_at(old state, name, program.job(), key)
           }
         }
     }
@@ -378,11 +376,32 @@ pub fn check_in(
     }
   } else {
     record_edit(edit state, edit machine, name, unapproved, now)
-    put_in_doubt(edit state, machine, name, unapproved)
+    put_in_doubt(edit state, machine, name, unapproved.map(program => program.job()))
   }
 
   machine.set_up(programs, fixtures)
   state.machines.put(name, machine)
+}
+
+spec fn shows_match(state: State, sighting: Sighting) -> Bool {
+  sighting is :readable(program) and was_entered(state, program)
+}
+
+spec fn may_be_for(sighting: Sighting, job: Job) -> Bool {
+  match sighting {
+    :readable(program) => program.job() == job
+    :unreadable(garbled) => garbled.part_numbers.has(job.0) and garbled.operations.has(job.1)
+  }
+}
+
+// Whether this is an unconfirmed part of the machine's, of a job that the program may be for.
+spec fn is_left_out(state: State, name: Text, sighting: Sighting, key: UnconfirmedKey) -> Bool {
+  may_be_for(sighting, (key.1, key.2)) and is_unconfirmed_at(state, name, (key.1, key.2), key)
+}
+
+pub fn is_edit(state: State, sighting: Sighting) -> Bool {
+  :readable(program) = sighting else return true
+  not state.is_approved(program)
 }
 
 // What a refused check-in shows can count against the machine, but never in its favor. An edit
@@ -390,15 +409,16 @@ pub fn check_in(
 pub fn heed_refused_check_in(
   edit state: State,
   name: Str,
-  programs: [Program],
+  programs: [Sighting],
   fixtures: [Set<Label>?],
   now: Moment,
   max_listed: Size = max_programs,
 ) {
   spec was = machine_in(old state, name)
+  spec matches = every sighting in programs { shows_match(old state, sighting) }
 
   // An edit stops the machine, and catches every part since its last matching report.
-  claim if not all_match(old state, programs) {
+  claim if not matches {
     machine_in(state, name).edit_hold is :edited
       and every number in was.matched_through + 1..was.parts_made + 1 {
         is_caught(state, (name, number))
@@ -406,9 +426,9 @@ pub fn heed_refused_check_in(
   }
 
   // It also catches the left-out parts of every edited job, even one that isn't listed.
-  claim every program in programs {
+  claim every sighting in programs {
     every key: UnconfirmedKey {
-      if not was_entered(old state, program) and is_unconfirmed_at(old state, name, program, key) {
+      if not shows_match(old state, sighting) and is_left_out(old state, name, sighting, key) {
         is_caught_at_job(state, key)
       }
     }
@@ -416,7 +436,7 @@ pub fn heed_refused_check_in(
 
   // Without one, no part is put in doubt, and no hold begins or ends.
   claim identical(state.flags, old state.flags)
-  claim if all_match(old state, programs) {
+  claim if matches {
     identical(state.backlog, old state.backlog)
       and machine_in(state, name).edit_hold == was.edit_hold
   }
@@ -428,18 +448,19 @@ pub fn heed_refused_check_in(
   }
 
   // If it shows just the approved setup, nothing changes.
-  claim if all_match(old state, programs) and keeps_fixtures { identical(state, old state) }
+  claim if matches and keeps_fixtures { identical(state, old state) }
 
   // It vouches for no part.
   claim machine_in(state, name).matched_through == was.matched_through
   claim vouches_for_none(old state, state)
 
   var machine = state.machine(name)
-  unapproved = programs.filter(program => not state.is_approved(program))
+  unapproved = programs.filter(sighting => is_edit(state, sighting))
   if not unapproved.is_empty() {
-    listed = unapproved.first_items(max_listed)
+    listed = unapproved.first_items(max_listed).map(sighting => sighting.recorded())
     record_edit(edit state, edit machine, name, listed, now)
-    put_in_doubt(edit state, machine, name, unapproved)
+    jobs = unapproved.flat_map(sighting => jobs_in_doubt(state, name, sighting))
+    put_in_doubt(edit state, machine, name, jobs)
     machine.set_up(listed, machine.fixtures)
     state.machines.put(name, machine)
   } else if fixtures.any(shown => shown != machine.fixtures) {
@@ -447,6 +468,28 @@ pub fn heed_refused_check_in(
     machine.set_up([], machine.fixtures)
     state.machines.put(name, machine)
   }
+}
+
+// The jobs whose unconfirmed parts an edit to this program reaches. A body can name too many pairs
+// of a part number and an operation to list them all, so this keeps to those that have such parts.
+fn jobs_in_doubt(state: State, name: Str, sighting: Sighting) -> List<Job> {
+  claim every job in result { may_be_for(sighting, job) }
+  claim every key: UnconfirmedKey {
+    if is_left_out(state, name, sighting, key) { result.has((key.1, key.2)) }
+  }
+
+  :unreadable(garbled) = sighting else return [sighting.recorded().job()]
+  var jobs = List<Job>()
+  for part_number in garbled.part_numbers {
+    if state.unconfirmed.count_under((name, part_number)) == 0 { continue }
+    for operation in garbled.operations {
+      if state.unconfirmed.count_under((name, part_number, operation)) > 0 {
+        jobs.push((part_number, operation))
+      }
+    }
+  }
+
+  jobs
 }
 
 fn record_edit(
@@ -461,8 +504,8 @@ fn record_edit(
   }
 }
 
-// Adds to the backlog the parts that an edit to these programs may have spoiled.
-fn put_in_doubt(edit state: State, machine: Machine, name: Str, edited: [Program]) {
+// Adds to the backlog the parts that an edit to these jobs may have spoiled.
+fn put_in_doubt(edit state: State, machine: Machine, name: Str, edited: [Job]) {
   claim identical(state, State {
     ..old state,
     backlog: state.backlog,
@@ -475,9 +518,9 @@ fn put_in_doubt(edit state: State, machine: Machine, name: Str, edited: [Program
     is_caught(state, (name, number))
   }
 
-  claim every program in edited {
+  claim every job in edited {
     every key: UnconfirmedKey {
-      if is_unconfirmed_at(old state, name, program, key) { is_caught_at_job(state, key) }
+      if is_unconfirmed_at(old state, name, job, key) { is_caught_at_job(state, key) }
     }
   }
 
@@ -485,9 +528,9 @@ fn put_in_doubt(edit state: State, machine: Machine, name: Str, edited: [Program
     if lists_number(backlog_in(state, name), number) {
       lists_number(backlog_in(old state, name), number)
         or machine.matched_through < number <= machine.parts_made
-        or any program in edited {
+        or any job in edited {
           any key: UnconfirmedKey {
-            key.4 == number and is_unconfirmed_at(old state, name, program, key)
+            key.4 == number and is_unconfirmed_at(old state, name, job, key)
           }
         }
     }
@@ -495,7 +538,7 @@ fn put_in_doubt(edit state: State, machine: Machine, name: Str, edited: [Program
 
   claim every job: Job {
     if lists_job(backlog_in(state, name), job) {
-      lists_job(backlog_in(old state, name), job) or any program in edited { program.job() == job }
+      lists_job(backlog_in(old state, name), job) or edited.has(job)
     }
   }
 
@@ -503,7 +546,7 @@ fn put_in_doubt(edit state: State, machine: Machine, name: Str, edited: [Program
   backlog.add_numbers(edit state, name, machine.edits, first, last)
 
   // A report that left a program out said nothing about its parts, even if it matched.
-  for each in edited { backlog.add_job(edit state, name, machine.edits, each.job()) }
+  for job in edited { backlog.add_job(edit state, name, machine.edits, job) }
 }
 
 // What stops this machine from cutting this part, if anything does.

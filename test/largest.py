@@ -5,7 +5,7 @@ import sys
 from concurrent.futures import ThreadPoolExecutor
 
 sys.path.insert(0, os.path.join(os.path.dirname(os.path.abspath(__file__)), "lib"))
-from shop import account, change, check_in, cut, cut_batch, decide, list_all, part, program, server, timed, withdraw
+from shop import account, call, change, check_in, cut, cut_batch, decide, list_all, part, program, server, timed, withdraw
 
 MAX_SERIAL = 999_999_999_999_999
 
@@ -84,3 +84,24 @@ with server():
     with timed("a withdrawal that flags 10,001 parts"):
         withdraw(eve, old, 1, flag_made_parts=True)
     assert [each["times_flagged"] for each in list_all(ida, "/parts", part_number="shaft")] == [1] + [2] * 10_000
+
+with server(DATA="refused"), ThreadPoolExecutor(1) as pool:
+    eve, ida, mill = account("eve", "engineer"), account("ida", "inspector"), account("mill", "machine")
+    for n in range(201):
+        left_out = program(f"{n}", "29999", "A")
+        change(eve, left_out, 0)
+        check_in(mill, [left_out])
+        cut_batch(pool, mill, ida, left_out, [1])
+    check_in(mill, [])
+
+    with timed("a refused check-in that repeats its fixtures"):
+        call(mill, "POST", "/check-ins", "{" + ",".join(['"fixtures":[]'] * 37_000) + "}", 400)
+    assert list_all(ida, "/edits") == []
+    with timed("one with 260,000 programs"):
+        call(mill, "POST", "/check-ins", '{"programs":[' + ",".join(["0"] * 260_000) + "]}", 400)
+    assert len(list_all(ida, "/edits")) == 1 and list_all(ida, "/doubtful-parts") == []
+
+    with timed("one whose program names 200 part numbers and 27,000 operations"):
+        fields = [f'"part_number":{n}' for n in range(200)] + [f'"operation":{n}' for n in range(3000, 30_000)]
+        call(mill, "POST", "/check-ins", '{"programs":[{' + ",".join(fields) + "}]}", 400)
+    assert len(list_all(ida, "/doubtful-parts")) == 200

@@ -34,12 +34,12 @@ def timed(what):
 
 
 def send(key, method, path, body=None, idempotency_key=None):
-    """Returns the status and the JSON of a reply."""
+    """Returns the status and the JSON of a reply. A body that's a string is sent as it is."""
     headers = {"Content-Type": "application/json", "Authorization": f"Bearer {key}"}
     if idempotency_key:
         headers["Idempotency-Key"] = idempotency_key
     with contextlib.closing(http.client.HTTPConnection("127.0.0.1", PORT, timeout=60)) as connection:
-        connection.request(method, path, None if body is None else json.dumps(body), headers)
+        connection.request(method, path, body if body is None or isinstance(body, str) else json.dumps(body), headers)
         response = connection.getresponse()
         return response.status, json.loads(response.read())
 
