@@ -11,7 +11,7 @@ pub type Sighting = readable(Program) | unreadable(Garbled)
 
 // It may be for any of these part numbers, at any of these operations. `recorded` has a stand-in
 // for each field that can't be read.
-pub data Garbled { recorded: Program, part_numbers: List<Label>, operations: List<Label> }
+pub data Garbled { recorded: Program, part_numbers: List<Text>, operations: List<Text> }
 
 // An engineer may have entered a stand-in too, so this can't tell whether there's an edit.
 pub fn Sighting.recorded(self) -> Program {
@@ -68,7 +68,9 @@ fn agreed<T: Equal + Copy>(values: [T?]) -> T? {
   if values.all(value => value == first) { first } else { none }
 }
 
-fn distinct(labels: [Label?]) -> List<Label> { Set.of(labels.filter_map(label => label)).keys() }
+fn distinct(labels: [Label?]) -> List<Text> {
+  Set.of(labels.filter_map(label => Text(try label))).keys()
+}
 
 fn fixtures_in(value: json.Node) -> Set<Label>? {
   var fixtures = Set<Label>()

@@ -460,6 +460,12 @@ pub fn heed_refused_check_in(
     listed = unapproved.first_items(max_listed).map(sighting => sighting.recorded())
     record_edit(edit state, edit machine, name, listed, now)
     jobs = unapproved.flat_map(sighting => jobs_in_doubt(state, name, sighting))
+    prove every sighting in unapproved {
+      every key: UnconfirmedKey {
+        if is_left_out(state, name, sighting, key) { jobs.has((key.1, key.2)) }
+      }
+    }
+
     put_in_doubt(edit state, machine, name, jobs)
     machine.set_up(listed, machine.fixtures)
     state.machines.put(name, machine)
