@@ -152,7 +152,8 @@ Retry a part before checking in again. Its 201 is only repeated while the machin
 since, and may still cut it, however full the service is. A retried check-in isn't a new report, but
 gets a fresh instruction. If it's refused or stopped as `check_in_due`, check in again with a new
 key. A person's retry may get 409 `already_done`, which means that the write was saved and its reply
-wasn't kept, as one of over 2,000 bytes isn't once memory is half full.
+wasn't kept, as one of over 2,000 bytes isn't once memory is half full. A part's retry only gets it
+if an earlier version allowed the part, and didn't keep its reply.
 
 Serials are whole numbers of up to 15 digits, labels have up to 100 bytes, and checksums are
 lower-case hex. A check-in lists up to 200 programs and 200 fixtures, and is due every 1,000 parts.

@@ -1,4 +1,6 @@
 # Reviews
+Each describes the program as it was then. Their six bugs have since been fixed, and a withdrawal now
+needs consent to flag a made part (question 14).
 
 ## 2027-01-07, at e99bcaa
 Tried on the built server:
