@@ -93,7 +93,7 @@ test "a part that's flagged again is open again, and a late decision doesn't cov
 
 test "a decision doesn't stand in for a verdict" {
   with_line(shop => {
-    _ = check_in(shop.mill, [loaded("A")], fixture: "chuck")
+    _ = check_in(shop.mill, [loaded("A")], fixtures: ["chuck"])
     shop.spoil([2])
     _ = check_in(shop.mill, [loaded("A")])
     _ = release(shop.ida, "mill", 1)
@@ -122,7 +122,7 @@ test "a decision that races with a new flag leaves the part open" {
 
 test "a rejected trial is reworked once, and the new attempt needs its own verdict" {
   with_line(shop => {
-    _ = check_in(shop.mill, [loaded("A")], fixture: "chuck")
+    _ = check_in(shop.mill, [loaded("A")], fixtures: ["chuck"])
     _ = cut(shop.mill, 2)
     _ = judge(shop.ida, 2, "rejected")
     expect refusal(cut(shop.mill, 2)) == "409 already_made"
@@ -132,7 +132,7 @@ test "a rejected trial is reworked once, and the new attempt needs its own verdi
 
     expect shop.send_on(2) == "part_on_hold"
 
-    expect told(check_in(shop.mill, [loaded("A")], next: 2, fixture: "chuck")) == "make_trial A"
+    expect told(check_in(shop.mill, [loaded("A")], next: 2, fixtures: ["chuck"])) == "make_trial A"
     expect cut(shop.mill, 2).int_at("attempt") == 2
     expect refusal(judge(shop.ida, 2, "accepted")) == "409 not_a_pending_trial"
     expect judge(shop.ida, 2, "accepted", attempt: 3).status() == 404

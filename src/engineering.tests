@@ -1,8 +1,8 @@
 import tasks
 import server/scenarios { TestClient, kill, start }
 import ./scenes {
-  admin, change, check_in, cut, decide, entry, judge, loaded, new_account, refusal, told, withdraw,
-  with_server, with_shop,
+  admin, change, check_in, checksum, cut, decide, entry, judge, loaded, new_account, refusal, told,
+  withdraw, with_server, with_shop,
 }
 
 with scenarios
@@ -56,7 +56,8 @@ test "a change is refused if it's malformed, redefines a revision or isn't an en
   with_server(() => {
     eve = new_account("eve", "engineer")
     _ = change(eve, "A", from: 1)
-    expect refusal(change(eve, "A", from: 5, text: "other")) == "409 revision_has_other_checksum"
+    expect refusal(change(eve, "A", from: 5, sha256: checksum("other")))
+      == "409 revision_has_other_checksum"
     expect change(eve, "B", from: -1).status() == 400
     expect change(eve, "", from: 5).status() == 400
     for role in ["machine", "inspector"] {
@@ -153,7 +154,8 @@ test "consent to flag made parts and consent to cancel don't stand in for each o
       expect refusal(change(eve, "B", from: 200, cancels: cancels)) == "409 covers_made_parts"
     }
 
-    expect refusal(change(eve, "A", from: 200, text: "other")) == "409 revision_has_other_checksum"
+    expect refusal(change(eve, "A", from: 200, sha256: checksum("other")))
+      == "409 revision_has_other_checksum"
     expect would_cancel(change(eve, "B", from: 200, flags: true), "C", 500)
     expect eve.get("/doubtful-parts").int_at("items.size") == 0
 
@@ -249,7 +251,7 @@ test "only an engineer withdraws a change, and only one that's there and not yet
 
     expect refusal(withdraw(shop.eve, 2, note: "again")) == "409 already_withdrawn"
     expect shop.eve.get("/schedules").json_at("items.0.changes.1") == first.body
-    expect refusal(change(shop.eve, "B", from: 100, text: "other"))
+    expect refusal(change(shop.eve, "B", from: 100, sha256: checksum("other")))
       == "409 revision_has_other_checksum"
   })
 }

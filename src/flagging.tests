@@ -1,8 +1,6 @@
-import json
 import runtime
 import tasks
 import server/scenarios { kill, start, wait }
-import ./names { Program }
 import ./scenes { Shop, check_in, cut, judge, loaded, refusal, release, told, with_shop }
 
 with scenarios
@@ -10,12 +8,7 @@ with scenarios
 // A scene's shortage is too deep for the store's reserve, so the mill makes room for its stop by
 // no longer listing ten long fixtures. There's none for its flags.
 fn Shop.report_edit_while_full(self) {
-  programs: List<Program> = [loaded("A")]
-  fixtures = List.filled_by(10, n => n.zero_pad(100))
-  _ = @mill.post(
-    "/check-ins",
-    json.object().put("programs", programs).put("fixtures", fixtures).finish(),
-  )
+  _ = check_in(@mill, [loaded("A")], fixtures: List.filled_by(10, n => n.zero_pad(100)))
   expect cut(@mill, 1).status() == 201 and judge(@ida, 1, "accepted").status() == 201
   for serial in 2..=60 { expect cut(@mill, serial).status() == 201 }
 
@@ -99,7 +92,7 @@ test "a fixture change takes a trial, even if there's no room for its check-in" 
   with_shop(shop => {
     shop.run_batch(shop.mill, [1])
     runtime.simulate_memory_shortage(true)
-    expect check_in(shop.mill, List.filled(30, loaded("A")), fixture: "chuck").status() == 507
+    expect check_in(shop.mill, List.filled(30, loaded("A")), fixtures: ["chuck"]).status() == 507
     runtime.simulate_memory_shortage(false)
     expect refusal(cut(shop.mill, 2)) == "409 not_loaded"
   })

@@ -55,7 +55,7 @@ test "a machine is held at its trial part, and the part can be traced" {
     _ = check_in(shop.mill, [loaded("A")])
     expect cut(shop.mill, 7).json_at("is_trial") == "true"
     expect refusal(cut(shop.mill, 8)) == "409 trial_pending"
-    expect told(check_in(shop.mill, [loaded("A")], next: 8, fixture: "chuck"))
+    expect told(check_in(shop.mill, [loaded("A")], next: 8, fixtures: ["chuck"]))
       == "stop trial_pending"
 
     traced = shop.ida.get("/parts?part_number=bracket&serial=7")
@@ -68,12 +68,9 @@ test "a machine is held at its trial part, and the part can be traced" {
 test "each part keeps all the fixtures of the report before it" {
   with_shop(shop => {
     shop.run_batch(shop.mill, [1])
-    fixtures: List<Text> = ["chuck", "clamp", "chuck"]
-    programs: List<Program> = [loaded("A")]
-    report = json.object().put("programs", programs).put("fixtures", fixtures)
-    _ = shop.mill.post("/check-ins", report.finish())
+    _ = check_in(shop.mill, [loaded("A")], fixtures: ["chuck", "clamp", "chuck"])
     _ = cut(shop.mill, 2)
-    _ = check_in(shop.mill, [loaded("A")], fixture: "pallet")
+    _ = check_in(shop.mill, [loaded("A")], fixtures: ["pallet"])
 
     traced = shop.ida.get("/parts?part_number=bracket")
     expect traced.json_at("items.0.fixtures") == `["vise"]`
@@ -109,7 +106,7 @@ test "an edit stops the machine and flags its parts, even if its check-in is ref
 
     edited = [loaded("A", text: "faster")]
     if each(true, false) {
-      expect check_in(shop.mill, edited, fixture: "").status() == 400
+      expect check_in(shop.mill, edited, fixtures: [""]).status() == 400
     } else {
       expect refusal(check_in(with_used_key, edited)) == "409 key_reused"
     }
@@ -143,7 +140,7 @@ test "a fixture change takes a trial, even if its check-in is refused" {
     shop.run_batch(shop.mill, [1, 2])
     expect shop.mill.post("/check-ins", `{"fixtures":["chuck"]}`).status() == 400
     expect refusal(cut(shop.mill, 3)) == "409 not_loaded"
-    expect told(check_in(shop.mill, [loaded("A")], next: 3, fixture: each("chuck", "vise")))
+    expect told(check_in(shop.mill, [loaded("A")], next: 3, fixtures: [each("chuck", "vise")]))
       == "make_trial A"
     expect shop.doubtful_serials().is_empty()
   })
@@ -230,12 +227,12 @@ test "a check-in can't be retried after one with another setup, but what it show
     retrying = shop.mill.with_header("idempotency-key", "report")
     (text, fixture, reason) =
       each(("faster", "vise", "unapproved_edit"), ("", "chuck", "not_loaded"))
-    _ = check_in(retrying, [loaded("A", text: text)], next: 2, fixture: fixture)
+    _ = check_in(retrying, [loaded("A", text: text)], next: 2, fixtures: [fixture])
     _ = check_in(shop.mill, [loaded("A")])
     _ = release(shop.ida, "mill", 1)
     shop.run_batch(shop.mill, [1])
 
-    expect refusal(check_in(retrying, [loaded("A", text: text)], next: 2, fixture: fixture))
+    expect refusal(check_in(retrying, [loaded("A", text: text)], next: 2, fixtures: [fixture]))
       == "409 check_in_due"
     expect refusal(cut(shop.mill, 2)) == "409 {reason}"
   })

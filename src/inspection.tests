@@ -20,7 +20,7 @@ test "a machine goes on once an inspector accepts its trial part" {
     // That says nothing for another machine, fixture or revision.
     expect told(check_in(shop.lathe, [loaded("A")], next: 3)) == "make_trial A"
     expect told(check_in(shop.mill, [loaded("A"), loaded("B")], next: 100)) == "make_trial B"
-    expect told(check_in(shop.mill, [loaded("A")], next: 3, fixture: "chuck")) == "make_trial A"
+    expect told(check_in(shop.mill, [loaded("A")], next: 3, fixtures: ["chuck"])) == "make_trial A"
   })
 }
 

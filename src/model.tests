@@ -298,7 +298,7 @@ fn Model.report(edit self, shop: Shop, tool: Tool, loadout: Loadout, job: Job, s
     client(shop, tool),
     report.programs,
     serial,
-    report.fixture,
+    [report.fixture],
     job.operation,
     job.part_number,
   )

@@ -3,9 +3,7 @@
 import json
 import sim
 import server/scenarios
-import ./scenes {
-  Shop, change, check_in, checksum, cut, judge, loaded, new_account, refusal, told, with_server,
-}
+import ./scenes { Shop, change_to, check_in, checksum, cut, loaded, refusal, told, with_mill }
 
 with scenarios
 
@@ -30,57 +28,34 @@ fn with_value(members: [Member], name: Str, value: Str) -> List<Member> {
   members.map(member => if member.0 == name { (Text(name), Text(value)) } else { copy member })
 }
 
-fn Shop.approve(self, program: Program, from_serial: Int = 1) {
-  members = fields_of(program) + [("from_serial", "{from_serial}")]
-  expect @eve.post("/changes", object_of(members)).status() == 201
+// The members of a check-in that lists one program, with these fields.
+fn listing(fields: [Member], fixtures: Str = `["F"]`) -> List<Member> {
+  [("programs", "[{object_of(fields)}]"), ("fixtures", fixtures)]
 }
 
-fn Shop.send_check_in(self, fields: [Member], fixtures: Str = `["F"]`) -> Int {
-  body = object_of([("programs", "[{object_of(fields)}]"), ("fixtures", fixtures)])
-  @mill.post("/check-ins", body).status()
-}
-
-fn Shop.cut_with(self, program: Program, serial: Int) -> scenarios.Reply {
-  cut(@mill, serial, program.revision, program.operation, program.part_number)
+// The mill sends these members as its check-in, which has to be refused.
+fn Shop.send_refused(self, members: [Member]) {
+  expect @mill.post("/check-ins", object_of(members)).status() == 400
 }
 
 // What comes of asking for this serial: "run", "trial" or the reason not to cut it.
 fn Shop.ask_for(self, program: Program, serial: Int) -> Text {
-  reply = @cut_with(program, serial)
+  reply = cut(@mill, serial, program.revision, program.operation, program.part_number)
   if reply.status() != 201 { return refusal(reply) }
   if reply.json_at("is_trial") == "true" { "trial" } else { "run" }
 }
 
 fn Shop.edit_count(self) -> Int { @ida.get("/edits").int_at("items.size") }
 
-// The mill has reported this program and these fixtures, and has had serial 1 accepted as its
-// trial.
-fn with_mill(program: Program, fixtures: Str, scene: fn(Shop)) {
-  with_server(() => {
-    shop = Shop {
-      eve: new_account("eve", "engineer"),
-      ida: new_account("ida", "inspector"),
-      mill: new_account("mill", "machine"),
-      lathe: new_account("lathe", "machine"),
-    }
-
-    shop.approve(program)
-    expect shop.send_check_in(fields_of(program), fixtures) == 200
-    expect shop.ask_for(program, 1) == "trial"
-    expect judge(shop.ida, 1, "accepted", program.operation, program.part_number).status() == 201
-    scene(shop)
-  })
-}
-
 test "a revision that's sent as a number is only an edit if it's spelled another way" {
   (label, respelled) = each(("1.1", "1.10"), ("2.0", "2"), ("2", "2.0"))
   program = loaded(label)
-  with_mill(program, `["F"]`, shop => {
-    expect shop.send_check_in(with_value(fields_of(program), "revision", label)) == 400
+  with_mill(program, ["F"], shop => {
+    shop.send_refused(listing(with_value(fields_of(program), "revision", label)))
     expect shop.edit_count() == 0 and shop.doubtful_serials().is_empty()
     expect shop.ask_for(program, 2) == "run"
 
-    expect shop.send_check_in(with_value(fields_of(program), "revision", respelled)) == 400
+    shop.send_refused(listing(with_value(fields_of(program), "revision", respelled)))
     expect shop.edit_count() == 1 and shop.doubtful_serials() == [1, 2]
     expect shop.ida.get("/edits").text_at("items.0.programs.0.revision") == respelled
   })
@@ -98,7 +73,7 @@ fn draw_number() -> Text {
 test "any number for any label stands for the label that's spelled the same" (_run: u64) {
   labels = List.filled_by(4, _ => draw_number())
   program = loaded(labels[2], labels[1], part_number: labels[0])
-  with_mill(program, "[\"{labels[3]}\"]", shop => {
+  with_mill(program, [labels[3]], shop => {
     var sent = copy labels
     for serial in [2, 3] {
       fields = fields_of(program).map(((name, value)) => {
@@ -106,7 +81,7 @@ test "any number for any label stands for the label that's spelled the same" (_r
         (copy name, copy sent[at])
       })
 
-      expect shop.send_check_in(fields, "[{sent[3]}]") == 400
+      shop.send_refused(listing(fields, "[{sent[3]}]"))
       is_edit = sent[..3] != labels[..3]
       expect shop.doubtful_serials() == if is_edit { [1, 2] } else { [] }
       expect shop.ask_for(program, serial)
@@ -123,61 +98,63 @@ test "any number for any label stands for the label that's spelled the same" (_r
   })
 }
 
-// The mill checks in with A and these members, and is refused.
-fn Shop.send_fixtures(self, members: [Member], programs_at: Size = 0) {
-  var all = copy members
-  all.insert(programs_at, ("programs", "[{json.encode(loaded("A"))}]"))
-  expect @mill.post("/check-ins", object_of(all)).status() == 400
-}
+fn programs_with_a() -> Member { ("programs", "[{json.encode(loaded("A"))}]") }
 
 test "fixtures that aren't just the machine's own list take a new trial" {
-  with_mill(loaded("A"), `["F"]`, shop => {
+  with_mill(loaded("A"), ["F"], shop => {
     values: List<Text> = each([`"G"`], [`"F"`], ["null"], ["[7]"], [`["G"]`, `["F"]`])
-    shop.send_fixtures(values.map(value => ("fixtures", value)))
+    shop.send_refused([programs_with_a()] + values.map(value => (Text("fixtures"), copy value)))
     expect shop.ask_for(loaded("A"), 2) == "409 not_loaded"
-    expect told(check_in(shop.mill, [loaded("A")], next: 2, fixture: "F")) == "make_trial A"
+    expect told(check_in(shop.mill, [loaded("A")], next: 2, fixtures: ["F"])) == "make_trial A"
   })
 }
 
 test "a refused check-in that repeats the machine's fixtures, or gives none, leaves them alone" {
-  with_mill(loaded("A"), `["F"]`, shop => {
-    shop.send_fixtures(List.filled(each(0, 2), ("fixtures", `["F"]`)))
+  with_mill(loaded("A"), ["F"], shop => {
+    repeated: List<Member> = List.filled(each(0, 2), ("fixtures", `["F"]`))
+    shop.send_refused([programs_with_a()] + repeated)
     expect shop.ask_for(loaded("A"), 2) == "run"
   })
 }
 
-// A value for `fixtures`, and the fixtures that it lists, or "?" if it's not a list of labels.
-const fixture_values: List<(Text, Text)> = [
-  (`[]`, ""),
-  (`["F"]`, "F"),
-  (`["F","F"]`, "F"),
-  (`["G"]`, "G"),
-  (`["F","7"]`, "7 F"),
-  (`[7,"F"]`, "7 F"),
-  (`["(unreadable)"]`, "(unreadable)"),
-  (`[null]`, "?"),
-  (`[""]`, "?"),
-  (`["F",true]`, "?"),
-  (`[["F"]]`, "?"),
-  (`{"F":"F"}`, "?"),
-  (`{}`, "?"),
-  (`"F"`, "?"),
-  (`7`, "?"),
-  (`null`, "?"),
+// A value for `fixtures` as JSON, and the labels that it lists, sorted, if it's a list of labels.
+data FixtureValue { text: Text, labels: List<Text>? = none }
+
+const fixture_values: List<FixtureValue> = [
+  FixtureValue { text: `[]`, labels: [] },
+  FixtureValue { text: `["F"]`, labels: ["F"] },
+  FixtureValue { text: `["F","F"]`, labels: ["F"] },
+  FixtureValue { text: `["G"]`, labels: ["G"] },
+  FixtureValue { text: `["F","7"]`, labels: ["7", "F"] },
+  FixtureValue { text: `[7,"F"]`, labels: ["7", "F"] },
+  FixtureValue { text: `["(unreadable)"]`, labels: ["(unreadable)"] },
+  FixtureValue { text: `[null]` },
+  FixtureValue { text: `[""]` },
+  FixtureValue { text: `["F",true]` },
+  FixtureValue { text: `[["F"]]` },
+  FixtureValue { text: `{"F":"F"}` },
+  FixtureValue { text: `{}` },
+  FixtureValue { text: `"F"` },
+  FixtureValue { text: `7` },
+  FixtureValue { text: `null` },
 ]
 
-test "a trial outlasts a refused check-in just if each value lists the same fixtures" (_run: u64) {
-  (reported, present) = fixture_values[sim.one_of([0, 1, 4, 6])]
-  same = fixture_values.filter(value => value.1 == present)
-  given = List.filled_by(Sim.below(4), _ => sim.one_of(sim.one_of([same, fixture_values])))
-  with_mill(loaded("A"), reported, shop => {
-    var members: List<Member> = given.map(value => (Text("fixtures"), copy value.0))
-    members.push(("next", "5"))
-    shop.send_fixtures(members, programs_at: Sim.below(members.size + 1))
+// What the mill may have mounted. Each is listed by one of those values or more.
+const mounted_fixtures: List<List<Text>> = [[], ["F"], ["F", "7"], ["(unreadable)"]]
 
-    is_changed = given.any(value => value.1 != present)
+test "a trial outlasts a refused check-in just if each value lists the same fixtures" (_run: u64) {
+  present = sim.one_of(mounted_fixtures)
+  same = fixture_values.filter(value => value.labels == present.sorted())
+  given = List.filled_by(Sim.below(4), _ => sim.one_of(sim.one_of([same, fixture_values])))
+  with_mill(loaded("A"), present, shop => {
+    var members: List<Member> = given.map(value => (Text("fixtures"), copy value.text))
+    members.push(("next", "5"))
+    members.insert(Sim.below(members.size + 1), programs_with_a())
+    shop.send_refused(members)
+
+    is_changed = given.any(value => value.labels != present.sorted())
     expect shop.ask_for(loaded("A"), 2) == if is_changed { "409 not_loaded" } else { "run" }
-    expect shop.send_check_in(fields_of(loaded("A")), reported) == 200
+    expect check_in(shop.mill, [loaded("A")], fixtures: present).status() == 200
     expect shop.ask_for(loaded("A"), 3) == if is_changed { "trial" } else { "run" }
     expect shop.edit_count() == 0
   })
@@ -185,13 +162,13 @@ test "a trial outlasts a refused check-in just if each value lists the same fixt
 
 test "a program that gives two different values for a field is an edit" {
   fields = fields_of(loaded("A"))
-  with_mill(loaded("A"), `["F"]`, shop => {
-    expect shop.send_check_in(fields + [("revision", `"A"`)]) == 400
+  with_mill(loaded("A"), ["F"], shop => {
+    shop.send_refused(listing(fields + [("revision", `"A"`)]))
     expect shop.edit_count() == 0
 
     ahead: List<Member> =
       each([("revision", `"X"`)], [("operation", `"20"`)], [("part_number", `"Z"`)])
-    expect shop.send_check_in(ahead + fields) == 400
+    shop.send_refused(listing(ahead + fields))
     expect shop.edit_count() == 1 and shop.doubtful_serials() == [1]
     expect shop.ask_for(loaded("A"), 2) == "409 unapproved_edit"
   })
@@ -203,8 +180,8 @@ test "a program that can't be read is an edit, even if what's recorded for it is
     ("revision", loaded("(unreadable)")),
   )
 
-  with_mill(program, `["F"]`, shop => {
-    expect shop.send_check_in(with_value(fields_of(program), name, `""`)) == 400
+  with_mill(program, ["F"], shop => {
+    shop.send_refused(listing(with_value(fields_of(program), name, `""`)))
     expect shop.edit_count() == 1 and shop.doubtful_serials() == [1]
     expect shop.ask_for(program, 2) == "409 unapproved_edit"
   })
@@ -261,12 +238,14 @@ test "a program is an edit unless each field has one approved value, in any orde
     meanings == [Text(part_number), operation, revision, sha256].map(one => Set.of([copy one]))
   })
 
-  with_mill(own, `["F"]`, shop => {
-    for program in approved[1..] { shop.approve(program, from_serial: 100) }
+  with_mill(own, ["F"], shop => {
+    for program in approved[1..] {
+      expect change_to(shop.eve, program, from: 100).status() == 201
+    }
 
     // This leaves serial 1 out, so only an edit that may be to its own operation flags it.
-    _ = check_in(shop.mill, [], fixture: "F")
-    expect shop.send_check_in(members) == 400
+    _ = check_in(shop.mill, [], fixtures: ["F"])
+    shop.send_refused(listing(members))
     expect shop.edit_count() == if is_edit { 1 } else { 0 }
     expect shop.ask_for(own, 2) == if is_edit { "409 unapproved_edit" } else { "409 not_loaded" }
     is_flagged = is_edit and meanings[0].has(own.part_number) and meanings[1].has(own.operation)

@@ -37,7 +37,7 @@ pub fn change(
   revision: Str,
   from: Int,
   operation: Str = "10",
-  text: Str = "",
+  sha256: Str? = none,
   flags: Bool = false,
   cancels: Bool = false,
   part_number: Str = "bracket",
@@ -47,12 +47,17 @@ pub fn change(
     .put("operation", operation)
     .put("from_serial", from)
     .put("revision", revision)
-    .put("sha256", checksum(revision, text))
+    .put("sha256", sha256 else checksum(revision))
     .put("flag_made_parts", flags)
   by.post(
     "/changes",
     (if cancels { body.put("cancel_later_changes", true) } else { body }).finish(),
   )
+}
+
+pub fn change_to(by: TestClient, program: Program, from: Int) -> Reply {
+  Program { part_number, operation, revision, sha256 } = program
+  change(by, revision, from, operation, sha256, part_number: part_number)
 }
 
 pub fn withdraw(
@@ -74,16 +79,22 @@ pub fn withdraw(
 // Eve is an engineer, Ida is an inspector, and the others are machines.
 pub data Shop { eve: TestClient, ida: TestClient, mill: TestClient, lathe: TestClient }
 
-// Operation 10 uses revision A from serial 1 and B from 100. Operation 20 uses A from serial 1.
-pub fn with_shop(scene: fn(Shop)) {
+fn with_accounts(scene: fn(Shop)) {
   with_server(() => {
     (eve, ida) = (new_account("eve", "engineer"), new_account("ida", "inspector"))
-    for (operation, revision, from) in [("10", "A", 1), ("10", "B", 100), ("20", "A", 1)] {
-      expect change(eve, revision, from, operation).status() == 201
-    }
-
     (mill, lathe) = (new_account("mill", "machine"), new_account("lathe", "machine"))
     scene(Shop { eve, ida, mill, lathe })
+  })
+}
+
+// Operation 10 uses revision A from serial 1 and B from 100. Operation 20 uses A from serial 1.
+pub fn with_shop(scene: fn(Shop)) {
+  with_accounts(shop => {
+    for (operation, revision, from) in [("10", "A", 1), ("10", "B", 100), ("20", "A", 1)] {
+      expect change(shop.eve, revision, from, operation).status() == 201
+    }
+
+    scene(shop)
   })
 }
 
@@ -103,12 +114,12 @@ pub fn check_in(
   by: TestClient,
   programs: [Program],
   next: Int? = none,
-  fixture: Str = "vise",
+  fixtures: List<Text> = ["vise"],
   operation: Str = "10",
   part_number: Str = "bracket",
 ) -> Reply {
   part = next.map(serial => PartId { part_number, operation, serial })
-  by.post("/check-ins", json.encode(CheckIn { programs, fixtures: [fixture], next: part }))
+  by.post("/check-ins", json.encode(CheckIn { programs, fixtures, next: part }))
 }
 
 // What may be wrong with a check-in, without changing what it says is loaded and mounted.
@@ -192,14 +203,29 @@ pub fn Shop.run_batch(self, machine: TestClient, serials: [Int]) {
   }
 }
 
-// The mill is ready to cut operation 10, and the lathe operation 20. Each has had serial 1 accepted
-// as its trial, and has then made a matching report.
+// The machine reports this setup, and has serial 1 accepted as its trial.
+fn Shop.pass_trial(self, machine: TestClient, program: Program, fixtures: List<Text>) {
+  Program { part_number, operation, revision, .. } = program
+  expect check_in(machine, [program], fixtures: fixtures).status() == 200
+  expect cut(machine, 1, revision, operation, part_number).json_at("is_trial") == "true"
+  expect judge(@ida, 1, "accepted", operation, part_number).status() == 201
+}
+
+// The only change gives this program from serial 1, and the mill has passed its trial with it.
+pub fn with_mill(program: Program, fixtures: List<Text>, scene: fn(Shop)) {
+  with_accounts(shop => {
+    expect change_to(shop.eve, program, from: 1).status() == 201
+    shop.pass_trial(shop.mill, program, fixtures)
+    scene(shop)
+  })
+}
+
+// The mill is ready to cut operation 10, and the lathe operation 20. Each has passed its trial, and
+// has then made a matching report.
 pub fn with_line(scene: fn(Shop)) {
   with_shop(shop => {
     for (machine, operation) in [(shop.mill, "10"), (shop.lathe, "20")] {
-      _ = check_in(machine, [loaded("A", operation)])
-      _ = cut(machine, 1, operation: operation)
-      expect judge(shop.ida, 1, "accepted", operation).status() == 201
+      shop.pass_trial(machine, loaded("A", operation), ["vise"])
       _ = check_in(machine, [loaded("A", operation)])
     }
 

@@ -35,7 +35,7 @@ test "a hold comes after already_made, and before what to load" {
 
 test "a trial part is held until it's accepted, but not from its own retry" {
   with_line(shop => {
-    _ = check_in(shop.mill, [loaded("A")], fixture: "chuck")
+    _ = check_in(shop.mill, [loaded("A")], fixtures: ["chuck"])
     retrying = shop.mill.with_header("idempotency-key", "part-2")
     for _ in 0..2 { expect cut(retrying, 2).json_at("is_trial") == "true" }
     expect shop.send_on(2) == "part_on_hold"
@@ -48,7 +48,7 @@ test "a trial part is held until it's accepted, but not from its own retry" {
 test "a retry isn't told to cut a serial that has since been put on hold" {
   with_line(shop => {
     _ = cut(shop.mill, 2)
-    _ = check_in(shop.lathe, [loaded("A", "20")], fixture: each("vise", "chuck"))
+    _ = check_in(shop.lathe, [loaded("A", "20")], fixtures: [each("vise", "chuck")])
     retrying = shop.lathe.with_header("idempotency-key", "part-2")
     expect cut(retrying, 2, operation: "20").status() == 201
     shop.spoil([])
