@@ -1,8 +1,8 @@
 import tasks
 import server/scenarios
 import ./scenes {
-  change, check_in, checksum, cut, decide, entry, Flaw, flawed_check_in, judge, loaded, new_account,
-  refusal, release, told, withdraw, with_shop,
+  change, check_in, checksum, cut, decide, entry, judge, loaded, refusal, release, told, withdraw,
+  with_shop,
 }
 
 with scenarios
@@ -95,82 +95,6 @@ test "a machine that asks for several parts at once only gets its trial part" {
     _ = check_in(shop.mill, [loaded("A")])
     statuses = simulate(only: [], () => tasks.map_index(3, i => cut(shop.mill, i + 1).status()))
     expect statuses.sorted() == [201, 409, 409]
-  })
-}
-
-test "an edit stops the machine and flags its parts, even if its check-in is refused" {
-  with_shop(shop => {
-    shop.run_batch(shop.mill, [1])
-    with_used_key = shop.mill.with_header("idempotency-key", "used")
-    expect cut(with_used_key, 2).status() == 201
-
-    edited = [loaded("A", text: "faster")]
-    if each(true, false) {
-      expect check_in(shop.mill, edited, fixtures: [""]).status() == 400
-    } else {
-      expect refusal(check_in(with_used_key, edited)) == "409 key_reused"
-    }
-
-    expect refusal(cut(shop.mill, 3)) == "409 unapproved_edit"
-    _ = check_in(shop.mill, [loaded("A")])
-    expect shop.doubtful_serials() == [1, 2]
-  })
-}
-
-test "an edit counts even if its body repeats a name" {
-  with_shop(shop => {
-    shop.run_batch(shop.mill, [1, 2])
-    (good, edited) = (json.encode(loaded("A")), json.encode(loaded("A", text: "faster")))
-    checksum_field = "\"sha256\":\"{checksum("A")}\""
-    members = each(
-      "\"programs\":[{edited}],\"next\":null,\"next\":null",
-      "\"programs\":[{edited}],\"programs\":[{good}]",
-      "\"programs\":[{good}],\"programs\":[{edited}]",
-      "\"programs\":[{edited.replace("}", ",{checksum_field}}")}]",
-    )
-
-    expect shop.mill.post("/check-ins", "\{{members},\"fixtures\":[\"vise\"]}").status() == 400
-    expect refusal(cut(shop.mill, 3)) == "409 unapproved_edit"
-    expect shop.doubtful_serials() == [1, 2]
-  })
-}
-
-test "a fixture change takes a trial, even if its check-in is refused" {
-  with_shop(shop => {
-    shop.run_batch(shop.mill, [1, 2])
-    expect shop.mill.post("/check-ins", `{"fixtures":["chuck"]}`).status() == 400
-    expect refusal(cut(shop.mill, 3)) == "409 not_loaded"
-    expect told(check_in(shop.mill, [loaded("A")], next: 3, fixtures: [each("chuck", "vise")]))
-      == "make_trial A"
-    expect shop.doubtful_serials().is_empty()
-  })
-}
-
-test "a program that can't be read is an edit, which reaches its operation's left-out parts" {
-  with_shop(shop => {
-    shop.run_batch(shop.mill, [1, 2])
-    _ = check_in(shop.mill, [])
-    programs: List<Program> = [loaded("A")]
-    body = json.object().put("programs", programs).put("fixtures", List<Text>()).finish()
-    (good, bad) = each((`"A"`, `""`), (`"A"`, "null"), (`"sha256":"`, `"sha256":"x`))
-    for _ in 0..2 {
-      expect shop.mill.post("/check-ins", body.replace(good, bad)).status() == 400
-    }
-
-    expect shop.doubtful_serials() == [1, 2] and shop.ida.get("/edits").int_at("items.size") == 1
-    _ = check_in(shop.mill, [loaded("A")])
-    expect release(shop.ida, "mill", 1).status() == 201
-  })
-}
-
-test "a refused check-in that shows nothing new neither stops the machine nor vouches for a part" {
-  with_shop(shop => {
-    shop.run_batch(shop.mill, [1])
-    expect flawed_check_in(shop.mill, each(Flaw.all), [loaded("A")], "vise").status() == 400
-    expect shop.mill.post("/check-ins", "not JSON").status() == 400
-    expect cut(shop.mill, 2).json_at("is_trial") == "false"
-    _ = check_in(shop.mill, [loaded("A", text: "faster")])
-    expect shop.doubtful_serials() == [1, 2]
   })
 }
 

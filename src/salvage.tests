@@ -1,9 +1,12 @@
-// What a refused check-in counts for, on the whole server. The bodies are written by hand, since no
-// encoder would send them.
+// What a refused check-in counts for, on the whole server. Most bodies are written by hand, since
+// no encoder would send them.
 import json
 import sim
 import server/scenarios
-import ./scenes { Shop, change_to, check_in, checksum, cut, loaded, refusal, told, with_mill }
+import ./scenes {
+  Flaw, Shop, change_to, check_in, checksum, cut, flawed_check_in, loaded, refusal, release, told,
+  with_mill, with_shop,
+}
 
 with scenarios
 
@@ -28,9 +31,11 @@ fn with_value(members: [Member], name: Str, value: Str) -> List<Member> {
   members.map(member => if member.0 == name { (Text(name), Text(value)) } else { copy member })
 }
 
+fn programs_with(fields: [Member]) -> Member { ("programs", "[{object_of(fields)}]") }
+
 // The members of a check-in that lists one program, with these fields.
 fn listing(fields: [Member], fixtures: Str = `["F"]`) -> List<Member> {
-  [("programs", "[{object_of(fields)}]"), ("fixtures", fixtures)]
+  [programs_with(fields), ("fixtures", fixtures)]
 }
 
 // The mill sends these members as its check-in, which has to be refused.
@@ -46,6 +51,47 @@ fn Shop.ask_for(self, program: Program, serial: Int) -> Text {
 }
 
 fn Shop.edit_count(self) -> Int { @ida.get("/edits").int_at("items.size") }
+
+test "an edit stops the machine and flags its parts, even if its check-in is refused" {
+  with_shop(shop => {
+    shop.run_batch(shop.mill, [1])
+    with_used_key = shop.mill.with_header("idempotency-key", "used")
+    expect cut(with_used_key, 2).status() == 201
+
+    edited = [loaded("A", text: "faster")]
+    if each(true, false) {
+      expect check_in(shop.mill, edited, fixtures: [""]).status() == 400
+    } else {
+      expect refusal(check_in(with_used_key, edited)) == "409 key_reused"
+    }
+
+    expect refusal(cut(shop.mill, 3)) == "409 unapproved_edit"
+    _ = check_in(shop.mill, [loaded("A")])
+    expect shop.doubtful_serials() == [1, 2]
+  })
+}
+
+test "a fixture change takes a trial, even if its check-in is refused" {
+  with_shop(shop => {
+    shop.run_batch(shop.mill, [1, 2])
+    expect shop.mill.post("/check-ins", `{"fixtures":["chuck"]}`).status() == 400
+    expect refusal(cut(shop.mill, 3)) == "409 not_loaded"
+    expect told(check_in(shop.mill, [loaded("A")], next: 3, fixtures: [each("chuck", "vise")]))
+      == "make_trial A"
+    expect shop.doubtful_serials().is_empty()
+  })
+}
+
+test "a refused check-in that shows nothing new neither stops the machine nor vouches for a part" {
+  with_shop(shop => {
+    shop.run_batch(shop.mill, [1])
+    expect flawed_check_in(shop.mill, each(Flaw.all), [loaded("A")], "vise").status() == 400
+    expect shop.mill.post("/check-ins", "not JSON").status() == 400
+    expect cut(shop.mill, 2).json_at("is_trial") == "false"
+    _ = check_in(shop.mill, [loaded("A", text: "faster")])
+    expect shop.doubtful_serials() == [1, 2]
+  })
+}
 
 test "a revision that's sent as a number is only an edit if it's spelled another way" {
   (label, respelled) = each(("1.1", "1.10"), ("2.0", "2"), ("2", "2.0"))
@@ -98,12 +144,12 @@ test "any number for any label stands for the label that's spelled the same" (_r
   })
 }
 
-fn programs_with_a() -> Member { ("programs", "[{json.encode(loaded("A"))}]") }
-
 test "fixtures that aren't just the machine's own list take a new trial" {
   with_mill(loaded("A"), ["F"], shop => {
     values: List<Text> = each([`"G"`], [`"F"`], ["null"], ["[7]"], [`["G"]`, `["F"]`])
-    shop.send_refused([programs_with_a()] + values.map(value => (Text("fixtures"), copy value)))
+    shop.send_refused(
+      [programs_with(fields_of(loaded("A")))] + values.map(value => (Text("fixtures"), copy value))
+    )
     expect shop.ask_for(loaded("A"), 2) == "409 not_loaded"
     expect told(check_in(shop.mill, [loaded("A")], next: 2, fixtures: ["F"])) == "make_trial A"
   })
@@ -112,7 +158,7 @@ test "fixtures that aren't just the machine's own list take a new trial" {
 test "a refused check-in that repeats the machine's fixtures, or gives none, leaves them alone" {
   with_mill(loaded("A"), ["F"], shop => {
     repeated: List<Member> = List.filled(each(0, 2), ("fixtures", `["F"]`))
-    shop.send_refused([programs_with_a()] + repeated)
+    shop.send_refused([programs_with(fields_of(loaded("A")))] + repeated)
     expect shop.ask_for(loaded("A"), 2) == "run"
   })
 }
@@ -149,7 +195,7 @@ test "a trial outlasts a refused check-in just if each value lists the same fixt
   with_mill(loaded("A"), present, shop => {
     var members: List<Member> = given.map(value => (Text("fixtures"), copy value.text))
     members.push(("next", "5"))
-    members.insert(Sim.below(members.size + 1), programs_with_a())
+    members.insert(Sim.below(members.size + 1), programs_with(fields_of(loaded("A"))))
     shop.send_refused(members)
 
     is_changed = given.any(value => value.labels != present.sorted())
@@ -157,6 +203,23 @@ test "a trial outlasts a refused check-in just if each value lists the same fixt
     expect check_in(shop.mill, [loaded("A")], fixtures: present).status() == 200
     expect shop.ask_for(loaded("A"), 3) == if is_changed { "trial" } else { "run" }
     expect shop.edit_count() == 0
+  })
+}
+
+test "an edit counts even if its body repeats a name" {
+  with_mill(loaded("A"), ["F"], shop => {
+    expect shop.ask_for(loaded("A"), 2) == "run"
+    (good, edited) = (fields_of(loaded("A")), fields_of(loaded("A", text: "faster")))
+    members: List<Member> = each(
+      [programs_with(edited), ("next", "null"), ("next", "null")],
+      [programs_with(edited), programs_with(good)],
+      [programs_with(good), programs_with(edited)],
+      [programs_with(edited + [("sha256", json.quote(checksum("A")))])],
+    )
+
+    shop.send_refused(members + [("fixtures", `["F"]`)])
+    expect shop.ask_for(loaded("A"), 3) == "409 unapproved_edit"
+    expect shop.doubtful_serials() == [1, 2]
   })
 }
 
@@ -171,6 +234,21 @@ test "a program that gives two different values for a field is an edit" {
     shop.send_refused(listing(ahead + fields))
     expect shop.edit_count() == 1 and shop.doubtful_serials() == [1]
     expect shop.ask_for(loaded("A"), 2) == "409 unapproved_edit"
+  })
+}
+
+test "a program that can't be read is an edit, which reaches its operation's left-out parts" {
+  with_shop(shop => {
+    shop.run_batch(shop.mill, [1, 2])
+    _ = check_in(shop.mill, [])
+    (name, bad) =
+      each(("revision", `""`), ("revision", "null"), ("sha256", json.quote("x{checksum("A")}")))
+    fields = with_value(fields_of(loaded("A")), name, bad)
+    for _ in 0..2 { shop.send_refused(listing(fields, fixtures: "[]")) }
+
+    expect shop.doubtful_serials() == [1, 2] and shop.edit_count() == 1
+    _ = check_in(shop.mill, [loaded("A")])
+    expect release(shop.ida, "mill", 1).status() == 201
   })
 }
 
