@@ -1,7 +1,8 @@
 import tasks
 import server/scenarios { kill, start }
 import ./scenes {
-  Shop, change, check_in, cut, decide, entry, judge, loaded, refusal, release, told, with_line,
+  Shop, change, check_in, cut, decide, entry, judge, loaded, refusal, release, told, withdraw,
+  with_line, with_mill,
 }
 
 with scenarios
@@ -220,5 +221,50 @@ test "when two machines ask for the same rework at once, only one gets it" {
     replies = simulate(only: [], () => tasks.map_index(2, i => cut(machines[i], 2)))
     expect replies.map(reply => reply.status()).sorted() == [201, 409]
     expect shop.records_of(2).int_at("items.size") == 2
+  })
+}
+
+test "an order for rework outlasts the withdrawal of the change that led to it" {
+  with_mill(loaded("A"), ["F"], shop => {
+    expect change(shop.eve, "B", from: 1, flags: true).status() == 201
+    expect decide(shop.ida, "rework", [entry(1)]).status() == 201
+    expect withdraw(shop.eve, 2).status() == 201
+    expect shop.records_of(1).int_at("items.0.times_flagged") == 1
+    expect shop.records_of(1).json_at("items.0.is_open") == "false"
+    expect told(check_in(shop.mill, [loaded("A")], next: 1, fixtures: ["F"])) == "run A"
+
+    expect decide(shop.ida, "use_as_is", [entry(1)]).status() == 201
+    expect told(check_in(shop.mill, [loaded("A")], next: 1, fixtures: ["F"])) == "stop already_made"
+  })
+}
+
+test "a doubt about an attempt that has been reworked can lead to a scrap, but not to a rework" {
+  with_mill(loaded("A"), ["F"], shop => {
+    expect change(shop.eve, "B", from: 1, flags: true).status() == 201
+    expect decide(shop.ida, "rework", [entry(1)]).status() == 201
+    _ = check_in(shop.lathe, [loaded("B")])
+    expect cut(shop.lathe, 1, "B").int_at("attempt") == 2
+    shop.spoil([])
+    expect shop.records_of(1).int_at("items.0.times_flagged") == 2
+    expect shop.records_of(1).json_at("items.0.is_open") == "true"
+
+    first = decide(shop.ida, "rework", [entry(1, times_flagged: 2)])
+    expect refusal(first) == "409 already_reworked"
+    expect first.text_at("message")
+      == "bracket serial 1, at operation 10 and attempt 1, has already been reworked."
+    second = decide(shop.ida, "rework", [entry(1, attempt: 2)])
+    expect refusal(second) == "409 not_doubtful"
+    expect second.text_at("message")
+      == "bracket serial 1, at operation 10 and attempt 2, has no flag."
+    expect decide(shop.ida, "scrap", [entry(1, times_flagged: 2)]).status() == 201
+  })
+}
+
+test "a refused decision doesn't use up its idempotency key" {
+  with_mill(loaded("A"), ["F"], shop => {
+    retrying = shop.ida.with_header("idempotency-key", "decision")
+    expect refusal(decide(retrying, "use_as_is", [entry(1)])) == "409 not_doubtful"
+    shop.spoil([])
+    expect decide(retrying, "use_as_is", [entry(1)]).status() == 201
   })
 }

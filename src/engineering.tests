@@ -137,6 +137,15 @@ test "a change only cancels the planned ones if the engineer says so" {
   })
 }
 
+test "a refusal names the planned revision as it's spelled, and doesn't use up its key" {
+  with_plan([("A", 1), (`C"é`, 500)], eve => {
+    retrying = eve.with_header("idempotency-key", "change")
+    expect would_cancel(change(retrying, "B", from: 200), `C"é`, 500)
+    entered = change(retrying, "B", from: 200, cancels: true)
+    expect entered.status() == 201 and entered.int_at("number") == 3
+  })
+}
+
 test "a change at the same serial, to the same revision or for another operation cancels nothing" {
   with_plan([("A", 1), ("C", 500)], eve => {
     for from in [500, 400] { expect change(eve, "D", from).status() == 201 }

@@ -1,8 +1,8 @@
 import tasks
 import server/scenarios
 import ./scenes {
-  change, check_in, checksum, cut, decide, entry, judge, loaded, refusal, release, told, withdraw,
-  with_shop,
+  change, check_in, checksum, cut, decide, entry, judge, loaded, refusal, release, told, with_mill,
+  withdraw, with_shop,
 }
 
 with scenarios
@@ -176,5 +176,15 @@ test "a retry gets its first reply, marked as a repeat, even if the record has c
     retry = cut(retrying, 2)
     expect retry.status() == 201 and retry.body == first.body
     expect retry.header("x-already-done") == "1"
+  })
+}
+
+test "labels that differ in their case are different" {
+  with_mill(loaded("A"), ["F"], shop => {
+    expect shop.mill.get("/program?part_number=BRACKET&operation=10&serial=1").status() == 404
+    expect told(check_in(shop.mill, [loaded("A")], next: 2, fixtures: ["f"])) == "make_trial A"
+    renamed = Program { ..loaded("A"), revision: "a" }
+    expect told(check_in(shop.mill, [renamed], fixtures: ["f"])) == "stop unapproved_edit"
+    expect shop.doubtful_serials().is_empty()
   })
 }

@@ -1,6 +1,6 @@
 import tasks
 import server/scenarios
-import ./scenes { check_in, cut, judge, loaded, refusal, release, told, with_shop }
+import ./scenes { Shop, check_in, cut, judge, loaded, refusal, release, told, with_mill, with_shop }
 
 with scenarios
 
@@ -114,4 +114,37 @@ test "a release and a verdict don't stand in for each other" {
     expect cut(shop.mill, 2).json_at("is_trial") == "true"
     expect shop.doubtful_serials() == [1]
   })
+}
+
+test "a report of no programs is enough for a release, which leaves the parts in doubt" {
+  with_mill(loaded("A"), ["F"], shop => {
+    expect told(check_in(shop.mill, [loaded("A", text: "faster")], fixtures: ["F"]))
+      == "stop unapproved_edit"
+    expect told(check_in(shop.mill, [], fixtures: ["F"])) == "stop unapproved_edit"
+    expect release(shop.ida, "mill", 1).status() == 201
+    expect refusal(cut(shop.mill, 2)) == "409 not_loaded"
+    expect told(check_in(shop.mill, [loaded("A")], next: 2, fixtures: ["F"])) == "make_trial A"
+    expect shop.doubtful_serials("?open=true") == [1]
+  })
+}
+
+test "the machines are listed in pages, by whether they're held" {
+  with_mill(loaded("A"), ["F"], shop => {
+    _ = check_in(shop.lathe, [loaded("A")])
+    expect cut(shop.lathe, 2).json_at("is_trial") == "true"
+    expect shop.machines_one_by_one("") == ["lathe", "mill"]
+    expect shop.machines_one_by_one("&held=false") == ["mill"]
+    expect shop.machines_one_by_one("&held=true") == ["lathe"]
+  })
+}
+
+fn Shop.machines_one_by_one(self, filter: Str) -> List<Text> {
+  var names = List<Text>(), from = Text()
+  loop {
+    page = @ida.get("/machines?limit=1&from={from}{filter}")
+    expect page.int_at("items.size") <= 1
+    if page.int_at("items.size") == 1 { names.push(page.text_at("items.0.name")) }
+    if page.json_at("next") == "null" { return names }
+    from = page.text_at("next")
+  }
 }
