@@ -1,9 +1,10 @@
+import ./changes
+import ./names { PartId }
 import ./records { Verdict }
 import ./scenes { checksum, loaded }
 import ./schedule { Change }
 import ./shop
 import ./states { epoch, sign_off }
-import ./names { PartId }
 
 table Operation | label: Str {
   first         | "1"
@@ -60,7 +61,7 @@ test "flags that come late, and in small batches, are those that would have come
   var late = State {}
   for operation in Operation.all {
     change = Change { from_serial: 0, revision: "A", sha256: checksum("A"), by: "eve", at: epoch }
-    _ = shop.change_program(edit late, ("bracket", operation.label), change, shop.Consent {})
+    _ = changes.change_program(edit late, ("bracket", operation.label), change, changes.Consent {})
   }
 
   var prompt = copy late

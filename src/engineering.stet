@@ -4,11 +4,11 @@ import json { Json }
 import server/http { Created, Reply, Request, Response, SignedIn }
 import server/verbs { Verbs }
 import ./access { Engineer, Person }
+import ./changes
 import ./names { Label, PartId, Program, Serial, Sha256 }
 import ./pages { Page, PageSize }
 import ./records { Note, SignOff }
 import ./schedule { Change, Schedule, Span }
-import ./shop
 import ./state { database }
 
 pub fn add_routes(edit router: http.Router<Text>) {
@@ -52,18 +52,18 @@ fn change_reply(number: Int, change: Change) -> ChangeReply {
 
 fn add_change(engineer: Engineer, request: Request, new: NewChange) -> Response {
   NewChange { part_number, operation, from_serial, revision, sha256, .. } = new
-  consent = shop.Consent {
+  consent = changes.Consent {
     flag_made_parts: new.flag_made_parts,
     cancel_later_changes: new.cancel_later_changes,
   }
 
   database.write(request, engineer.caller, (state, tx) => {
     change = Change { from_serial, revision, sha256, by: tx.user_id, at: tx.now }
-    number = shop.change_program(edit state, (part_number, operation), change, consent) catch e {
+    number = changes.change_program(edit state, (part_number, operation), change, consent) catch e {
       match e {
         schedule.Refusal(refusal) => fail error.conflict(code: "{refusal}")
-        shop.ChangeRefusal(refusal) => fail error.conflict(code: "{refusal}")
-        shop.CancelsLaterChange(planned) => return refuse_to_cancel(planned)
+        changes.ChangeRefusal(refusal) => fail error.conflict(code: "{refusal}")
+        changes.CancelsLaterChange(planned) => return refuse_to_cancel(planned)
       }
     }
 
@@ -72,7 +72,7 @@ fn add_change(engineer: Engineer, request: Request, new: NewChange) -> Response 
 }
 
 // This is a reply and not a failure, since an Error's message can't hold a revision's name.
-fn refuse_to_cancel(planned: shop.CancelsLaterChange) -> Response {
+fn refuse_to_cancel(planned: changes.CancelsLaterChange) -> Response {
   message = "This would cancel revision {planned.revision} from serial {planned.from_serial}."
   http.json(
     409,
@@ -92,7 +92,7 @@ fn add_withdrawal(engineer: Engineer, request: Request, new: NewWithdrawal) -> R
   NewWithdrawal { part_number, operation, change_number, note, flag_made_parts } = new
   database.write(request, engineer.caller, (state, tx) => {
     sign_off = SignOff { by: tx.user_id, at: tx.now, note }
-    change = shop.withdraw_change(
+    change = changes.withdraw_change(
       edit state,
       (part_number, operation),
       change_number,
@@ -102,7 +102,7 @@ fn add_withdrawal(engineer: Engineer, request: Request, new: NewWithdrawal) -> R
       match e {
         schedule.WithdrawalRefusal(:no_such_change) => fail error.not_found()
         schedule.WithdrawalRefusal(refusal) => fail error.conflict(code: "{refusal}")
-        shop.ChangeRefusal(refusal) => fail error.conflict(code: "{refusal}")
+        changes.ChangeRefusal(refusal) => fail error.conflict(code: "{refusal}")
       }
     }
 

@@ -1,6 +1,7 @@
 // These break each rule on purpose. The routes never do, so nothing else would notice if one were
 // weakened.
 import ./backlog
+import ./changes
 import ./flags { Flags }
 import ./machine { Machine }
 import ./records { Decision, Edit, Part, SignOff, Verdict }
@@ -78,7 +79,7 @@ test "history is only added to" {
 }
 
 fn withdraw_change(edit state: State, note: Str = "") {
-  _ = shop.withdraw_change(
+  _ = changes.withdraw_change(
     edit state,
     ("bracket", "10"),
     1,

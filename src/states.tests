@@ -1,5 +1,6 @@
 // Helpers for the tests that work on a State, with no server.
 import ./backlog
+import ./changes
 import ./names { PartId }
 import ./records { SignOff, Verdict }
 import ./scenes { checksum, loaded }
@@ -14,7 +15,7 @@ pub fn part_id(serial: Int) -> PartId { PartId { part_number: "bracket", operati
 
 pub fn add_change(edit state: State) {
   change = Change { from_serial: 1, revision: "A", sha256: checksum("A"), by: "eve", at: epoch }
-  _ = shop.change_program(edit state, ("bracket", "10"), change, shop.Consent {})
+  _ = changes.change_program(edit state, ("bracket", "10"), change, changes.Consent {})
 }
 
 pub fn report(edit state: State, revision: Str) {

@@ -1,3 +1,5 @@
+import ./names { PartId }
+import ./records { Part }
 import ./scenes { checksum }
 import ./states { epoch }
 
