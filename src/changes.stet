@@ -5,12 +5,31 @@ import ./records { MachineKey, SignOff }
 import ./schedule { cancels, Change, governs, Schedule }
 import ./state { State }
 
-pub type ChangeRefusal = covers_made_parts
+// What the engineer has agreed that a change or a withdrawal may do. A withdrawal cancels nothing,
+// so it never needs `cancel_later_changes`.
+pub data Consent { flag_made_parts: Bool = false, cancel_later_changes: Bool = false }
 
+// These are the refusals for want of each kind of consent.
+pub data CoversMadeParts {}
 pub data CancelsLaterChange { revision: Label, from_serial: Serial }
 
-// What the engineer has agreed that a change may do.
-pub data Consent { flag_made_parts: Bool = false, cancel_later_changes: Bool = false }
+fn Consent.must_allow_flagging(self, superseded: [MachineKey]) {
+  if not superseded.is_empty() and not @flag_made_parts { fail CoversMadeParts {} }
+}
+
+// Saves the job's new schedule, and flags the parts that it supersedes. `altered` is those of them
+// whose serial it gives another revision than it had, which count again if they're flagged already.
+fn put_in_force(
+  edit state: State,
+  job: Job,
+  take schedule: Schedule,
+  superseded: [MachineKey],
+  altered: [MachineKey],
+) {
+  count_repeats(edit state.flags, altered)
+  flag_all(edit state.flags, superseded, :superseded_revision)
+  state.schedules.put(job, schedule)
+}
 
 // Whether the change covers this part, which was cut with another revision.
 spec fn is_superseded(state: State, key: MachineKey, job: Job, change: Change) -> Bool {
@@ -29,7 +48,7 @@ spec fn changes_in(state: State, job: Job) -> [Change] {
 // slip. So each takes the engineer's consent. Returns the change's number.
 pub fn change_program(edit state: State, job: Job, change: Change, consent: Consent) -> Int {
   spec earlier = changes_in(old state, job)
-  spec found = parts_covered(old state, job, change.from_serial)
+  spec found = parts_from_serial(old state, job, change.from_serial)
   spec supersedes = any key in found { is_superseded(old state, key, job, change) }
 
   // It flags each superseded part that's found, and no other.
@@ -60,7 +79,7 @@ pub fn change_program(edit state: State, job: Job, change: Change, consent: Cons
   // It needs the engineer's say-so just when there's such a part.
   claim if not consent.flag_made_parts { identical(state.flags, old state.flags) }
   claim if supersedes and not consent.flag_made_parts { fails }
-  claim if fails ChangeRefusal.covers_made_parts { supersedes and not consent.flag_made_parts }
+  claim if fails CoversMadeParts {} { supersedes and not consent.flag_made_parts }
 
   // Without consent, each serial that an entry from a higher serial had keeps its revision.
   claim if succeeds and not consent.cancel_later_changes {
@@ -109,17 +128,14 @@ pub fn change_program(edit state: State, job: Job, change: Change, consent: Cons
   schedule.add(change)
 
   // The serial is tested again, so that sparing the lower ones doesn't rest on the search.
-  superseded = parts_covered(state, job, change.from_serial).filter(key => {
+  superseded = parts_from_serial(state, job, change.from_serial).filter(key => {
     state.parts.read(
       key,
       part => part.id.serial >= change.from_serial and part.revision != change.revision,
     ) == true
   })
 
-  if not superseded.is_empty() and not consent.flag_made_parts {
-    fail ChangeRefusal.covers_made_parts
-  }
-
+  consent.must_allow_flagging(superseded)
   if cancelled is some(planned) and not consent.cancel_later_changes {
     fail CancelsLaterChange { revision: planned.revision, from_serial: planned.from_serial }
   }
@@ -129,15 +145,13 @@ pub fn change_program(edit state: State, job: Job, change: Change, consent: Cons
       == true
   })
 
-  count_repeats(edit state.flags, altered)
-  flag_all(edit state.flags, superseded, :superseded_revision)
-  state.schedules.put(job, schedule)
+  put_in_force(edit state, job, schedule, superseded, altered)
   previous.changes.size + 1
 }
 
 // The job's parts from this serial onward. That it misses none is only tested, as no proof was
 // found of what `from` keeps of this index.
-fn parts_covered(state: State, job: Job, from_serial: Serial) -> List<MachineKey> {
+fn parts_from_serial(state: State, job: Job, from_serial: Serial) -> List<MachineKey> {
   claim every key in result {
     state.parts.row(key) is some(part)
       and part.id.part_number == job.0
@@ -177,16 +191,15 @@ pub fn withdraw_change(
   job: Job,
   number: Int,
   sign_off: SignOff,
-  flag_made_parts: Bool,
+  consent: Consent,
 ) -> Change {
   spec earlier = changes_in(old state, job)
   spec is_standing = 1 <= number <= earlier.size and earlier[number - 1].withdrawal is none
   spec supersedes = any key: MachineKey { would_supersede(old state, job, number, key) }
 
-  claim succeeds == (is_standing and (flag_made_parts or not supersedes))
-  claim fails ChangeRefusal.covers_made_parts
-    == (is_standing and supersedes and not flag_made_parts)
-  claim if not flag_made_parts { identical(state.flags, old state.flags) }
+  claim succeeds == (is_standing and (consent.flag_made_parts or not supersedes))
+  claim fails CoversMadeParts {} == (is_standing and supersedes and not consent.flag_made_parts)
+  claim if not consent.flag_made_parts { identical(state.flags, old state.flags) }
   claim if fails { identical(state, old state) }
 
   // That change gets its withdrawal, and no other is touched.
@@ -223,7 +236,7 @@ pub fn withdraw_change(
   withdrawn = schedule.withdraw(number, sign_off)
 
   end = schedule.end_of(number)
-  superseded = parts_of(state, job).filter(key => {
+  superseded = parts_at_any_serial(state, job).filter(key => {
     state.parts.read(key, part => {
       if part.id.serial < withdrawn.from_serial or part.id.serial >= end { return false }
       revision = schedule.applicable(part.id.serial)?.revision
@@ -231,16 +244,13 @@ pub fn withdraw_change(
     }) == true
   })
 
-  if not superseded.is_empty() and not flag_made_parts { fail ChangeRefusal.covers_made_parts }
-
-  count_repeats(edit state.flags, superseded)
-  flag_all(edit state.flags, superseded, :superseded_revision)
-  state.schedules.put(job, schedule)
+  consent.must_allow_flagging(superseded)
+  put_in_force(edit state, job, schedule, superseded, altered: superseded)
   withdrawn
 }
 
-// Narrowing this by serial would be quicker, but couldn't be proved to miss no part.
-fn parts_of(state: State, job: Job) -> List<MachineKey> {
+// All of the job's parts. `parts_from_serial` is quicker, but isn't proved to miss none.
+fn parts_at_any_serial(state: State, job: Job) -> List<MachineKey> {
   claim every key: MachineKey {
     result.has(key)
       == (state.parts.row(key) is some(part)

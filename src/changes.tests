@@ -52,8 +52,8 @@ test "the search for a change's parts finds just those that reading every part d
           part.id.job() == job and part.id.serial >= from.serial
         })
 
-        expect parts_covered(state, job, from.serial).sorted() == expected
-        if from is :lowest { expect parts_of(state, job).sorted() == expected }
+        expect parts_from_serial(state, job, from.serial).sorted() == expected
+        if from is :lowest { expect parts_at_any_serial(state, job).sorted() == expected }
       }
     }
   }

@@ -4,7 +4,7 @@ import json { Json }
 import server/http { Created, Reply, Request, Response, SignedIn }
 import server/verbs { Verbs }
 import ./access { Engineer, Person }
-import ./changes
+import ./changes { Consent }
 import ./names { Label, PartId, Program, Serial, Sha256 }
 import ./pages { Page, PageSize }
 import ./records { Note, SignOff }
@@ -52,7 +52,7 @@ fn change_reply(number: Int, change: Change) -> ChangeReply {
 
 fn add_change(engineer: Engineer, request: Request, new: NewChange) -> Response {
   NewChange { part_number, operation, from_serial, revision, sha256, .. } = new
-  consent = changes.Consent {
+  consent = Consent {
     flag_made_parts: new.flag_made_parts,
     cancel_later_changes: new.cancel_later_changes,
   }
@@ -62,7 +62,7 @@ fn add_change(engineer: Engineer, request: Request, new: NewChange) -> Response 
     number = changes.change_program(edit state, (part_number, operation), change, consent) catch e {
       match e {
         schedule.Refusal(refusal) => fail error.conflict(code: "{refusal}")
-        changes.ChangeRefusal(refusal) => fail error.conflict(code: "{refusal}")
+        changes.CoversMadeParts(_) => fail error.conflict(code: "covers_made_parts")
         changes.CancelsLaterChange(planned) => return refuse_to_cancel(planned)
       }
     }
@@ -97,12 +97,12 @@ fn add_withdrawal(engineer: Engineer, request: Request, new: NewWithdrawal) -> R
       (part_number, operation),
       change_number,
       sign_off,
-      flag_made_parts,
+      Consent { flag_made_parts },
     ) catch e {
       match e {
         schedule.WithdrawalRefusal(:no_such_change) => fail error.not_found()
         schedule.WithdrawalRefusal(refusal) => fail error.conflict(code: "{refusal}")
-        changes.ChangeRefusal(refusal) => fail error.conflict(code: "{refusal}")
+        changes.CoversMadeParts(_) => fail error.conflict(code: "covers_made_parts")
       }
     }
 

@@ -84,7 +84,7 @@ fn withdraw_change(edit state: State, note: Str = "") {
     ("bracket", "10"),
     1,
     SignOff { ..sign_off, note },
-    flag_made_parts: true,
+    changes.Consent { flag_made_parts: true },
   )
 }
 
