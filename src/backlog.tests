@@ -1,6 +1,9 @@
 import ./changes
+import ./check_ins
+import ./edits
 import ./names { PartId }
 import ./records { Verdict }
+import ./refused_check_ins
 import ./scenes { checksum, loaded }
 import ./schedule { Change }
 import ./shop
@@ -34,16 +37,22 @@ fn take_step(edit state: State, step: Step) {
       }
     }
     :report(kept) =>
-      shop.check_in(edit state, "mill", kept.map(it => loaded("A", it.label)), Set(), epoch)
+      check_ins.check_in(edit state, "mill", kept.map(it => loaded("A", it.label)), Set(), epoch)
     :report_edit(edited, is_refused) => {
       programs = edited.map(it => loaded("A", it.label, "faster"))
       if is_refused {
-        shop.heed_refused_check_in(edit state, "mill", programs.map(it => :readable(it)), [], epoch)
+        refused_check_ins.heed_refused_check_in(
+          edit state,
+          "mill",
+          programs.map(it => :readable(it)),
+          [],
+          epoch,
+        )
       } else {
-        shop.check_in(edit state, "mill", programs, Set(), epoch)
+        check_ins.check_in(edit state, "mill", programs, Set(), epoch)
       }
     }
-    :release => shop.release(edit state, "mill", state.machine("mill").edits, sign_off) catch _ {}
+    :release => edits.release(edit state, "mill", state.machine("mill").edits, sign_off) catch _ {}
     :flag(limit) => flag_batch(edit state, "mill", limit)
   }
 }

@@ -4,11 +4,13 @@ import json { Json }
 import server/http { Created, Reply, Request, Response }
 import server/verbs { Verbs }
 import ./access { MachineTool }
+import ./check_ins
 import ./flagging
 import ./instructions { instruction }
 import ./machine { max_programs }
 import ./names { Label, PartId, Program }
 import ./records { MachineKey }
+import ./refused_check_ins
 import ./room
 import ./salvage { Salvage }
 import ./serials { Standing }
@@ -49,7 +51,7 @@ fn take_check_in(
 fn save_report(tool: MachineTool, request: Request, report: CheckIn) -> Response {
   response = database.write(request, tool.caller, (state, tx) => {
     tx.allow_when_full()  // It may report an edit.
-    shop.check_in(edit state, tx.user_id, report.programs, Set.of(report.fixtures), tx.now)
+    check_ins.check_in(edit state, tx.user_id, report.programs, Set.of(report.fixtures), tx.now)
     http.json_of(200, instruction(state, tx.user_id, report.next))
   })
 
@@ -84,8 +86,15 @@ fn heed(tool: MachineTool, shown: Salvage, max_listed: Size) -> Bool {
   room.attempt(() => database.change(tool.caller, (state, tx) => {
     tx.allow_when_full()
     Salvage { programs, fixtures } = shown
-    shop.heed_refused_check_in(edit state, tx.user_id, programs, fixtures, tx.now, max_listed)
-    programs.any(sighting => shop.is_edit(state, sighting))
+    refused_check_ins.heed_refused_check_in(
+      edit state,
+      tx.user_id,
+      programs,
+      fixtures,
+      tx.now,
+      max_listed,
+    )
+    programs.any(sighting => refused_check_ins.is_edit(state, sighting))
   }))
 }
 

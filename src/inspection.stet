@@ -5,6 +5,7 @@ import server/http { Created, Reply, Request, Response }
 import server/verbs { Verbs }
 import ./access { Inspector, Person }
 import ./decisions { Seen }
+import ./edits
 import ./machine { EditHold, Machine }
 import ./names { Label, PartId, Program }
 import ./pages { Page }
@@ -90,7 +91,7 @@ fn add_release(inspector: Inspector, request: Request, new: NewRelease) -> Respo
   database.write(request, inspector.caller, (state, tx) => {
     _ = error.found(state.edits.get((new.machine, new.edit_number)))
     sign_off = SignOff { by: tx.user_id, at: tx.now, note: new.note }
-    shop.release(edit state, new.machine, new.edit_number, sign_off) catch refusal {
+    edits.release(edit state, new.machine, new.edit_number, sign_off) catch refusal {
       fail error.conflict(code: "{refusal}")
     }
 

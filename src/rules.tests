@@ -2,6 +2,8 @@
 // weakened.
 import ./backlog
 import ./changes
+import ./check_ins
+import ./edits
 import ./flags { Flags }
 import ./machine { Machine }
 import ./records { Decision, Edit, Part, SignOff, Verdict }
@@ -44,7 +46,7 @@ test "each role does only its own work" {
   expect broken(:edited, "eve", :engineer, state => pass_part(edit state, 1)) == rule
   expect broken(:trial_pending, "ida", :inspector, state => accept(edit state)) == ""
   expect broken_by_mill(:trial_pending, state => accept(edit state)) == rule
-  expect broken_by_mill(:restored, state => shop.release(edit state, "mill", 1, sign_off)) == rule
+  expect broken_by_mill(:restored, state => edits.release(edit state, "mill", 1, sign_off)) == rule
   expect broken_by_mill(:running, state => add_change(edit state)) == rule
   expect broken(:running, "lathe", :machine, state => report(edit state, "A")) == rule
   expect broken(
@@ -138,7 +140,7 @@ test "a part's record has the fixtures that its machine last reported" {
     == "a part's record has the fixtures that its machine last reported"
 
   var before = state_at(:running)
-  shop.check_in(edit before, "mill", [loaded("A")], Set.of(["chuck", "clamp"]), epoch)
+  check_ins.check_in(edit before, "mill", [loaded("A")], Set.of(["chuck", "clamp"]), epoch)
   var after = copy before
   after.parts.put(("mill", 2), on_chuck)
   expect not parts_have_their_fixtures(before, after)
@@ -174,7 +176,7 @@ test "a machine isn't freed with flags pending, and a free one is given none" {
   expect broken_by_mill(:running, state => backlog.add_numbers(edit state, "mill", 1, 1, 1)) == rule
 
   var before = state_at(:restored), after = copy before
-  shop.release(edit after, "mill", 1, sign_off)
+  edits.release(edit after, "mill", 1, sign_off)
   expect edits_hold_machines(before, after)
   backlog.add_numbers(edit before, "mill", 1, 1, 1)
   backlog.add_numbers(edit after, "mill", 1, 1, 1)
@@ -183,7 +185,7 @@ test "a machine isn't freed with flags pending, and a free one is given none" {
 
 test "a part after a fixture change can't skip its trial" {
   var before = state_at(:running)
-  shop.check_in(edit before, "mill", [loaded("A")], Set.of(["chuck"]), epoch)
+  check_ins.check_in(edit before, "mill", [loaded("A")], Set.of(["chuck"]), epoch)
   var after = copy before
   after.parts.put(("mill", 2), part("A", false))
   expect not trials_hold_machines(before, after)

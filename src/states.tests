@@ -1,6 +1,7 @@
 // Helpers for the tests that work on a State, with no server.
 import ./backlog
 import ./changes
+import ./check_ins
 import ./names { PartId }
 import ./records { SignOff, Verdict }
 import ./scenes { checksum, loaded }
@@ -19,7 +20,7 @@ pub fn add_change(edit state: State) {
 }
 
 pub fn report(edit state: State, revision: Str) {
-  shop.check_in(edit state, "mill", [loaded(revision)], Set(), epoch)
+  check_ins.check_in(edit state, "mill", [loaded(revision)], Set(), epoch)
   while state.backlog.has("mill") { backlog.flag_batch(edit state, "mill") }
 }
 

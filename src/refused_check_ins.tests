@@ -3,6 +3,7 @@
 import json
 import sim
 import server/scenarios
+import ./names { Program }
 import ./scenes {
   Flaw, Shop, change_to, check_in, checksum, cut, flawed_check_in, loaded, refusal, release, told,
   with_mill, with_shop,
