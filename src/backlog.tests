@@ -2,12 +2,13 @@ import ./changes
 import ./check_ins
 import ./edits
 import ./names { PartId }
+import ./parts
 import ./records { Verdict }
 import ./refused_check_ins
 import ./scenes { checksum, loaded }
 import ./schedule { Change }
-import ./shop
 import ./states { epoch, sign_off }
+import ./verdicts
 
 table Operation | label: Str {
   first         | "1"
@@ -32,8 +33,8 @@ fn take_step(edit state: State, step: Step) {
       for _ in 0..count {
         serial = state.machine("mill").parts_made
         id = PartId { part_number: "bracket", operation: operation.label, serial }
-        key = shop.start_part(edit state, "mill", id, "A", epoch)
-        shop.judge_trial(edit state, key, Verdict { outcome: :accepted, sign_off }) catch _ {}
+        key = parts.start_part(edit state, "mill", id, "A", epoch)
+        verdicts.judge_trial(edit state, key, Verdict { outcome: :accepted, sign_off }) catch _ {}
       }
     }
     :report(kept) =>

@@ -9,12 +9,12 @@ import ./flagging
 import ./instructions { instruction }
 import ./machine { max_programs }
 import ./names { Label, PartId, Program }
+import ./parts
 import ./records { MachineKey }
 import ./refused_check_ins
 import ./room
 import ./salvage { Salvage }
 import ./serials { Standing }
-import ./shop
 import ./state { database, State }
 import ./tracing
 
@@ -107,7 +107,7 @@ data Allowed is Json { machine: Text, number: Int, standing: Standing = :free }
 
 fn start_part(tool: MachineTool, request: Request, new: NewPart) -> Response {
   stored = database.write(request, tool.caller, (state, tx) => {
-    (machine, number) = shop.start_part(
+    (machine, number) = parts.start_part(
       edit state,
       tx.user_id,
       new.part,
@@ -128,7 +128,7 @@ fn go_ahead(state: State, stored: Response) -> Response {
   body = stored.bytes() else panic("a 201 has a body")
   allowed = json.decode<Allowed>(body) catch _ { panic("it names its record") }
   key: MachineKey = (allowed.machine, allowed.number)
-  if stored.is_repeat and shop.obstacle_to_retry(state, key) is some(obstacle) {
+  if stored.is_repeat and parts.obstacle_to_retry(state, key) is some(obstacle) {
     fail error.conflict(code: "{obstacle}")
   }
 

@@ -10,9 +10,9 @@ import ./machine { EditHold, Machine }
 import ./names { Label, PartId, Program }
 import ./pages { Page }
 import ./records { Disposition, Note, Outcome, SignOff, Verdict }
-import ./shop
 import ./state { database, Name, State }
 import ./tracing { PartReply }
+import ./verdicts
 
 pub fn add_routes(edit router: http.Router<Text>) {
   router.read("GET /machines", list_machines)
@@ -77,7 +77,10 @@ fn add_verdict(inspector: Inspector, request: Request, new: NewVerdict) -> Respo
   database.write(request, inspector.caller, (state, tx) => {
     (key, _) = error.found(state.find_part(new.part, new.attempt))
     sign_off = SignOff { by: tx.user_id, at: tx.now, note: new.note }
-    shop.judge_trial(edit state, key, Verdict { outcome: new.outcome, sign_off }) catch refusal {
+    verdicts.judge_trial(edit state, key, Verdict {
+      outcome: new.outcome,
+      sign_off,
+    }) catch refusal {
       fail error.conflict(code: "{refusal}")
     }
 

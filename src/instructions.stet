@@ -1,9 +1,9 @@
-// What a machine is told when it checks in. The claims of `shop.start_part` hold the service to it.
+// What a machine is told when it checks in. The claims of `parts.start_part` keep that true.
 import json { Json }
 import ./machine { Obstacle }
 import ./names { PartId, Program }
+import ./parts
 import ./serials { is_held, is_made, was_cut, was_scrapped }
-import ./shop
 import ./state { machine_in, State }
 
 pub type Action = run | make_trial | load | stop | idle
@@ -48,7 +48,7 @@ pub fn instruction(state: State, name: Str, next: PartId?) -> Instruction {
 
   program = state.applicable(part)
   needs_trial = program is some(found) and machine.needs_trial(found)
-  obstacle = shop.obstacle(state, name, part)
+  obstacle = parts.obstacle(state, name, part)
   action: Action = match obstacle {
     none => if needs_trial { :make_trial } else { :run }
     some(:not_loaded) => :load

@@ -6,10 +6,10 @@ import ./check_ins
 import ./edits
 import ./flags { Flags }
 import ./machine { Machine }
+import ./parts
 import ./records { Decision, Edit, Part, SignOff, Verdict }
 import ./scenes { checksum, loaded }
 import ./schedule { Change, Schedule }
-import ./shop
 import ./state { Account }
 import ./states { accept, add_change, epoch, part_id, report, sign_off, Stage, state_at }
 
@@ -114,7 +114,7 @@ test "neither a change nor its withdrawal is lost or rewritten" {
 
 test "a part is cut with the program that applies to it" {
   expect broken_by_mill(:running, state => {
-    _ = shop.start_part(edit state, "mill", part_id(2), "A", epoch)
+    _ = parts.start_part(edit state, "mill", part_id(2), "A", epoch)
   }) == ""
 
   expect broken_by_mill(:running, state => state.parts.put(("mill", 2), part("B", false)))

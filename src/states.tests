@@ -3,11 +3,12 @@ import ./backlog
 import ./changes
 import ./check_ins
 import ./names { PartId }
+import ./parts
 import ./records { SignOff, Verdict }
 import ./scenes { checksum, loaded }
 import ./schedule { Change }
-import ./shop
 import ./state { State }
+import ./verdicts
 
 pub const epoch = Moment.epoch()
 pub const sign_off = SignOff { by: "ida", at: epoch, note: "" }
@@ -25,7 +26,7 @@ pub fn report(edit state: State, revision: Str) {
 }
 
 pub fn accept(edit state: State) {
-  shop.judge_trial(edit state, ("mill", 1), Verdict { outcome: :accepted, sign_off })
+  verdicts.judge_trial(edit state, ("mill", 1), Verdict { outcome: :accepted, sign_off })
 }
 
 // The mill has cut one part, and each stage goes on from the one before.
@@ -35,7 +36,7 @@ pub fn state_at(stage: Stage) -> State {
   var state = State {}
   add_change(edit state)
   report(edit state, "A")
-  _ = shop.start_part(edit state, "mill", part_id(1), "A", epoch)
+  _ = parts.start_part(edit state, "mill", part_id(1), "A", epoch)
   if Int(stage) >= Int(Stage.running) { accept(edit state) }
   if Int(stage) >= Int(Stage.edited) { report(edit state, "Z") }
   if stage is :restored { report(edit state, "A") }

@@ -1,11 +1,9 @@
-// What can happen in the shop, each as one change to the State. Decisions have a module of their
-// own.
+// Whether a machine may cut a part, and the record that's made when it does.
 import ./edits { is_since_last_match }
-import ./flags { Doubt, flag_all, has_doubt }
 import ./instructions { instruction }
 import ./machine { Obstacle }
 import ./names { PartId }
-import ./records { MachineKey, Part, Verdict }
+import ./records { MachineKey, Part }
 import ./serials { has_attempt, is_held, was_scrapped }
 import ./state { machine_in, State }
 
@@ -93,7 +91,7 @@ pub fn obstacle_to_retry(state: State, key: MachineKey) -> Obstacle? {
       and not is_held(state, part.id, is_rework: part.attempt > 1, retried: key)
   }
 
-  if not may_still_cut(state, key) or serials.has_later_attempt(state, key) {
+  if not stands_as_when_allowed(state, key) or serials.has_later_attempt(state, key) {
     return state.machine(key.0).hold() else :already_made
   }
 
@@ -102,7 +100,7 @@ pub fn obstacle_to_retry(state: State, key: MachineKey) -> Obstacle? {
 }
 
 // Whether the machine and the part's program are still as they were when it was allowed.
-fn may_still_cut(state: State, key: MachineKey) -> Bool {
+fn stands_as_when_allowed(state: State, key: MachineKey) -> Bool {
   (name, number) = key
   (machine, part) = (state.machine(name), state.part(key))
   program = state.applicable(part.id) else return false
@@ -110,35 +108,4 @@ fn may_still_cut(state: State, key: MachineKey) -> Bool {
     and program.revision == part.revision
     and not machine.needs_trial(program)
     and machine.trial == if part.is_trial { :pending(number) } else { :accepted }
-}
-
-pub type VerdictRefusal = not_a_pending_trial
-
-pub fn judge_trial(edit state: State, key: MachineKey, verdict: Verdict) {
-  claim succeeds == (machine_in(old state, key.0).trial == :pending(key.1))
-  claim if succeeds {
-    state.verdicts.row(key) == some(verdict)
-      and machine_in(state, key.0).trial
-        == if verdict.outcome is :accepted { :accepted } else { :rejected }
-  }
-
-  // A rejection flags the trial part, and nothing else is flagged.
-  claim every part: MachineKey {
-    every doubt: Doubt {
-      has_doubt(state.flags, part, doubt)
-        == (has_doubt(old state.flags, part, doubt)
-          or (succeeds
-            and verdict.outcome is :rejected
-            and part == key
-            and doubt is :rejected_trial))
-    }
-  }
-
-  (name, number) = key
-  var machine = state.machine(name)
-  if machine.trial != :pending(number) { fail VerdictRefusal.not_a_pending_trial }
-  machine.judge_trial(verdict.outcome is :accepted)
-  state.machines.put(name, machine)
-  if verdict.outcome is :rejected { flag_all(edit state.flags, [key], :rejected_trial) }
-  state.verdicts.insert(key, verdict)
 }
