@@ -2,8 +2,12 @@
 // them, so an edit only saves a short description, and they're flagged a batch at a time.
 import ./flags { Doubt, flag_all, has_doubt }
 import ./names { Job, Program }
-import ./records { MachineKey, UnconfirmedKey }
+import ./records { MachineKey }
 import ./state { State }
+import ./unconfirmed {
+  is_unconfirmed_at, job_of, listing_of, machine_of, number_of, part_of, unconfirmed_key,
+  UnconfirmedKey,
+}
 
 // Other writers wait for a batch, and a service that's full has little memory to work one out in.
 const batch_size = 1_000
@@ -38,18 +42,15 @@ pub spec fn is_caught(state: State, part: MachineKey) -> Bool {
 
 // The same for an unconfirmed part, which may be in the backlog by its job.
 pub spec fn is_caught_at_job(state: State, key: UnconfirmedKey) -> Bool {
-  is_caught(state, (key.0, key.4))
+  is_caught(state, part_of(key))
     or (state.unconfirmed.row(key) is not none
-      and lists_job(backlog_in(state, key.0), (key.1, key.2)))
+      and lists_job(backlog_in(state, machine_of(key)), job_of(key)))
 }
 
 // Whether an edit has caught this part, either way, and its flag isn't saved yet.
 pub spec fn is_caught_unflagged(state: State, key: MachineKey) -> Bool {
-  state.parts.row(key) is some(part)
-    and is_caught_at_job(
-      state,
-      (key.0, part.id.part_number, part.id.operation, part.revision, key.1),
-    )
+  listing_of(state, key) is some(listing)
+    and is_caught_at_job(state, listing)
     and not has_doubt(state.flags, key, :unapproved_edit)
 }
 
@@ -68,15 +69,11 @@ pub spec fn keeps_caught(before: State, after: State) -> Bool {
 pub spec fn vouches_for_none(before: State, after: State) -> Bool {
   every key: UnconfirmedKey {
     if after.unconfirmed.row(key) is none {
-      before.unconfirmed.row(key) is none or is_caught(after, (key.0, key.4))
+      before.unconfirmed.row(key) is none or is_caught(after, part_of(key))
     } else {
       before.unconfirmed.row(key) is not none
     }
   }
-}
-
-spec fn is_under(state: State, name: Text, job: Job, key: UnconfirmedKey) -> Bool {
-  state.unconfirmed.row(key) is not none and key.0 == name and key.1 == job.0 and key.2 == job.1
 }
 
 pub fn has_job(state: State, name: Str, job: Job) -> Bool {
@@ -94,7 +91,7 @@ pub fn has_flag_to_come(state: State, key: MachineKey) -> Bool {
     entries.any(entry => entry.first <= number <= entry.last or entry.others.has(number))
       or state.parts.read(key, part => {
         entries.any(entry => entry.job == some(part.id.job()))
-          and state.unconfirmed.has(part.unconfirmed_key(name, number))
+          and state.unconfirmed.has(unconfirmed_key(part, name, number))
       }) == true
   })
 
@@ -150,13 +147,14 @@ pub fn add_job(edit state: State, name: Str, edit_number: Int, job: Job) {
 
   // It catches all of the job's unconfirmed parts, and no other.
   claim every key: UnconfirmedKey {
-    if is_under(old state, name, job, key) { is_caught_at_job(state, key) }
+    if is_unconfirmed_at(old state, name, job, key) { is_caught_at_job(state, key) }
   }
 
   claim every number: Int {
     if lists_number(backlog_in(state, name), number) {
-      lists_number(backlog_in(old state, name), number)
-        or any key: UnconfirmedKey { key.4 == number and is_under(old state, name, job, key) }
+      lists_number(backlog_in(old state, name), number) or any key: UnconfirmedKey {
+        number_of(key) == number and is_unconfirmed_at(old state, name, job, key)
+      }
     }
   }
 
@@ -172,7 +170,7 @@ pub fn add_job(edit state: State, name: Str, edit_number: Int, job: Job) {
   for key in keys { state.unconfirmed.remove(key) }
 
   rest: Job? = if unconfirmed_at(state, name, job, 1).is_empty() { none } else { job }
-  others = keys.map(key => key.4)
+  others = keys.map(number_of)
   add(edit state, name, Entry { edit_number, first: 1, last: 0, others, job: rest })
 }
 
@@ -180,9 +178,9 @@ pub fn add_job(edit state: State, name: Str, edit_number: Int, job: Job) {
 // renamed, so they're of every revision.
 fn unconfirmed_at(state: State, name: Str, job: Job, limit: Int) -> List<UnconfirmedKey> {
   require limit > 0
-  claim result.size <= limit and every key in result { is_under(state, name, job, key) }
+  claim result.size <= limit and every key in result { is_unconfirmed_at(state, name, job, key) }
   claim if result.is_empty() {
-    every key: UnconfirmedKey { not is_under(state, name, job, key) }
+    every key: UnconfirmedKey { not is_unconfirmed_at(state, name, job, key) }
   }
 
   state.unconfirmed.all().under((name, job.0, job.1)).limit(limit).keys()
@@ -211,9 +209,9 @@ pub fn flag_batch(edit state: State, name: Str, limit: Int = batch_size) {
           and doubt is :unapproved_edit
           and part.0 == name
           and (lists_number(listed, part.1) or any key: UnconfirmedKey {
-            key.4 == part.1
-              and is_under(old state, name, (key.1, key.2), key)
-              and lists_job(listed, (key.1, key.2))
+            number_of(key) == part.1
+              and is_unconfirmed_at(old state, name, job_of(key), key)
+              and lists_job(listed, job_of(key))
           })
       }
     }
@@ -251,7 +249,7 @@ fn flag_unconfirmed(edit state: State, name: Str, job: Job, edit_number: Int, li
   claim every key: UnconfirmedKey {
     if state.unconfirmed.row(key) is none {
       (old state).unconfirmed.row(key) is none
-        or has_doubt(state.flags, (key.0, key.4), :unapproved_edit)
+        or has_doubt(state.flags, part_of(key), :unapproved_edit)
     } else {
       (old state).unconfirmed.row(key) is not none
     }
@@ -263,13 +261,15 @@ fn flag_unconfirmed(edit state: State, name: Str, job: Job, edit_number: Int, li
         has_doubt(state.flags, part, doubt)
           and doubt is :unapproved_edit
           and part.0 == name
-          and any key: UnconfirmedKey { key.4 == part.1 and is_under(old state, name, job, key) }
+          and any key: UnconfirmedKey {
+            number_of(key) == part.1 and is_unconfirmed_at(old state, name, job, key)
+          }
       }
     }
   }
 
   keys = unconfirmed_at(state, name, job, limit)
-  flag_all(edit state.flags, keys.map(key => (key.0, key.4)), :unapproved_edit, edit_number)
+  flag_all(edit state.flags, keys.map(part_of), :unapproved_edit, edit_number)
   for key in keys { state.unconfirmed.remove(key) }
 }
 

@@ -2,19 +2,15 @@
 import ./backlog {
   backlog_in, is_caught, is_caught_at_job, lists_job, lists_number, vouches_for_none,
 }
-import ./edits { is_since_last_match, is_unconfirmed_at, put_in_doubt, record_edit, was_entered }
+import ./edits { is_since_last_match, put_in_doubt, record_edit, was_entered }
 import ./names { Job, Label, Program }
-import ./records { UnconfirmedKey }
 import ./state { machine_in, State }
+import ./unconfirmed {
+  is_unconfirmed_at, job_of, machine_of, number_of, UnconfirmedKey, was_cut_with,
+}
 
 spec fn all_match(state: State, programs: [Program]) -> Bool {
   every program in programs { was_entered(state, program) }
-}
-
-spec fn was_cut_with(key: UnconfirmedKey, name: Text, programs: [Program]) -> Bool {
-  key.0 == name and any program in programs {
-    key.1 == program.part_number and key.2 == program.operation and key.3 == program.revision
-  }
 }
 
 pub fn check_in(
@@ -58,7 +54,7 @@ pub fn check_in(
         or is_since_last_match(old state, name, number)
         or any program in programs {
           not was_entered(old state, program) and any key: UnconfirmedKey {
-            key.4 == number and is_unconfirmed_at(old state, name, program.job(), key)
+            number_of(key) == number and is_unconfirmed_at(old state, name, program.job(), key)
           }
         }
     }
@@ -77,8 +73,9 @@ pub fn check_in(
     every key: UnconfirmedKey {
       (state.unconfirmed.row(key) is none)
         == ((old state).unconfirmed.row(key) is none
-          or (was_cut_with(key, name, programs)
-            and not lists_job(backlog_in(old state, name), (key.1, key.2))))
+          or (machine_of(key) == name
+            and was_cut_with(key, programs)
+            and not lists_job(backlog_in(old state, name), job_of(key))))
     }
   }
 

@@ -4,8 +4,9 @@ import ./backlog {
 }
 import ./machine { Machine, ReleaseRefusal }
 import ./names { Job, Program }
-import ./records { Edit, SignOff, UnconfirmedKey }
+import ./records { Edit, SignOff }
 import ./state { machine_in, State }
+import ./unconfirmed { is_unconfirmed_at, number_of, UnconfirmedKey }
 
 // Whether an engineer has entered this program, with just this checksum.
 pub spec fn was_entered(state: State, program: Program) -> Bool {
@@ -17,11 +18,6 @@ pub spec fn was_entered(state: State, program: Program) -> Bool {
 
 pub spec fn is_since_last_match(state: State, name: Text, number: Int) -> Bool {
   machine_in(state, name).matched_through < number <= machine_in(state, name).parts_made
-}
-
-// Whether this is an unconfirmed part of the machine's, cut with any revision of this job.
-pub spec fn is_unconfirmed_at(state: State, name: Text, job: Job, key: UnconfirmedKey) -> Bool {
-  state.unconfirmed.row(key) is not none and key.0 == name and key.1 == job.0 and key.2 == job.1
 }
 
 pub fn record_edit(
@@ -62,7 +58,7 @@ pub fn put_in_doubt(edit state: State, machine: Machine, name: Str, edited: [Job
         or machine.matched_through < number <= machine.parts_made
         or any job in edited {
           any key: UnconfirmedKey {
-            key.4 == number and is_unconfirmed_at(old state, name, job, key)
+            number_of(key) == number and is_unconfirmed_at(old state, name, job, key)
           }
         }
     }

@@ -6,6 +6,7 @@ import ./names { PartId }
 import ./records { MachineKey, Part }
 import ./serials { has_attempt, is_held, was_scrapped }
 import ./state { machine_in, State }
+import ./unconfirmed { unconfirmed_key }
 
 // What stops this machine from cutting this part, if anything does.
 pub fn obstacle(state: State, name: Str, part: PartId) -> Obstacle? {
@@ -66,7 +67,7 @@ pub fn start_part(
     attempt: serials.next_attempt(state, id) else panic("a part that's made has an obstacle"),
   }
 
-  state.unconfirmed.put(part.unconfirmed_key(name, machine.parts_made), ())
+  state.unconfirmed.put(unconfirmed_key(part, name, machine.parts_made), ())
   state.parts.insert(key, part)
   state.machines.put(name, machine)
   key

@@ -20,13 +20,6 @@ pub data Part {
   attempt: Attempt = 1,
 }
 
-// A machine's name, a part number, an operation, a revision, and the machine's number for a part.
-pub type UnconfirmedKey = (Text, Text, Text, Text, Int)
-
-pub fn Part.unconfirmed_key(self, name: Str, number: Int) -> UnconfirmedKey {
-  (name, @id.part_number, @id.operation, @revision, number)
-}
-
 pub data PartIndexes {
   at_operation: store.Index<(Text, Text, Int, Int)>,  // part number, operation, serial and attempt
   serial: store.Index<(Text, Int, Text, Int)>,        // part number, serial, operation and attempt

@@ -1,11 +1,11 @@
 // What a check-in still counts for if it's refused, or can't be saved.
 import ./backlog { is_caught, is_caught_at_job, vouches_for_none }
-import ./edits { is_unconfirmed_at, put_in_doubt, record_edit, was_entered }
+import ./edits { put_in_doubt, record_edit, was_entered }
 import ./machine { max_programs }
 import ./names { Job, Label, Program }
-import ./records { UnconfirmedKey }
 import ./salvage { Sighting }
 import ./state { machine_in, State }
+import ./unconfirmed { is_unconfirmed_at, job_of, UnconfirmedKey }
 
 spec fn shows_match(state: State, sighting: Sighting) -> Bool {
   sighting is :readable(program) and was_entered(state, program)
@@ -20,7 +20,7 @@ spec fn may_be_for(sighting: Sighting, job: Job) -> Bool {
 
 // Whether this is an unconfirmed part of the machine's, of a job that the program may be for.
 spec fn is_left_out(state: State, name: Text, sighting: Sighting, key: UnconfirmedKey) -> Bool {
-  may_be_for(sighting, (key.1, key.2)) and is_unconfirmed_at(state, name, (key.1, key.2), key)
+  may_be_for(sighting, job_of(key)) and is_unconfirmed_at(state, name, job_of(key), key)
 }
 
 pub fn is_edit(state: State, sighting: Sighting) -> Bool {
@@ -86,7 +86,7 @@ pub fn heed_refused_check_in(
     jobs = unapproved.flat_map(sighting => jobs_in_doubt(state, name, sighting))
     prove every sighting in unapproved {
       every key: UnconfirmedKey {
-        if is_left_out(state, name, sighting, key) { jobs.has((key.1, key.2)) }
+        if is_left_out(state, name, sighting, key) { jobs.has(job_of(key)) }
       }
     }
 
@@ -105,7 +105,7 @@ pub fn heed_refused_check_in(
 fn jobs_in_doubt(state: State, name: Str, sighting: Sighting) -> List<Job> {
   claim every job in result { may_be_for(sighting, job) }
   claim every key: UnconfirmedKey {
-    if is_left_out(state, name, sighting, key) { result.has((key.1, key.2)) }
+    if is_left_out(state, name, sighting, key) { result.has(job_of(key)) }
   }
 
   :unreadable(garbled) = sighting else return [sighting.recorded().job()]

@@ -2,10 +2,11 @@
 import server/saved_state { Tx }
 import ./backlog { is_caught }
 import ./names { PartId, Program }
-import ./records { MachineKey, UnconfirmedKey }
+import ./records { MachineKey }
 import ./schedule { Change }
 import ./serials { has_attempt, is_due, is_held, was_cut, was_scrapped }
 import ./state { admin_code, machine_in, Role, State }
+import ./unconfirmed { listing_of, machine_of, part_of, revision_of, UnconfirmedKey, was_cut_with }
 import ./upgrade { unknown_revision }
 
 pub fn roles_are_kept(before: State, after: State, tx: Tx) -> Bool {
@@ -147,21 +148,16 @@ pub spec fn parts_wait_for_their_report(before: State, after: State) -> Bool {
   are_listed and every key: UnconfirmedKey {
     match (before.unconfirmed.row(key), after.unconfirmed.row(key)) {
       (none, some(_)) =>
-        listing_of(after, (key.0, key.4)) == some(key) and awaits_listing(before, (key.0, key.4))
-      (some(_), none) => is_caught(after, (key.0, key.4))
-        or if key.3 == unknown_revision {
-          is_listed(after, (key.0, key.4))
+        listing_of(after, part_of(key)) == some(key) and awaits_listing(before, part_of(key))
+      (some(_), none) => is_caught(after, part_of(key))
+        or if revision_of(key) == unknown_revision {
+          is_listed(after, part_of(key))
         } else {
           is_vouched_for(after, key)
         }
       else => true
     }
   }
-}
-
-spec fn listing_of(state: State, key: MachineKey) -> UnconfirmedKey? {
-  part = try state.parts.row(key)
-  (key.0, part.id.part_number, part.id.operation, part.revision, key.1)
 }
 
 spec fn is_listed(state: State, key: MachineKey) -> Bool {
@@ -171,21 +167,18 @@ spec fn is_listed(state: State, key: MachineKey) -> Bool {
 // Whether this part is new, or is listed as it was before the upgrade.
 spec fn awaits_listing(state: State, part: MachineKey) -> Bool {
   state.parts.row(part) is none or any key: UnconfirmedKey {
-    key.0 == part.0
-      and key.3 == unknown_revision
-      and key.4 == part.1
+    part_of(key) == part
+      and revision_of(key) == unknown_revision
       and state.unconfirmed.row(key) is not none
   }
 }
 
 // Whether the machine's last report matched, listed this part's program, and came after every part.
 spec fn is_vouched_for(state: State, key: UnconfirmedKey) -> Bool {
-  state.machines.row(key.0) is some(machine)
+  state.machines.row(machine_of(key)) is some(machine)
     and machine.edit_hold is not :edited
     and machine.matched_through == machine.parts_made
-    and any program in machine.programs {
-      key.1 == program.part_number and key.2 == program.operation and key.3 == program.revision
-    }
+    and was_cut_with(key, machine.programs)
 }
 
 // The other rules take a machine's row for what it last reported, so a part, a verdict or a release

@@ -6,9 +6,10 @@ import ./backlog
 import ./flags { counts_new_doubts, Flags, FlagTable }
 import ./machine { Machine }
 import ./names { Job, PartId, Program }
-import ./records { Decision, Edit, MachineKey, Part, PartIndexes, SignOff, UnconfirmedKey, Verdict }
+import ./records { Decision, Edit, MachineKey, Part, PartIndexes, SignOff, Verdict }
 import ./rules
 import ./schedule { Change, Schedule }
+import ./unconfirmed { UnconfirmedKey }
 import ./upgrade
 
 // Names are lower case, so none can be mistaken for the admin's, which is ADMIN_TOKEN.
