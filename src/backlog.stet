@@ -19,6 +19,13 @@ const rows_per_entry = 8
 // `job`.
 pub data Entry { edit_number: Int, first: Int, last: Int, others: List<Int>, job: Job? }
 
+// Every saved entry has a `first` and a `last`, so one with no range has an empty one.
+fn Entry.without_range(edit_number: Int, take others: List<Int>, take job: Job?) -> Entry {
+  Entry { edit_number, first: 1, last: 0, others, job }
+}
+
+fn Entry.has_range(self) -> Bool { @first <= @last }
+
 spec fn has_number(entry: Entry, number: Int) -> Bool {
   entry.first <= number <= entry.last or entry.others.has(number)
 }
@@ -113,7 +120,10 @@ fn add(edit state: State, name: Str, entry: Entry) {
   }
 
   var entries = state.backlog.get(name) else []
-  is_just_others = entry.first > entry.last and entry.job is none
+
+  // A full store has no room for an entry for each edited job, so mere numbers join their edit's
+  // last entry. That has no place for a second range or job.
+  is_just_others = not entry.has_range() and entry.job is none
   if is_just_others and entries.last()?.edit_number == entry.edit_number {
     entries[entries.size - 1].others.extend(entry.others)
   } else {
@@ -170,8 +180,7 @@ pub fn add_job(edit state: State, name: Str, edit_number: Int, job: Job) {
   for key in keys { state.unconfirmed.remove(key) }
 
   rest: Job? = if unconfirmed_at(state, name, job, 1).is_empty() { none } else { job }
-  others = keys.map(number_of)
-  add(edit state, name, Entry { edit_number, first: 1, last: 0, others, job: rest })
+  add(edit state, name, Entry.without_range(edit_number, keys.map(number_of), rest))
 }
 
 // The first of the machine's unconfirmed parts of this job. An edited program may have been
