@@ -42,13 +42,7 @@ fn take_step(edit state: State, step: Step) {
     :report_edit(edited, is_refused) => {
       programs = edited.map(it => loaded("A", it.label, "faster"))
       if is_refused {
-        refused_check_ins.heed_refused_check_in(
-          edit state,
-          "mill",
-          programs.map(it => :readable(it)),
-          [],
-          epoch,
-        )
+        _ = refused_check_ins.heed(edit state, "mill", programs.map(it => :readable(it)), [], epoch)
       } else {
         check_ins.check_in(edit state, "mill", programs, Set(), epoch)
       }

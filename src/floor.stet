@@ -13,7 +13,6 @@ import ./parts
 import ./records { MachineKey }
 import ./refused_check_ins
 import ./room
-import ./salvage { Salvage }
 import ./serials { Standing }
 import ./state { database, State }
 import ./tracing
@@ -40,11 +39,14 @@ fn take_check_in(
   report: http.Later<CheckIn>,
 ) -> Response {
   room.attempt(() => save_report(tool, request, report.read())) catch failure {
-    shows_edit = save_warnings(tool, body)
+    is_stopped = refused_check_ins.save(tool, body.bytes)
 
-    // Nothing was wrong with the check-in, and its stop has now been saved.
-    if failure.status < 500 or not shows_edit { fail failure }
-    http.json_of(200, instruction(database.state(), tool.caller.id, report.read().next))
+    // If the service was at fault, the machine is still told of the stop that has just been saved.
+    if is_stopped and room.is_services_fault(failure) {
+      return http.json_of(200, instruction(database.state(), tool.caller.id, report.read().next))
+    }
+
+    fail failure
   }
 }
 
@@ -67,35 +69,6 @@ fn answer_again(state: State, name: Str, report: CheckIn) -> Response {
   }
 
   http.json_of(200, instruction(state, name, report.next))
-}
-
-// An edit or a fixture change mustn't be lost because its check-in was refused, or couldn't be
-// saved. Returns whether there's an edit.
-fn save_warnings(tool: MachineTool, body: http.Body) -> Bool {
-  shown = salvage.read_check_in(body.bytes) else return false
-  shows_edit = heed(tool, shown, max_programs) catch failure {
-    if failure.status < 500 { fail failure }
-    heed(tool, shown, max_listed: 1)  // A full store may have room for no more.
-  }
-
-  flagging.flag_parts_of(tool.caller.id)
-  shows_edit
-}
-
-fn heed(tool: MachineTool, shown: Salvage, max_listed: Size) -> Bool {
-  room.attempt(() => database.change(tool.caller, (state, tx) => {
-    tx.allow_when_full()
-    Salvage { programs, fixtures } = shown
-    refused_check_ins.heed_refused_check_in(
-      edit state,
-      tx.user_id,
-      programs,
-      fixtures,
-      tx.now,
-      max_listed,
-    )
-    programs.any(sighting => refused_check_ins.is_edit(state, sighting))
-  }))
 }
 
 data NewPart is Json { part: PartId, revision: Label }

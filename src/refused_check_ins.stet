@@ -1,11 +1,34 @@
 // What a check-in still counts for if it's refused, or can't be saved.
+import ./access { MachineTool }
 import ./backlog { is_caught, is_caught_at_job, vouches_for_none }
 import ./edits { put_in_doubt, record_edit, was_entered }
+import ./flagging
 import ./machine { max_programs }
 import ./names { Job, Label, Program }
-import ./salvage { Sighting }
-import ./state { machine_in, State }
+import ./room
+import ./salvage { Salvage, Sighting }
+import ./state { database, machine_in, State }
 import ./unconfirmed { is_unconfirmed_at, job_of, UnconfirmedKey }
+
+// Saves any edit or fixture change that the body shows, so that it isn't lost with its check-in.
+// Returns whether there's an edit.
+pub fn save(tool: MachineTool, body: [u8]) -> Bool {
+  shown = salvage.read_check_in(body) else return false
+  shows_edit = try_to_save(tool, shown, max_listed: max_programs) catch failure {
+    if not room.is_services_fault(failure) { fail failure }
+    try_to_save(tool, shown, max_listed: 1)  // A full store may have room for no more.
+  }
+
+  flagging.flag_parts_of(tool.caller.id)
+  shows_edit
+}
+
+fn try_to_save(tool: MachineTool, shown: Salvage, max_listed: Size) -> Bool {
+  room.attempt(() => database.change(tool.caller, (state, tx) => {
+    tx.allow_when_full()
+    heed(edit state, tx.user_id, shown.programs, shown.fixtures, tx.now, max_listed)
+  }))
+}
 
 spec fn shows_match(state: State, sighting: Sighting) -> Bool {
   sighting is :readable(program) and was_entered(state, program)
@@ -23,23 +46,25 @@ spec fn is_left_out(state: State, name: Text, sighting: Sighting, key: Unconfirm
   may_be_for(sighting, job_of(key)) and is_unconfirmed_at(state, name, job_of(key), key)
 }
 
-pub fn is_edit(state: State, sighting: Sighting) -> Bool {
+fn is_edit(state: State, sighting: Sighting) -> Bool {
   :readable(program) = sighting else return true
   not state.is_approved(program)
 }
 
 // What a refused check-in shows can count against the machine, but never in its favor. An edit
-// is recorded with the first `max_listed` of its programs.
-pub fn heed_refused_check_in(
+// is recorded with the first `max_listed` of its programs. Returns whether there is one.
+pub fn heed(
   edit state: State,
   name: Str,
   programs: [Sighting],
   fixtures: [Set<Label>?],
   now: Moment,
   max_listed: Size = max_programs,
-) {
+) -> Bool {
   spec was = machine_in(old state, name)
   spec matches = every sighting in programs { shows_match(old state, sighting) }
+
+  claim result == not matches
 
   // An edit stops the machine, and catches every part since its last matching report.
   claim if not matches {
@@ -98,6 +123,8 @@ pub fn heed_refused_check_in(
     machine.set_up([], machine.fixtures)
     state.machines.put(name, machine)
   }
+
+  not unapproved.is_empty()
 }
 
 // The jobs whose unconfirmed parts an edit to this program reaches. A body can name too many pairs

@@ -14,3 +14,6 @@ pub fn attempt<R: Copy + Owned>(work: concurrent fn() -> R fails error.Error) ->
     fail if stop.had_side_effect { failure.as_partly_done() } else { failure }
   }
 }
+
+// Whether the service failed, as for lack of room, and didn't refuse what it was asked.
+pub fn is_services_fault(failure: error.Error) -> Bool { failure.status >= 500 }
