@@ -8,6 +8,7 @@ import ./changes { Consent }
 import ./names { Label, PartId, Program, Serial, Sha256 }
 import ./pages { Page, PageSize }
 import ./records { Note, SignOff }
+import ./routes
 import ./schedule { Change, Schedule, Span }
 import ./state { database }
 
@@ -16,7 +17,7 @@ pub fn add_routes(edit router: http.Router<Text>) {
   router.read("GET /program", show_program)
 
   // The limits leave room to flag a great many parts.
-  router.with(http.Options { cpu: 20s, memory: 1 << 30 }, group => {
+  router.with(routes.large_write, group => {
     group.write("POST /changes", add_change)
     group.write("POST /withdrawals", add_withdrawal)
   })
@@ -71,13 +72,9 @@ fn add_change(engineer: Engineer, request: Request, new: NewChange) -> Response 
   })
 }
 
-// This is a reply and not a failure, since an Error's message can't hold a revision's name.
 fn refuse_to_cancel(planned: changes.CancelsLaterChange) -> Response {
   message = "This would cancel revision {planned.revision} from serial {planned.from_serial}."
-  http.json(
-    409,
-    json.object().put("error", "cancels_later_change").put("message", message).finish(),
-  )
+  routes.refusal(409, "cancels_later_change", message)
 }
 
 data NewWithdrawal is Json {

@@ -13,6 +13,7 @@ import ./parts
 import ./records { MachineKey }
 import ./refused_check_ins
 import ./room
+import ./routes
 import ./serials { Standing }
 import ./state { database, State }
 import ./tracing
@@ -23,7 +24,7 @@ pub fn add_routes(edit router: http.Router<Text>) {
   // A report counts even if the machine hangs up before it's answered. The limits leave room for a
   // matching report that confirms a great many parts.
   router.with(
-    http.Options { slow: :finish, cpu: 20s, memory: 1 << 30 },
+    http.Options { ..routes.large_write, slow: :finish },
     group => group.write("POST /check-ins", take_check_in),
   )
 }

@@ -10,6 +10,7 @@ import ./machine { EditHold, Machine }
 import ./names { Label, PartId, Program }
 import ./pages { Page }
 import ./records { Disposition, Note, Outcome, SignOff, Verdict }
+import ./routes
 import ./state { database, Name, State }
 import ./tracing { PartReply }
 import ./verdicts
@@ -22,7 +23,7 @@ pub fn add_routes(edit router: http.Router<Text>) {
   // That's room for the largest decision and its reply, with every character of their labels
   // escaped.
   router.with(
-    http.Options { max_body: 2 << 20, cpu: 20s, memory: 1 << 30 },
+    http.Options { ..routes.large_write, max_body: 2 << 20 },
     group => group.write("POST /decisions", add_decision),
   )
 }
@@ -125,11 +126,9 @@ fn add_decision(inspector: Inspector, request: Request, new: NewDecision) -> Res
   })
 }
 
-// This is a reply and not a failure, since an Error's message can't hold a part number.
 fn refuse_decision(refusal: decisions.Refusal) -> Response {
   decisions.Refusal { seen, reason } = refusal
   PartId { part_number, operation, serial } = seen.part
   record = "{part_number} serial {serial}, at operation {operation} and attempt {seen.attempt}"
-  message = "{record}, {reason.meaning}."
-  http.json(reason.status, json.object().put("error", reason.name).put("message", message).finish())
+  routes.refusal(reason.status, reason.name, "{record}, {reason.meaning}.")
 }
