@@ -142,7 +142,7 @@ pub fn add_numbers(edit state: State, name: Str, edit_number: Int, first: Int, l
   add(edit state, name, Entry { edit_number, first, last, others: [], job: none })
 }
 
-// A full store only takes a change that adds about 1 KB, however many jobs were edited. So a job's
+// A full store only takes a write that adds about 1 KB, however many jobs were edited. So a job's
 // first few parts move here from `unconfirmed`, and it only gets an entry of its own if it has
 // more.
 pub fn add_job(edit state: State, name: Str, edit_number: Int, job: Job) {

@@ -9,7 +9,7 @@ pub type Trial = none_yet | pending(Int) | accepted | rejected
 // until an inspector releases it.
 pub type EditHold = clear | edited | restored
 
-// These are flagged in one change after an edit, so there has to be a limit.
+// These are flagged in one write after an edit, so there has to be a limit.
 pub const max_parts_between_reports = 1_000
 
 pub const max_programs = 200
@@ -142,7 +142,7 @@ pub fn Machine.start_part(edit self, program: Program) -> Bool {
     if result { @trial == :pending(@parts_made) } else { old @trial == :accepted }
   }
 
-  // To go back to the job's earlier revision is a change too.
+  // To go back to the job's earlier revision takes a new trial too.
   claim if succeeds and result {
     every other in @tried {
       other == program or ((old @tried).has(other) and other.job() != program.job())

@@ -96,7 +96,7 @@ pub fn heed(
     every program: Program { not machine_in(state, name).tried.has(program) }
   }
 
-  // If it shows just the approved setup, nothing changes.
+  // If it shows just the approved setup, the State stays as it was.
   claim if matches and keeps_fixtures { identical(state, old state) }
 
   // It vouches for no part.

@@ -1,4 +1,4 @@
-// The tests that `State.rules` puts to every change, whichever route makes it.
+// The tests that `State.rules` puts to every write, whichever route makes it.
 import server/saved_state { Tx }
 import ./backlog { is_caught }
 import ./names { PartId, Program }

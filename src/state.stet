@@ -1,4 +1,4 @@
-// The stored data, and the rules that every change to it has to pass.
+// The stored data, and the rules that every write to it has to pass.
 import error
 import server/saved_state { Tx }
 import server/store
@@ -174,7 +174,7 @@ pub State is saved_state.Stored {
 
     proved require kept_decisions
 
-    // What follows is proved and never run, as it would slow the largest changes down.
+    // What follows is proved and never run, as it would slow the largest writes down.
     if not tx.skips_proof {
       proved require rules.parts_wait_for_their_report(before, after)
       proved require backlog.keeps_caught(before, after)
