@@ -1,14 +1,9 @@
-import ./changes
 import ./check_ins
 import ./edits
-import ./names { PartId }
 import ./parts
-import ./records { Verdict }
 import ./refused_check_ins
-import ./scenes { checksum, loaded }
-import ./schedule { Change }
-import ./states { epoch, sign_off }
-import ./verdicts
+import ./scenes { loaded }
+import ./state_helpers { accept, add_change, epoch, flag_the_rest, part_id, sign_off }
 
 table Operation | label: Str {
   first         | "1"
@@ -32,9 +27,9 @@ fn take_step(edit state: State, step: Step) {
       take_step(edit state, :report([operation]))
       for _ in 0..count {
         serial = state.machine("mill").parts_made
-        id = PartId { part_number: "bracket", operation: operation.label, serial }
-        key = parts.start_part(edit state, "mill", id, "A", epoch)
-        verdicts.judge_trial(edit state, key, Verdict { outcome: :accepted, sign_off }) catch _ {}
+        id = part_id(serial, operation.label)
+        (_, number) = parts.start_part(edit state, "mill", id, "A", epoch)
+        accept(edit state, number) catch _ {}
       }
     }
     :report(kept) =>
@@ -52,10 +47,6 @@ fn take_step(edit state: State, step: Step) {
   }
 }
 
-fn flag_the_rest(edit state: State) {
-  while state.backlog.has("mill") { flag_batch(edit state, "mill") }
-}
-
 type Steps = List<Step> where 30 <= it.size <= 80
 
 // src/model.tests says which flags are right when they're saved at once.
@@ -63,10 +54,7 @@ test "flags that come late, and in small batches, are those that would have come
   steps: Steps,
 ) {
   var late = State {}
-  for operation in Operation.all {
-    change = Change { from_serial: 0, revision: "A", sha256: checksum("A"), by: "eve", at: epoch }
-    _ = changes.change_program(edit late, ("bracket", operation.label), change, changes.Consent {})
-  }
+  for operation in Operation.all { add_change(edit late, operation.label, from_serial: 0) }
 
   var prompt = copy late
   for step in steps {

@@ -1,7 +1,7 @@
 import ./names { PartId }
 import ./records { Part }
 import ./scenes { checksum }
-import ./states { epoch }
+import ./state_helpers { epoch }
 
 // One label begins another, so that a search by prefix would find too much.
 table Name | label: Str {

@@ -11,7 +11,7 @@ import ./records { Decision, Edit, Part, SignOff, Verdict }
 import ./scenes { checksum, loaded }
 import ./schedule { Change, Schedule }
 import ./state { Account }
-import ./states { accept, add_change, epoch, part_id, report, sign_off, Stage, state_at }
+import ./state_helpers { accept, add_change, epoch, part_id, report, sign_off, Stage, state_at }
 
 fn part(revision: Str, is_trial: Bool) -> Part {
   Part {

@@ -1,8 +1,8 @@
-fn change(revision: Label, from_serial: Serial, digit: Str = "0") -> Change {
-  Change { from_serial, revision, sha256: digit.repeat(64), by: "eve", at: Moment.epoch() }
-}
+import ./state_helpers { epoch, sign_off }
 
-const sign_off = SignOff { by: "eve", at: Moment.epoch(), note: "" }
+fn change(revision: Label, from_serial: Serial, digit: Str = "0") -> Change {
+  Change { from_serial, revision, sha256: digit.repeat(64), by: "eve", at: epoch }
+}
 
 fn schedule_of(changes: [Change]) -> Schedule {
   var schedule = Schedule.new()

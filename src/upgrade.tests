@@ -1,5 +1,5 @@
 import server/saved_state
-import ./states { epoch, state_at }
+import ./state_helpers { epoch, state_at }
 
 test "a part that was unconfirmed before the upgrade is listed under its own revision after it" {
   var before = state_at(:running)

@@ -1,4 +1,4 @@
-// Helpers for the tests that work on a State, with no server.
+// Helpers for the tests that work on a State or on plain values, with no server.
 import ./backlog
 import ./changes
 import ./check_ins
@@ -13,20 +13,26 @@ import ./verdicts
 pub const epoch = Moment.epoch()
 pub const sign_off = SignOff { by: "ida", at: epoch, note: "" }
 
-pub fn part_id(serial: Int) -> PartId { PartId { part_number: "bracket", operation: "10", serial } }
+pub fn part_id(serial: Int, operation: Str = "10") -> PartId {
+  PartId { part_number: "bracket", operation, serial }
+}
 
-pub fn add_change(edit state: State) {
-  change = Change { from_serial: 1, revision: "A", sha256: checksum("A"), by: "eve", at: epoch }
-  _ = changes.change_program(edit state, ("bracket", "10"), change, changes.Consent {})
+pub fn add_change(edit state: State, operation: Str = "10", from_serial: Int = 1) {
+  change = Change { from_serial, revision: "A", sha256: checksum("A"), by: "eve", at: epoch }
+  _ = changes.change_program(edit state, ("bracket", operation), change, changes.Consent {})
+}
+
+pub fn flag_the_rest(edit state: State) {
+  while state.backlog.has("mill") { backlog.flag_batch(edit state, "mill") }
 }
 
 pub fn report(edit state: State, revision: Str) {
   check_ins.check_in(edit state, "mill", [loaded(revision)], Set(), epoch)
-  while state.backlog.has("mill") { backlog.flag_batch(edit state, "mill") }
+  flag_the_rest(edit state)
 }
 
-pub fn accept(edit state: State) {
-  verdicts.judge_trial(edit state, ("mill", 1), Verdict { outcome: :accepted, sign_off })
+pub fn accept(edit state: State, number: Int = 1) {
+  verdicts.judge_trial(edit state, ("mill", number), Verdict { outcome: :accepted, sign_off })
 }
 
 // The mill has cut one part, and each stage goes on from the one before.
