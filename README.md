@@ -265,8 +265,8 @@ For the functions that make the decisions:
 - Signing in, revoking a key, who may read what, and that only a machine checks in.
 - That what was acknowledged survives crashes and disk faults.
 - Upgrading one row of the first version's data. A whole folder was only tried by hand.
-- That data from before there were decisions or withdrawals opens, which test/old_data.py and
-  test/old_schedule.py each try on a small folder.
+- That data from before there were decisions or withdrawals opens, which test/data_before_decisions.py and
+  test/data_before_withdrawals.py each try on a small folder.
 
 src/model.tests compares the server with a plain model, and test/largest.py and the scripts in slow/
 take it to its limits. test/full.py and test/full_drawn.py report edits with its memory full, and

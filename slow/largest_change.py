@@ -8,7 +8,7 @@ import sys
 from concurrent.futures import ThreadPoolExecutor
 
 sys.path.insert(0, os.path.join(os.path.dirname(os.path.abspath(__file__)), "..", "test", "lib"))
-from shop import account, change, check_in, cut_batch, list_all, program, server, timed
+from shop import account, change, check_in_and_cut, list_all, print_peak_memory, program, server, timed
 
 PARTS, FLAGGED = 1_000_000, 600_000
 USED, NEW = program("shaft", "10", "A"), program("shaft", "10", "B")
@@ -17,9 +17,7 @@ with server() as process, ThreadPoolExecutor(16) as pool:
     eve, ida, mill = account("eve", "engineer"), account("ida", "inspector"), account("m" * 64, "machine")
     change(eve, USED, 0)
     with timed("1,000,000 parts"):
-        for first in range(0, PARTS, 1000):
-            check_in(mill, [USED])
-            cut_batch(pool, mill, ida, USED, range(first, first + 1000))
+        check_in_and_cut(pool, mill, ida, USED, range(PARTS))
 
     with timed("a change that covers them all and flags none"):
         change(eve, USED, 0)
@@ -34,7 +32,7 @@ with server() as process, ThreadPoolExecutor(16) as pool:
     with timed("a change that flags 600,000 parts"):
         entered = change(eve, NEW, PARTS - FLAGGED, flag_made_parts=True, cancel_later_changes=True)
     assert entered["number"] == 1000
-    print(next(line for line in open(f"/proc/{process.pid}/status") if line.startswith("VmHWM")), end="")
+    print_peak_memory(process)
 
 with timed("restarting and reading it all back"), server():
     assert len(list_all(ida, "/doubtful-parts")) == FLAGGED

@@ -8,7 +8,7 @@ import sys
 from concurrent.futures import ThreadPoolExecutor
 
 sys.path.insert(0, os.path.join(os.path.dirname(os.path.abspath(__file__)), "..", "test", "lib"))
-from shop import account, change, check_in, cut_batch, list_all, program, server, timed
+from shop import account, change, check_in, check_in_and_cut, list_all, print_peak_memory, program, server, timed
 
 with server() as process, ThreadPoolExecutor(16) as pool:
     eve, ida, mill = account("eve", "engineer"), account("ida", "inspector"), account("mill", "machine")
@@ -17,14 +17,13 @@ with server() as process, ThreadPoolExecutor(16) as pool:
             programs = [program(f"part-{n}", "10", revision) for n in range(200)]
             for each in programs:
                 change(eve, each, first)
-                check_in(mill, [each])
-                cut_batch(pool, mill, ida, each, range(first, first + 1000))
+                check_in_and_cut(pool, mill, ida, each, range(first, first + 1000))
 
     with timed("an edit to all of their programs"):
         assert check_in(mill, [{**each, "sha256": "0" * 64} for each in programs])["action"] == "stop"
     with timed("a matching report of them all"):
         check_in(mill, programs)
-    print(next(line for line in open(f"/proc/{process.pid}/status") if line.startswith("VmHWM")), end="")
+    print_peak_memory(process)
 
 with timed("restarting and listing the doubtful parts"), server():
     assert len(list_all(ida, "/doubtful-parts")) == 600_000

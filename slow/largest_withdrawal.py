@@ -8,7 +8,7 @@ import sys
 from concurrent.futures import ThreadPoolExecutor
 
 sys.path.insert(0, os.path.join(os.path.dirname(os.path.abspath(__file__)), "..", "test", "lib"))
-from shop import account, change, check_in, cut_batch, list_all, program, server, timed, withdraw
+from shop import account, change, check_in_and_cut, list_all, print_peak_memory, program, server, timed, withdraw
 
 PARTS, NOTE = 600_000, "\x01" * 2000
 USED = program("shaft", "10", "A")
@@ -23,9 +23,7 @@ with server() as process, ThreadPoolExecutor(16) as pool:
             withdraw(eve, USED, number, note=NOTE)
 
     with timed("600,000 parts"):
-        for first in range(0, PARTS, 1000):
-            check_in(mill, [USED])
-            cut_batch(pool, mill, ida, USED, range(first, first + 1000))
+        check_in_and_cut(pool, mill, ida, USED, range(PARTS))
 
     with timed("a withdrawal that flags no part"):
         withdraw(eve, USED, 2, note=NOTE)
@@ -33,7 +31,7 @@ with server() as process, ThreadPoolExecutor(16) as pool:
 
     with timed("a withdrawal that flags every part"):
         withdraw(eve, USED, 1, note=NOTE, flag_made_parts=True)
-    print(next(line for line in open(f"/proc/{process.pid}/status") if line.startswith("VmHWM")), end="")
+    print_peak_memory(process)
 
 with timed("restarting and reading it all back"), server():
     assert [each["withdrawal"]["note"] for each in list_all(ida, "/schedules")[0]["changes"]] == [NOTE] * 1000

@@ -5,7 +5,10 @@ import sys
 from concurrent.futures import ThreadPoolExecutor
 
 sys.path.insert(0, os.path.join(os.path.dirname(os.path.abspath(__file__)), "lib"))
-from shop import Filler, account, change, check_in, cut, cut_batch, decide, list_all, part, program, release, server
+from shop import (
+    Filler, account, change, check_in, check_in_and_cut, cut, cut_batch, decide, list_all, part, program, release,
+    server,
+)
 
 APPROVED = program("BRKT-7", "10", "A")
 EDITED = program("BRKT-7", "10", "A", "faster")
@@ -27,8 +30,7 @@ def play(folder, edited, is_refused):
         eve, ida, mill = account("eve", "engineer"), account("ida", "inspector"), account("mill-1", "machine")
         change(eve, APPROVED, 1)
         for serials in [[1], range(2, 902)]:
-            check_in(mill, [APPROVED])
-            cut_batch(pool, mill, ida, APPROVED, serials)
+            check_in_and_cut(pool, mill, ida, APPROVED, serials)
         Filler(eve, ida).fill_memory()
 
         if is_refused:
@@ -56,8 +58,7 @@ def play_longest():
         eve, ida, mill = account("eve", "engineer"), account("ida", "inspector"), account("m" * 64, "machine")
         for each in programs:
             change(eve, each, 1)
-            check_in(mill, [each])
-            cut_batch(pool, mill, ida, each, [1])
+            check_in_and_cut(pool, mill, ida, each, [1])
         check_in(mill, [])
         Filler(eve, ida).fill_memory()
         assert is_stopped(check_in(mill, [{**each, "sha256": "0" * 64} for each in programs], labels))
@@ -74,8 +75,7 @@ def play_hold():
         mill, next_mill = account("mill-1", "machine"), account("mill-3", "machine")
         for machine, using in [(mill, APPROVED), (next_mill, second)]:
             change(eve, using, 1)
-            check_in(machine, [using])
-            cut_batch(pool, machine, ida, using, [1])
+            check_in_and_cut(pool, machine, ida, using, [1])
             check_in(machine, [using])
         cut_batch(pool, mill, ida, APPROVED, range(2, 902))
         Filler(eve, ida).fill_memory()

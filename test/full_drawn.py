@@ -11,7 +11,7 @@ import sys
 from concurrent.futures import ThreadPoolExecutor
 
 sys.path.insert(0, os.path.join(os.path.dirname(os.path.abspath(__file__)), "lib"))
-from shop import Filler, account, change, check_in, cut, cut_batch, list_all, program, release, send, server
+from shop import Filler, account, change, check_in, check_in_and_cut, cut, list_all, program, release, send, server
 
 draw = random.Random(int(os.environ.get("SEED", 1)))
 
@@ -42,10 +42,9 @@ class Machine:
         self.unconfirmed = {number for number in self.unconfirmed if self.parts[number - 1] not in programs}
 
     def cut_parts(self, pool, inspector, using, count):
-        check_in(self.key, [using])
         self.note_match([using])
         numbers = range(len(self.parts) + 1, len(self.parts) + count + 1)
-        cut_batch(pool, self.key, inspector, using, numbers)
+        check_in_and_cut(pool, self.key, inspector, using, numbers)
         self.parts += [using] * count
         self.since_match.update(numbers)
         self.unconfirmed.update(numbers)

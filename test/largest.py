@@ -5,7 +5,10 @@ import sys
 from concurrent.futures import ThreadPoolExecutor
 
 sys.path.insert(0, os.path.join(os.path.dirname(os.path.abspath(__file__)), "lib"))
-from shop import account, call, change, check_in, cut, cut_batch, decide, list_all, part, program, server, timed, withdraw
+from shop import (
+    account, call, change, check_in, check_in_and_cut, cut, cut_batch, decide, list_all, part, program, server, timed,
+    withdraw,
+)
 
 MAX_SERIAL = 999_999_999_999_999
 
@@ -53,8 +56,7 @@ with server(), ThreadPoolExecutor(16) as pool:
         drill = account("drill", "machine")
         for each in operations:
             change(eve, each, 0)
-            check_in(drill, [each])
-            cut_batch(pool, drill, ida, each, [7])
+            check_in_and_cut(pool, drill, ida, each, [7])
         for each in operations:
             change(eve, program("casing", each["operation"], "B"), 0, flag_made_parts=True)
     with timed("a decision on all of them"):
@@ -66,9 +68,7 @@ with server(), ThreadPoolExecutor(16) as pool:
     old, new = program("shaft", "10", "A"), program("shaft", "10", "B")
     change(eve, old, 0)
     with timed("10,001 ordinary parts"):
-        for first in range(0, 10_001, 1000):
-            check_in(lathe, [old])
-            cut_batch(pool, lathe, ida, old, range(first, min(first + 1000, 10_001)))
+        check_in_and_cut(pool, lathe, ida, old, range(10_001))
     with timed("a change that flags 10,000 parts"):
         change(eve, new, 1, flag_made_parts=True)
 
@@ -90,8 +90,7 @@ with server(DATA="refused"), ThreadPoolExecutor(1) as pool:
     for n in range(201):
         left_out = program(f"{n}", "29999", "A")
         change(eve, left_out, 0)
-        check_in(mill, [left_out])
-        cut_batch(pool, mill, ida, left_out, [1])
+        check_in_and_cut(pool, mill, ida, left_out, [1])
     check_in(mill, [])
 
     with timed("a refused check-in that repeats its fixtures"):

@@ -5,7 +5,7 @@ import sys
 from concurrent.futures import ThreadPoolExecutor
 
 sys.path.insert(0, os.path.join(os.path.dirname(os.path.abspath(__file__)), "lib"))
-from shop import account, call, change, check_in, cut_batch, list_all, program, server, withdraw
+from shop import account, call, change, check_in_and_cut, list_all, program, server, withdraw
 
 A, B = program("BRKT-7", "10", "A"), program("BRKT-7", "10", "B")
 SERIALS = range(1, 10_002)
@@ -20,9 +20,7 @@ def are_all_open(inspector, times_flagged):
 with server(), ThreadPoolExecutor(16) as pool:
     eve, ida, mill = account("eve", "engineer"), account("ida", "inspector"), account("mill-1", "machine")
     change(eve, A, 1)
-    for at in range(0, len(SERIALS), 1000):
-        check_in(mill, [A], ["F"])
-        cut_batch(pool, mill, ida, A, SERIALS[at : at + 1000])
+    check_in_and_cut(pool, mill, ida, A, SERIALS, ["F"])
 
     assert withdraw(eve, A, 1, 409)["error"] == "covers_made_parts"
     assert list_all(eve, "/schedules")[0]["changes"][0]["withdrawal"] is None

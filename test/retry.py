@@ -4,7 +4,7 @@ import os
 import sys
 
 sys.path.insert(0, os.path.join(os.path.dirname(os.path.abspath(__file__)), "lib"))
-from shop import Filler, account, call, change, check_in, list_all, part, program, send, server
+from shop import Filler, accept, account, change, check_in, list_all, part, program, send, server
 
 APPROVED = program("BRKT-7", "10", "A")
 FIXTURES = [f"F-{n:04}" for n in range(1, 201)]
@@ -27,7 +27,7 @@ with server(STET_MEMORY="64M"):
         assert first == (201, record)
         assert (record["is_trial"], record["fixtures"]) == (is_trial, FIXTURES)
         if is_trial:
-            call(ida, "POST", "/verdicts", {"part": part(APPROVED, serial), "outcome": "accepted"}, 201)
+            accept(ida, APPROVED, serial)
 
     check_in(mill, [APPROVED], FIXTURES)
     status, refusal = ask(mill, 2)

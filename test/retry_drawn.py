@@ -10,7 +10,7 @@ import random
 import sys
 
 sys.path.insert(0, os.path.join(os.path.dirname(os.path.abspath(__file__)), "lib"))
-from shop import Filler, account, call, change, check_in, list_all, part, program, send, server
+from shop import Filler, accept, account, change, check_in, list_all, part, program, send, server
 
 draw = random.Random(int(os.environ.get("SEED", 1)))
 
@@ -39,7 +39,7 @@ class Machine:
         self.check_in_twice("stop")
         if is_trial:
             self.fixtures = self.fixtures[1:] + ["another"]
-        call(ida, "POST", "/verdicts", {"part": part(self.program, self.serial), "outcome": "accepted"}, 201)
+        accept(ida, self.program, self.serial)
 
         self.serial += 1
         self.check_in_twice("make_trial" if is_trial else "run")

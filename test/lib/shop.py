@@ -5,6 +5,7 @@ import http.client
 import json
 import os
 import subprocess
+import tarfile
 import time
 import urllib.parse
 
@@ -31,6 +32,18 @@ def timed(what):
     began = time.monotonic()
     yield
     print(f"{what}: {time.monotonic() - began:.2f} s", flush=True)
+
+
+def print_peak_memory(process):
+    with open(f"/proc/{process.pid}/status") as status:
+        print(next(line for line in status if line.startswith("VmHWM")), end="")
+
+
+def unpack(archive, folder):
+    """Makes a data folder from an earlier version's journal, which is kept beside this file."""
+    os.mkdir(folder, 0o700)
+    with tarfile.open(os.path.join(os.path.dirname(os.path.abspath(__file__)), archive)) as saved:
+        saved.extractall(folder)
 
 
 def send(key, method, path, body=None, idempotency_key=None):
@@ -92,11 +105,22 @@ def cut(machine, using, serial, status=201):
     return call(machine, "POST", "/parts", {"part": part(using, serial), "revision": using["revision"]}, status)
 
 
+def accept(inspector, using, serial):
+    return call(inspector, "POST", "/verdicts", {"part": part(using, serial), "outcome": "accepted"}, 201)
+
+
 def cut_batch(pool, machine, inspector, using, serials):
     """Cuts the first serial alone, accepts it if it's a trial, and cuts the rest side by side."""
     if cut(machine, using, serials[0])["is_trial"]:
-        call(inspector, "POST", "/verdicts", {"part": part(using, serials[0]), "outcome": "accepted"}, 201)
+        accept(inspector, using, serials[0])
     list(pool.map(lambda serial: cut(machine, using, serial), serials[1:]))
+
+
+def check_in_and_cut(pool, machine, inspector, using, serials, fixtures=()):
+    """Cuts any number of serials, and checks in ahead of each 1,000, as a machine has to."""
+    for at in range(0, len(serials), 1000):
+        check_in(machine, [using], fixtures)
+        cut_batch(pool, machine, inspector, using, serials[at : at + 1000])
 
 
 def release(inspector, machine_name, edit_number, status=201):
@@ -116,7 +140,7 @@ class Filler:
         change(engineer, self.program, 0)
         self.report()
         cut(self.key, self.program, 0)
-        call(inspector, "POST", "/verdicts", {"part": part(self.program, 0), "outcome": "accepted"}, 201)
+        accept(inspector, self.program, 0)
         self.serial = 1
 
     def report(self):

@@ -6,18 +6,13 @@ from serial 1, and B from 100.
 """
 import os
 import sys
-import tarfile
 
-LIB = os.path.join(os.path.dirname(os.path.abspath(__file__)), "lib")
-sys.path.insert(0, LIB)
-from shop import ADMIN_TOKEN, call, list_all, program, server, withdraw
+sys.path.insert(0, os.path.join(os.path.dirname(os.path.abspath(__file__)), "lib"))
+from shop import ADMIN_TOKEN, call, list_all, program, server, unpack, withdraw
 
 A, B = program("BRKT-7", "10", "A"), program("BRKT-7", "10", "B")
 
-os.mkdir("data", 0o700)
-with tarfile.open(os.path.join(LIB, "before_withdrawals.tar.gz")) as saved:
-    saved.extractall("data")
-
+unpack("before_withdrawals.tar.gz", "data")
 with server(DATA="data"):
     eve = call(ADMIN_TOKEN, "POST", "/accounts/eve/key")["key"]
     changes = list_all(eve, "/schedules")[0]["changes"]

@@ -7,18 +7,13 @@ serial 2 rejected as its trial, and reported an edit.
 """
 import os
 import sys
-import tarfile
 
-LIB = os.path.join(os.path.dirname(os.path.abspath(__file__)), "lib")
-sys.path.insert(0, LIB)
-from shop import ADMIN_TOKEN, call, check_in, cut, decide, list_all, part, program, server
+sys.path.insert(0, os.path.join(os.path.dirname(os.path.abspath(__file__)), "lib"))
+from shop import ADMIN_TOKEN, call, check_in, cut, decide, list_all, part, program, server, unpack
 
 FIRST, SECOND = program("BRKT-7", "10", "A"), program("BRKT-7", "20", "A")
 
-os.mkdir("data", 0o700)
-with tarfile.open(os.path.join(LIB, "before_decisions.tar.gz")) as saved:
-    saved.extractall("data")
-
+unpack("before_decisions.tar.gz", "data")
 with server(DATA="data"):
     ida, mill = (call(ADMIN_TOKEN, "POST", f"/accounts/{name}/key")["key"] for name in ["ida", "mill-2"])
     [record] = list_all(ida, "/doubtful-parts")
