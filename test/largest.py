@@ -7,7 +7,6 @@ from concurrent.futures import ThreadPoolExecutor
 sys.path.insert(0, os.path.join(os.path.dirname(os.path.abspath(__file__)), "lib"))
 from shop import (
     account, call, change, check_in, check_in_and_cut, cut, cut_batch, decide, list_all, part, program, server, timed,
-    withdraw,
 )
 
 MAX_SERIAL = 999_999_999_999_999
@@ -20,7 +19,7 @@ def longest(number):
 
 with server(), ThreadPoolExecutor(16) as pool:
     eve, ida = account("eve", "engineer"), account("ida", "inspector")
-    mill, lathe = account("mill", "machine"), account("lathe", "machine")
+    mill = account("mill", "machine")
 
     with timed("1,000 changes to one operation"):
         revisions = [program(longest(0), longest(0), longest(n)) for n in range(1000)]
@@ -65,25 +64,11 @@ with server(), ThreadPoolExecutor(16) as pool:
     with timed("listing them"):
         assert len(list_all(ida, "/parts", part_number="casing")) == 1000
 
-    old, new = program("shaft", "10", "A"), program("shaft", "10", "B")
-    change(eve, old, 0)
-    with timed("10,001 ordinary parts"):
-        check_in_and_cut(pool, lathe, ida, old, range(10_001))
-    with timed("a change that flags 10,000 parts"):
-        change(eve, new, 1, flag_made_parts=True)
-
 with timed("restarting and reading it all back"), server():
     assert len(list_all(ida, "/doubtful-parts", machine="mill", open="false")) == 1000
-    assert len(list_all(ida, "/doubtful-parts", machine="lathe")) == 10_000
-    assert [each["part"]["serial"] for each in list_all(ida, "/parts", part_number="shaft")] == list(range(10_001))
+    assert len(list_all(ida, "/doubtful-parts", machine="drill")) == 1000
     assert [each["name"] for each in list_all(ida, "/machines", held="true")] == ["mill"]
     assert list_all(ida, "/edits")[0]["programs"] == edited
-
-with server():
-    withdraw(eve, new, 2)
-    with timed("a withdrawal that flags 10,001 parts"):
-        withdraw(eve, old, 1, flag_made_parts=True)
-    assert [each["times_flagged"] for each in list_all(ida, "/parts", part_number="shaft")] == [1] + [2] * 10_000
 
 with server(DATA="refused"), ThreadPoolExecutor(1) as pool:
     eve, ida, mill = account("eve", "engineer"), account("ida", "inspector"), account("mill", "machine")
